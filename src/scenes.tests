@@ -1,0 +1,24 @@
+// Helpers for tests that run the real server on a simulated network, disk and clock.
+import json
+import server/scenarios { TestClient, as_user }
+import ./main
+
+const analyst_token = "a-long-token-for-the-tests"
+
+pub fn with_server(scene: fn()) {
+  scenarios.run(main.main, settings: ["ANALYST_TOKENS=awa:{analyst_token}"], scene)
+}
+
+pub fn analyst() -> TestClient {
+  as_user("awa").with_header("authorization", "Bearer {analyst_token}")
+}
+
+// The body that asks whether White wins from this board.
+pub fn new_dispute(board: Str, to_move: Str = "white") -> Text {
+  json.object()
+    .put("title", "Dakar 1961")
+    .put("board", board)
+    .put("to_move", to_move)
+    .put("winner", "white")
+    .finish()
+}

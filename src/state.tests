@@ -1,0 +1,35 @@
+// These tests break each rule in `State.rules` on purpose. The routes never do, so nothing else
+// would notice if a rule were weakened or removed.
+
+const root = Position { board: "root", to_move: :white }
+
+fn dispute(winner: Side) -> Dispute {
+  Dispute { title: "Dakar", root, winner, opened_by: "awa", opened_at: Moment.epoch() }
+}
+
+fn starting_state() -> State {
+  var state = State {}
+  state.disputes.insert("d", dispute(:white))
+  state
+}
+
+fn is_allowed(user_id: Str, role: Int, make_edit: fn(edit State)) -> Bool {
+  before = starting_state()
+  var after = copy before, tx = saved_state.fake_tx(user_id, Moment.epoch(), role)
+  make_edit(edit after)
+  saved_state.run_rules(before, after, edit tx)
+  tx.broken_rule is none
+}
+
+fn analyst_may(make_edit: fn(edit State)) -> Bool { is_allowed("awa", analyst_role, make_edit) }
+
+fn worker_may(name: Str, make_edit: fn(edit State)) -> Bool {
+  is_allowed("worker:{name}", 0, make_edit)
+}
+
+test "a dispute is opened by an analyst, and never changes" {
+  expect analyst_may(state => state.disputes.put("new", dispute(:white)))
+  expect not worker_may("ami", state => state.disputes.put("new", dispute(:white)))
+  expect not analyst_may(state => state.disputes.put("d", dispute(:black)))
+  expect not analyst_may(state => state.disputes.remove("d"))
+}
