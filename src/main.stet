@@ -10,9 +10,11 @@ import server/saved_state
 import ./access
 import ./disputes
 import ./state { analyst_role, database }
+import ./workers
 
 fn add_routes(edit router: http.Router<Text>) {
   disputes.add_routes(edit router)
+  workers.add_routes(edit router)
   router.health("/healthz", () => true)
 }
 

@@ -13,6 +13,11 @@ pub fn analyst() -> TestClient {
   as_user("awa").with_header("authorization", "Bearer {analyst_token}")
 }
 
+pub fn enrolled(name: Str) -> TestClient {
+  reply = analyst().post("/workers", json.object().put("name", name).finish())
+  as_user(name).with_login(reply, token_at: "key")
+}
+
 // The body that asks whether White wins from this board.
 pub fn new_dispute(board: Str, to_move: Str = "white") -> Text {
   json.object()

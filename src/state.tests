@@ -7,9 +7,14 @@ fn dispute(winner: Side) -> Dispute {
   Dispute { title: "Dakar", root, winner, opened_by: "awa", opened_at: Moment.epoch() }
 }
 
+fn worker(name: Str) -> Worker {
+  Worker { key_hash: "key of {name}", enrolled_by: "awa", enrolled_at: Moment.epoch() }
+}
+
 fn starting_state() -> State {
   var state = State {}
   state.disputes.insert("d", dispute(:white))
+  for name in ["ami", "bamba"] { state.workers.insert(name, worker(name)) }
   state
 }
 
@@ -24,7 +29,7 @@ fn is_allowed(user_id: Str, role: Int, make_edit: fn(edit State)) -> Bool {
 fn analyst_may(make_edit: fn(edit State)) -> Bool { is_allowed("awa", analyst_role, make_edit) }
 
 fn worker_may(name: Str, make_edit: fn(edit State)) -> Bool {
-  is_allowed("worker:{name}", 0, make_edit)
+  is_allowed(worker_id(name), 0, make_edit)
 }
 
 test "a dispute is opened by an analyst, and never changes" {
@@ -32,4 +37,10 @@ test "a dispute is opened by an analyst, and never changes" {
   expect not worker_may("ami", state => state.disputes.put("new", dispute(:white)))
   expect not analyst_may(state => state.disputes.put("d", dispute(:black)))
   expect not analyst_may(state => state.disputes.remove("d"))
+}
+
+test "only analysts change workers, and none is forgotten" {
+  expect analyst_may(state => state.workers.put("new", worker("new")))
+  expect not worker_may("ami", state => state.workers.put("new", worker("new")))
+  expect not analyst_may(state => state.workers.remove("ami"))
 }

@@ -1,0 +1,65 @@
+// The routes by which analysts manage members' programs.
+import codec
+import error
+import json { Json }
+import server/auth
+import server/http { Request, Response }
+import server/verbs { Verbs }
+import ./access { Analyst }
+import ./paging { PageWanted }
+import ./state { database, State, Worker, WorkerName }
+
+pub fn add_routes(edit router: http.Router<Text>) {
+  router.write("POST /workers", enrol)
+  router.read("GET /workers", list)
+  router.write("DELETE /workers/:name/key", revoke_key)
+}
+
+data WorkerView is Json { name: Text, has_key: Bool, enrolled_by: Text, enrolled_at: Moment }
+
+fn view(name: Str, worker: Worker) -> WorkerView {
+  WorkerView {
+    name,
+    has_key: worker.key_hash is not none,
+    enrolled_by: worker.enrolled_by,
+    enrolled_at: worker.enrolled_at,
+  }
+}
+
+data NewWorker is Json { name: WorkerName }
+
+fn enrol(analyst: Analyst, request: Request, new: NewWorker) -> Response {
+  database.write(request, analyst, (state, tx) => {
+    if state.workers.has(new.name) {
+      fail error.conflict("that name is taken", code: "name_taken")
+    }
+
+    key = auth.new_token()
+    worker = Worker { key_hash: codec.hex(key.hash), enrolled_by: tx.user_id, enrolled_at: tx.now }
+    state.workers.insert(new.name, worker)
+    http.json_of(201, view(new.name, worker)).with_token("key", key)
+  })
+}
+
+data Workers { workers: List<WorkerView>, next: Text? }
+Workers is Json { writes_null = true }
+
+fn list(_: Analyst, request: Request, wanted: PageWanted) -> Workers {
+  database.read(request, state => {
+    page = state.workers.all()
+      .page(wanted.from, wanted.limit, (name, worker) => some(view(name, worker)))
+    Workers { workers: page.items, next: page.next }
+  })
+}
+
+// For a member who has left, or lost their key. What they've reported still counts.
+fn revoke_key(analyst: Analyst, request: Request, name: WorkerName) -> Response {
+  database.write(request, analyst, (state, _) => {
+    shut_out(edit state, name)
+    http.empty(204)
+  })
+}
+
+fn shut_out(edit state: State, name: Str) {
+  if not state.workers.update(name, worker => { worker.key_hash = none }) { fail error.not_found() }
+}
