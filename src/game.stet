@@ -13,3 +13,13 @@ fn is_board(text: Str) -> Bool {
 }
 
 pub data Position { board: Board, to_move: Side }
+
+// How a position ends if both sides play their best.
+pub type Verdict = white_wins | black_wins | draw
+pub Verdict is Json
+
+pub table Verdict.winner(self) -> Side? {
+  :white_wins => :white
+  :black_wins => :black
+  :draw       => none
+}
