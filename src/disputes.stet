@@ -1,27 +1,89 @@
-// The routes that open disputes.
+// The routes that open disputes, and say how they stand.
+import error
 import json { Json }
-import server/http { Created, Reply, Request, Response }
+import server/http { Created, Reply, Request, Response, SignedIn }
 import server/verbs { Verbs }
 import ./access { Analyst }
 import ./game { Board, Position, Side }
-import ./state { database, Dispute, Title }
+import ./graph { root }
+import ./outcomes { Status }
+import ./paging { PageWanted }
+import ./proof_tree { Analysis }
+import ./state { database, Dispute, State, Title }
+import ./survey { survey_of }
 
-pub fn add_routes(edit router: http.Router<Text>) { router.write("POST /disputes", open) }
+pub fn add_routes(edit router: http.Router<Text>) {
+  router.write("POST /disputes", open)
+  router.read("GET /disputes", list)
+  router.read("GET /disputes/:id", show)
+}
+
+data DisputeView {
+  id: Text,
+  title: Text,
+  board: Text,
+  to_move: Side,
+  winner: Side,
+  opened_by: Text,
+  opened_at: Moment,
+  status: Status,
+  proof_number: Int?,
+  open_needed: Int?,
+  positions: Int,
+  contested: List<Size>,
+}
+
+DisputeView is Json { writes_null = true }
+
+fn view(state: State, id: Str) -> DisputeView {
+  dispute = error.found(state.disputes.get(id))
+  position = state.position(id, root)
+  survey = survey_of(state, id)
+  analysis = Analysis(survey.graph)
+  DisputeView {
+    id,
+    title: dispute.title,
+    board: position.board,
+    to_move: position.to_move,
+    winner: dispute.winner,
+    opened_by: dispute.opened_by,
+    opened_at: dispute.opened_at,
+    status: analysis.outcomes.statuses[root],
+    proof_number: analysis.numbers.needs[root],
+    open_needed: analysis.open_needed(root),
+    positions: analysis.graph.nodes.size,
+    contested: survey.contested,
+  }
+}
 
 data NewDispute is Json { title: Title, board: Board, to_move: Side, winner: Side }
-data Opened is Json { id: Text }
 
 fn open(analyst: Analyst, request: Request, new: NewDispute) -> Response {
   database.write(request, analyst, (state, tx) => {
     id = tx.new_id()
-    state.disputes.insert(id, Dispute {
+    dispute = Dispute {
       title: new.title,
-      root: Position { board: new.board, to_move: new.to_move },
       winner: new.winner,
       opened_by: tx.user_id,
       opened_at: tx.now,
-    })
+    }
 
-    Created(Opened { id }).respond()
+    state.disputes.insert(id, dispute)
+    state.positions.insert((id, root), Position { board: new.board, to_move: new.to_move })
+    Created(view(state, id)).respond()
+  })
+}
+
+fn show(_: SignedIn<Text>, request: Request, id: Str) -> DisputeView {
+  database.read(request, state => view(state, id))
+}
+
+data Disputes { disputes: List<DisputeView>, next: Text? }
+Disputes is Json { writes_null = true }
+
+fn list(_: SignedIn<Text>, request: Request, wanted: PageWanted) -> Disputes {
+  database.read(request, state => {
+    page = state.disputes.all().page(wanted.from, wanted.limit, (id, _) => some(copy id))
+    Disputes { disputes: page.items.map(id => view(state, id)), next: page.next }
   })
 }

@@ -1,5 +1,5 @@
 import server/scenarios { anonymous }
-import ./scenes { analyst, new_dispute, with_server }
+import ./scenes { analyst, enrolled, new_dispute, opened, with_server }
 
 with scenarios
 
@@ -18,5 +18,25 @@ test "a board has one spelling, and a side is white or black" {
 
     expect analyst().post("/disputes", new_dispute("a".repeat(256))).status() == 201
     expect analyst().post("/disputes", new_dispute("a", "red")).status() == 400
+  })
+}
+
+test "a new dispute is open, and needs only its own position" {
+  with_server(() => {
+    shown = enrolled("ami").get(opened("W31:B20", "black"))
+    expect shown.text_at("board") == "W31:B20" and shown.text_at("to_move") == "black"
+    expect shown.text_at("status") == "open" and shown.text_at("opened_by") == "awa"
+    expect shown.int_at("proof_number") == 1 and shown.int_at("open_needed") == 1
+    expect analyst().get("/disputes/nothing").status() == 404
+  })
+}
+
+test "disputes are listed in pages, oldest first" {
+  with_server(() => {
+    for board in ["a", "b", "c"] { _ = opened(board) }
+    first = analyst().get("/disputes?limit=2")
+    expect first.text_at("disputes.0.board") == "a" and first.int_at("disputes.size") == 2
+    second = analyst().get("/disputes?limit=2&from={first.text_at("next")}")
+    expect second.text_at("disputes.0.board") == "c" and second.json_at("next") == "null"
   })
 }

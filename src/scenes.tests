@@ -27,3 +27,8 @@ pub fn new_dispute(board: Str, to_move: Str = "white") -> Text {
     .put("winner", "white")
     .finish()
 }
+
+// Opens a dispute, and returns its path.
+pub fn opened(board: Str, to_move: Str = "white") -> Text {
+  "/disputes/{analyst().post("/disputes", new_dispute(board, to_move)).text_at("id")}"
+}

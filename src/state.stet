@@ -2,14 +2,15 @@
 import error
 import server/saved_state { Tx }
 import server/store
+import ./evidence { Answer }
 import ./game { Position, Side }
 
 pub const analyst_role = 1
 
 pub type Title = Text where 1 <= it.char_count() <= 200
 
-// The question of whether `winner` can force a win from `root`.
-pub data Dispute { title: Title, root: Position, winner: Side, opened_by: Text, opened_at: Moment }
+// The question of whether `winner` can force a win from the position whose number is 0.
+pub data Dispute { title: Title, winner: Side, opened_by: Text, opened_at: Moment }
 
 pub type WorkerName = Text where is_worker_name(it), "must be 1 to 40 of a-z, 0-9, - and _"
 
@@ -31,12 +32,43 @@ WorkerIndexes is store.Indexes<Text, Worker> {
   }
 }
 
+pub data PositionIndexes { identity: store.Index<(Text, Text, Text)> }
+
+PositionIndexes is store.Indexes<(Text, Size), Position> {
+  fn add_keys(edit self, key: (Text, Size), position: Position) {
+    @identity.add_unique((key.0, position.to_move.name, position.board))
+  }
+}
+
+// A dispute's id, a position's number and a worker's name.
+pub type WorkKey = (Text, Size, Text)
+
+pub data Report { answer: Answer, reported_at: Moment }
+
 pub type State {
   pub disputes: store.Table<Text, Dispute> = store.Table(),                               // by id
   pub workers: store.Table<Text, Worker, store.InMemory, WorkerIndexes> = store.Table(),  // by name
+  // By dispute and number. A dispute's positions are numbered from 0, with no gaps.
+  pub positions: store.Table<(Text, Size), Position, store.InMemory, PositionIndexes> =
+    store.Table(),
+  pub reports: store.Table<WorkKey, Report> = store.Table(),
 }
 
 pub State is store.Tables
+
+// Returns the number that a position already has in a dispute, or else adds it under the next one.
+pub fn State.number_for(edit self, id: Str, take position: Position) -> Size {
+  known = @positions.find(it => it.identity, (id, position.to_move.name, position.board))
+  if known is some(((_, number), _)) { return number }
+  number = @positions.count_under(id)
+  @positions.insert((id, number), position)
+  number
+}
+
+// Takes a number that came from the store, and not from a request.
+pub fn State.position(self, id: Str, at: Size) -> Position {
+  @positions.get((id, at)) else panic("a stored number is a position's")
+}
 
 pub const database = saved_state.Database<State>.new()
 
@@ -49,7 +81,7 @@ pub State is saved_state.Stored {
 
   fn rules(before: State, after: State, edit tx: Tx) {
     // A new table won't compile until it's listed here.
-    State { disputes, workers } = after
+    State { disputes, workers, positions, reports } = after
     is_analyst = tx.role >= analyst_role
 
     only_opened = disputes.all_changes(before.disputes, (_, was, _) => was is none and is_analyst)
@@ -57,5 +89,11 @@ pub State is saved_state.Stored {
 
     managed = workers.all_changes(before.workers, (_, _, now) => now is not none and is_analyst)
     tx.guard_rule("only analysts change workers, and none is forgotten", managed)
+
+    positions_kept = positions.all_old_rows(before.positions, _ => false)
+    tx.guard_rule("a position keeps its number", positions_kept)
+
+    reports_kept = reports.all_old_rows(before.reports, _ => false)
+    tx.guard_rule("a report is never changed or removed", reports_kept)
   }
 }

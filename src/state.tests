@@ -4,17 +4,21 @@
 const root = Position { board: "root", to_move: :white }
 
 fn dispute(winner: Side) -> Dispute {
-  Dispute { title: "Dakar", root, winner, opened_by: "awa", opened_at: Moment.epoch() }
+  Dispute { title: "Dakar", winner, opened_by: "awa", opened_at: Moment.epoch() }
 }
 
 fn worker(name: Str) -> Worker {
   Worker { key_hash: "key of {name}", enrolled_by: "awa", enrolled_at: Moment.epoch() }
 }
 
+const draw = Report { answer: :verdict(:draw), reported_at: Moment.epoch() }
+
 fn starting_state() -> State {
   var state = State {}
   state.disputes.insert("d", dispute(:white))
   for name in ["ami", "bamba"] { state.workers.insert(name, worker(name)) }
+  state.positions.insert(("d", 0), root)
+  state.reports.insert(("d", 0, "ami"), draw)
   state
 }
 
@@ -43,4 +47,16 @@ test "only analysts change workers, and none is forgotten" {
   expect analyst_may(state => state.workers.put("new", worker("new")))
   expect not worker_may("ami", state => state.workers.put("new", worker("new")))
   expect not analyst_may(state => state.workers.remove("ami"))
+}
+
+test "a position keeps its number" {
+  expect worker_may("ami", state => state.positions.put(("d", 1), Position { ..root, board: "b" }))
+  expect not analyst_may(state => state.positions.put(("d", 0), Position { ..root, board: "b" }))
+  expect not analyst_may(state => state.positions.remove(("d", 0)))
+}
+
+test "a report is never changed or removed" {
+  changed = Report { ..draw, answer: :verdict(:white_wins) }
+  expect not worker_may("ami", state => state.reports.put(("d", 0, "ami"), changed))
+  expect not analyst_may(state => state.reports.remove(("d", 0, "ami")))
 }
