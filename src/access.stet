@@ -1,11 +1,26 @@
 // Who is calling. Analysts' tokens come from a setting, and workers' keys from the store.
 import codec
+import error
 import server/auth
 import server/config
 import server/http
+import server/verbs
 import ./state { analyst_role, database, worker_id }
 
 pub type Analyst = http.Staff<Text>
+
+// A member's program. An analyst isn't one, so every report has a worker who can be withdrawn.
+pub check WorkerCaller { pub readonly by: http.SignedIn<Text>, pub readonly name: Text }
+
+pub WorkerCaller is verbs.Caller<Text> {
+  checks = ["worker"]
+
+  fn admit(take by: http.SignedIn<Text>, _given: (), edit _tx: verbs.NoDatabase) -> WorkerCaller {
+    if by.role >= analyst_role { fail error.forbidden("only a worker may do this") }
+    name: Text = by.id.strip_prefix(worker_id("")) else panic("sign_in gave this id")
+    WorkerCaller { by, name }
+  }
+}
 
 pub fn sign_in(analysts: config.Tokens, request: http.SignInRequest) -> auth.SignIn<Text> {
   if auth.verify_token(request.bearer(), analysts) is some(proof) {

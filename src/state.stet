@@ -45,6 +45,16 @@ pub type WorkKey = (Text, Size, Text)
 
 pub data Report { answer: Answer, reported_at: Moment }
 
+// A worker's hold on a position. Once it expires others may claim the position too, but the row
+// stays, so that a long search isn't wasted by coming in late.
+pub data Claim { expires_at: Moment }
+
+pub data ClaimIndexes { expiry: store.Index<(Text, Moment)> }
+
+ClaimIndexes is store.Indexes<WorkKey, Claim> {
+  fn add_keys(edit self, key: WorkKey, held: Claim) { @expiry.add((key.2, held.expires_at)) }
+}
+
 pub type State {
   pub disputes: store.Table<Text, Dispute> = store.Table(),                               // by id
   pub workers: store.Table<Text, Worker, store.InMemory, WorkerIndexes> = store.Table(),  // by name
@@ -52,6 +62,7 @@ pub type State {
   pub positions: store.Table<(Text, Size), Position, store.InMemory, PositionIndexes> =
     store.Table(),
   pub reports: store.Table<WorkKey, Report> = store.Table(),
+  pub claims: store.Table<WorkKey, Claim, store.InMemory, ClaimIndexes> = store.Table(),
 }
 
 pub State is store.Tables
@@ -70,6 +81,13 @@ pub fn State.position(self, id: Str, at: Size) -> Position {
   @positions.get((id, at)) else panic("a stored number is a position's")
 }
 
+// The workers whose claims on a position haven't expired. The rules allow only one.
+pub fn State.holders(self, id: Str, at: Size, now: Moment) -> List<Text> {
+  @claims.all()
+    .under((id, at))
+    .filter_map(row => if now < row.value().expires_at { row.key().2 } else { none })
+}
+
 pub const database = saved_state.Database<State>.new()
 
 pub State is saved_state.Stored {
@@ -81,7 +99,7 @@ pub State is saved_state.Stored {
 
   fn rules(before: State, after: State, edit tx: Tx) {
     // A new table won't compile until it's listed here.
-    State { disputes, workers, positions, reports } = after
+    State { disputes, workers, positions, reports, claims } = after
     is_analyst = tx.role >= analyst_role
 
     only_opened = disputes.all_changes(before.disputes, (_, was, _) => was is none and is_analyst)
@@ -95,5 +113,11 @@ pub State is saved_state.Stored {
 
     reports_kept = reports.all_old_rows(before.reports, _ => false)
     tx.guard_rule("a report is never changed or removed", reports_kept)
+
+    held_alone = claims.all_changes(before.claims, ((id, at, worker), _, now) => {
+      now is none or (worker_id(worker) == tx.user_id and after.holders(id, at, tx.now).size <= 1)
+    })
+
+    tx.guard_rule("a worker claims for themselves, and only what nobody else holds", held_alone)
   }
 }

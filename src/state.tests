@@ -13,12 +13,15 @@ fn worker(name: Str) -> Worker {
 
 const draw = Report { answer: :verdict(:draw), reported_at: Moment.epoch() }
 
+const held = Claim { expires_at: Moment.epoch() + 1m }
+
 fn starting_state() -> State {
   var state = State {}
   state.disputes.insert("d", dispute(:white))
   for name in ["ami", "bamba"] { state.workers.insert(name, worker(name)) }
   state.positions.insert(("d", 0), root)
   state.reports.insert(("d", 0, "ami"), draw)
+  state.claims.insert(("d", 0, "bamba"), held)
   state
 }
 
@@ -59,4 +62,10 @@ test "a report is never changed or removed" {
   changed = Report { ..draw, answer: :verdict(:white_wins) }
   expect not worker_may("ami", state => state.reports.put(("d", 0, "ami"), changed))
   expect not analyst_may(state => state.reports.remove(("d", 0, "ami")))
+}
+
+test "a worker claims for themselves, and only what nobody else holds" {
+  expect worker_may("ami", state => state.claims.put(("d", 1, "ami"), held))
+  expect not worker_may("ami", state => state.claims.put(("d", 1, "bamba"), held))
+  expect not worker_may("ami", state => state.claims.put(("d", 0, "ami"), held))
 }

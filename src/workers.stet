@@ -62,4 +62,5 @@ fn revoke_key(analyst: Analyst, request: Request, name: WorkerName) -> Response 
 
 fn shut_out(edit state: State, name: Str) {
   if not state.workers.update(name, worker => { worker.key_hash = none }) { fail error.not_found() }
+  _ = state.claims.remove_range_by(it => it.expiry, :under(name))
 }

@@ -1,0 +1,114 @@
+// The routes that hand positions to workers.
+import error
+import json { Json }
+import server/http { Request, Response }
+import server/verbs { Verbs }
+import ./access { Analyst, WorkerCaller }
+import ./game { Side }
+import ./ranking { Candidate }
+import ./state { Claim, database, State, WorkKey }
+import ./survey { survey_of }
+
+const lease = 30m
+const max_held = 64
+
+// How many positions are ranked for a request, so that some are left if others get there first.
+const shortlist_size = 1_000
+
+pub fn add_routes(edit router: http.Router<Text>) {
+  router.write("POST /disputes/:id/claims", claim_best)
+  router.write("PUT /disputes/:id/positions/:at/claim", claim_one)
+  router.write("DELETE /disputes/:id/positions/:at/claim", release)
+  router.read("GET /disputes/:id/queue", show_queue)
+}
+
+// A contested position isn't free, since a third answer wouldn't settle it.
+fn is_free(state: State, id: Str, at: Size, now: Moment) -> Bool {
+  state.holders(id, at, now).is_empty() and state.reports.count_under((id, at)) == 0
+}
+
+fn shortlist(state: State, id: Str, size: Size, now: Moment) -> List<Candidate> {
+  ranking.most_promising(survey_of(state, id).graph, size, at => is_free(state, id, at, now))
+}
+
+data Assignment is Json { position: Size, board: Text, to_move: Side, expires_at: Moment }
+
+fn assign(edit state: State, key: WorkKey, now: Moment) -> Assignment {
+  (id, at, worker) = key
+  position = error.found(state.positions.get((id, at)))
+  if state.holders(id, at, now).any(holder => holder != worker) {
+    fail error.conflict("another worker holds this position", code: "held")
+  }
+
+  expires_at = now + lease
+  state.claims.put(key, Claim { expires_at })
+  if state.claims.all_by(it => it.expiry).under(worker).after((worker, now)).count() > max_held {
+    fail error.conflict("a worker may hold 64 positions at once", code: "too_many_claims")
+  }
+
+  Assignment { position: at, board: position.board, to_move: position.to_move, expires_at }
+}
+
+type BatchSize = Int where 1 <= it <= max_held
+data Batch is http.Query { count: BatchSize = 1 }
+data Assignments is Json { claims: List<Assignment> }
+
+// Ranking a large dispute is too slow for a change, which other writers wait for. So it comes
+// first, and the change checks again that each position is free.
+fn claim_best(caller: WorkerCaller, request: Request, id: Str, batch: Batch) -> Response {
+  now = Clock.now()
+  candidates = database.read(request, state => shortlist(state, id, shortlist_size, now))
+  database.write(request, caller.by, (state, tx) => {
+    var claims = List<Assignment>()
+    for candidate in candidates {
+      if claims.size == batch.count { break }
+      if is_free(state, id, candidate.at, tx.now) {
+        claims.push(assign(edit state, (id, candidate.at, caller.name), tx.now))
+      }
+    }
+
+    http.json_of(200, Assignments { claims })
+  })
+}
+
+// Renews a claim, or takes a position of the worker's choice, as for a second opinion.
+fn claim_one(caller: WorkerCaller, request: Request, id: Str, at: Size) -> Response {
+  database.write(request, caller.by, (state, tx) => {
+    if state.reports.has((id, at, caller.name)) {
+      fail error.conflict("you've already reported on this position", code: "already_reported")
+    }
+
+    http.json_of(200, assign(edit state, (id, at, caller.name), tx.now))
+  })
+}
+
+fn release(caller: WorkerCaller, request: Request, id: Str, at: Size) -> Response {
+  database.write(request, caller.by, (state, _) => {
+    if not state.claims.has((id, at, caller.name)) { fail error.not_found() }
+    state.claims.remove((id, at, caller.name))
+    http.empty(204)
+  })
+}
+
+data Queued is Json { position: Size, board: Text, to_move: Side, proof_number: Int }
+data Queue is Json { queue: List<Queued> }
+
+type QueueSize = Int where 1 <= it <= shortlist_size
+data QueueWanted is http.Query { limit: QueueSize = 20 }
+
+fn show_queue(_: Analyst, request: Request, id: Str, wanted: QueueWanted) -> Queue {
+  now = Clock.now()
+  database.read(request, state => {
+    queue = shortlist(state, id, wanted.limit, now).map(candidate => {
+      position = state.position(id, candidate.at)
+      Queued {
+        position: candidate.at,
+        board: position.board,
+        to_move: position.to_move,
+        proof_number: candidate.needs,
+      }
+    })
+
+    Queue { queue }
+  })
+}
