@@ -4,6 +4,7 @@ import json { Json }
 import server/http { Request, Response }
 import server/verbs { Verbs }
 import ./access { Analyst, WorkerCaller }
+import ./evidence { Form }
 import ./game { Side }
 import ./ranking { Candidate }
 import ./state { Claim, database, State, WorkKey }
@@ -24,14 +25,21 @@ pub fn add_routes(edit router: http.Router<Text>) {
 
 // A contested position isn't free, since a third answer wouldn't settle it.
 fn is_free(state: State, id: Str, at: Size, now: Moment) -> Bool {
-  state.holders(id, at, now).is_empty() and state.reports.count_under((id, at)) == 0
+  state.holders(id, at, now).is_empty() and state.form_wanted(id, at) is none
 }
 
 fn shortlist(state: State, id: Str, size: Size, now: Moment) -> List<Candidate> {
   ranking.most_promising(survey_of(state, id).graph, size, at => is_free(state, id, at, now))
 }
 
-data Assignment is Json { position: Size, board: Text, to_move: Side, expires_at: Moment }
+// `answer_with` is left out unless this is a second opinion.
+data Assignment is Json {
+  position: Size,
+  board: Text,
+  to_move: Side,
+  expires_at: Moment,
+  answer_with: Form?,
+}
 
 fn assign(edit state: State, key: WorkKey, now: Moment) -> Assignment {
   (id, at, worker) = key
@@ -46,7 +54,13 @@ fn assign(edit state: State, key: WorkKey, now: Moment) -> Assignment {
     fail error.conflict("a worker may hold 64 positions at once", code: "too_many_claims")
   }
 
-  Assignment { position: at, board: position.board, to_move: position.to_move, expires_at }
+  Assignment {
+    position: at,
+    board: position.board,
+    to_move: position.to_move,
+    expires_at,
+    answer_with: state.form_wanted(id, at),
+  }
 }
 
 type BatchSize = Int where 1 <= it <= max_held

@@ -1,4 +1,5 @@
 // Weighs what workers have said about one position.
+import json { Json }
 import ./game { Side, Verdict }
 import ./graph { Node }
 
@@ -6,6 +7,13 @@ import ./graph { Node }
 pub data Move { name: Text, to: Size }
 
 pub type Answer = verdict(Verdict) | moves(List<Move>)
+
+pub type Form = verdict | successors
+pub Form is Json
+
+pub fn Answer.form(self) -> Form {
+  if self is :verdict(_) { :verdict } else { :successors }
+}
 
 pub data Testimony { worker: Text, answer: Answer }
 

@@ -4,6 +4,10 @@ import json { Json }
 pub type Side = white | black
 pub Side is Json
 
+pub fn Side.other(self) -> Side {
+  if self is :white { :black } else { :white }
+}
+
 // Where the pieces stand, in whatever notation a dispute's workers share. It's only ever compared,
 // so it has no room for the spaces and accents that would give one board two spellings.
 pub type Board = Text where is_board(it), "must be 1 to 256 ASCII characters, with no spaces"

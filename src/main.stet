@@ -10,12 +10,14 @@ import server/saved_state
 import ./access
 import ./claims
 import ./disputes
+import ./reports
 import ./state { analyst_role, database }
 import ./workers
 
 fn add_routes(edit router: http.Router<Text>) {
   claims.add_routes(edit router)
   disputes.add_routes(edit router)
+  reports.add_routes(edit router)
   workers.add_routes(edit router)
   router.health("/healthz", () => true)
 }

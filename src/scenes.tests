@@ -1,6 +1,6 @@
 // Helpers for tests that run the real server on a simulated network, disk and clock.
 import json
-import server/scenarios { TestClient, as_user }
+import server/scenarios { Reply, TestClient, as_user }
 import ./main
 
 const analyst_token = "a-long-token-for-the-tests"
@@ -31,4 +31,25 @@ pub fn new_dispute(board: Str, to_move: Str = "white") -> Text {
 // Opens a dispute, and returns its path.
 pub fn opened(board: Str, to_move: Str = "white") -> Text {
   "/disputes/{analyst().post("/disputes", new_dispute(board, to_move)).text_at("id")}"
+}
+
+// A dispute's status, and its proof number as JSON.
+pub fn standing(dispute: Str) -> (Text, Text) {
+  shown = analyst().get(dispute)
+  (shown.text_at("status"), shown.json_at("proof_number"))
+}
+
+pub fn verdict(name: Str) -> Text { json.object().put("verdict", name).finish() }
+
+data Successor is json.Json { move: Text, board: Text }
+
+pub fn successors(boards: [Text]) -> Text {
+  moves = boards.map(board => Successor { move: "to {board}", board })
+  json.object().put("successors", moves).finish()
+}
+
+// Claims a position by its number, and reports on it.
+pub fn answer(worker: TestClient, dispute: Str, at: Int, body: Str) -> Reply {
+  expect worker.put("{dispute}/positions/{at}/claim", "").status() == 200
+  worker.post("{dispute}/positions/{at}/report", body)
 }

@@ -2,7 +2,7 @@
 import error
 import server/saved_state { Tx }
 import server/store
-import ./evidence { Answer }
+import ./evidence { Answer, Form, Testimony }
 import ./game { Position, Side }
 
 pub const analyst_role = 1
@@ -81,6 +81,17 @@ pub fn State.position(self, id: Str, at: Size) -> Position {
   @positions.get((id, at)) else panic("a stored number is a position's")
 }
 
+pub fn State.testimonies(self, id: Str, at: Size) -> List<Testimony> {
+  @reports.all()
+    .under((id, at))
+    .map(row => Testimony { worker: row.key().2, answer: row.value().answer })
+}
+
+// The form of the answers that a position has, or none if it's unanswered.
+pub fn State.form_wanted(self, id: Str, at: Size) -> Form? {
+  @testimonies(id, at).first()?.answer.form()
+}
+
 // The workers whose claims on a position haven't expired. The rules allow only one.
 pub fn State.holders(self, id: Str, at: Size, now: Moment) -> List<Text> {
   @claims.all()
@@ -113,6 +124,12 @@ pub State is saved_state.Stored {
 
     reports_kept = reports.all_old_rows(before.reports, _ => false)
     tx.guard_rule("a report is never changed or removed", reports_kept)
+
+    own_work = reports.all_changes(before.reports, (key, _, _) => {
+      worker_id(key.2) == tx.user_id and before.claims.has(key)
+    })
+
+    tx.guard_rule("a report is credited to its sender, who had claimed the position", own_work)
 
     held_alone = claims.all_changes(before.claims, ((id, at, worker), _, now) => {
       now is none or (worker_id(worker) == tx.user_id and after.holders(id, at, tx.now).size <= 1)

@@ -69,3 +69,9 @@ test "a worker claims for themselves, and only what nobody else holds" {
   expect not worker_may("ami", state => state.claims.put(("d", 1, "bamba"), held))
   expect not worker_may("ami", state => state.claims.put(("d", 0, "ami"), held))
 }
+
+test "a report is credited to its sender, who had claimed the position" {
+  expect worker_may("bamba", state => state.reports.put(("d", 0, "bamba"), draw))
+  expect not worker_may("ami", state => state.reports.put(("d", 0, "bamba"), draw))
+  expect not worker_may("bamba", state => state.reports.put(("d", 1, "bamba"), draw))
+}

@@ -1,0 +1,69 @@
+// The route by which a worker answers for a position that it has claimed.
+import error
+import json { Json }
+import server/http { Created, Reply, Request, Response }
+import server/verbs { Verbs }
+import ./access { WorkerCaller }
+import ./evidence { Answer, Move }
+import ./game { Board, Position, Side, Verdict }
+import ./state { database, Report, State }
+
+pub fn add_routes(edit router: http.Router<Text>) {
+  router.with(http.Options { max_body: 1 << 20 }, group => {
+    group.write("POST /disputes/:id/positions/:at/report", report)
+  })
+}
+
+type MoveName = Text where 1 <= it.size <= 64
+data Successor is Json { move: MoveName, board: Board }
+
+// Whether having no move loses is a rule of the game, so that takes a verdict. It also keeps a
+// program that lists nothing by mistake from proving that every defence fails.
+type Successors = List<Successor> where 1 <= it.size <= 256, "must have 1 to 256 moves"
+
+data NewReport is Json { verdict: Verdict?, successors: Successors? }
+data Recorded is Json { position: Size, is_contested: Bool }
+
+fn report(caller: WorkerCaller, request: Request, id: Str, at: Size, new: NewReport) -> Response {
+  database.write(request, caller.by, (state, tx) => {
+    position = error.found(state.positions.get((id, at)))
+    key = (id, at, caller.name)
+    if state.reports.has(key) {
+      fail error.conflict("you've already reported on this position", code: "already_reported")
+    }
+
+    if not state.claims.has(key) {
+      fail error.conflict("claim the position first", code: "not_claimed")
+    }
+
+    answer: Answer = match (new.verdict, new.successors) {
+      (some(verdict), none) => :verdict(verdict)
+      (none, some(successors)) =>
+        :moves(merge(edit state, id, successors, position.to_move.other()))
+      else => fail error.bad_request("send either a verdict or successors")
+    }
+
+    // A verdict and a list may both be right, and there's no telling until the list is settled.
+    if state.form_wanted(id, at) is some(form) and form != answer.form() {
+      fail error.conflict(
+        "answer in the same form as the position's other reports",
+        code: "other_form",
+      )
+    }
+
+    state.reports.insert(key, Report { answer, reported_at: tx.now })
+    state.claims.remove(key)
+    is_contested = evidence.weigh(state.testimonies(id, at), Set()) is :contested
+    Created(Recorded { position: at, is_contested }).respond()
+  })
+}
+
+fn merge(edit state: State, id: Str, successors: [Successor], to_move: Side) -> List<Move> {
+  var moves = List<Move>()
+  for successor in successors {
+    to = state.number_for(id, Position { board: successor.board, to_move })
+    moves.push(Move { name: successor.move, to })
+  }
+
+  moves
+}

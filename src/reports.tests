@@ -1,0 +1,92 @@
+import server/scenarios { wait }
+import ./scenes { analyst, answer, enrolled, opened, standing, successors, verdict, with_server }
+
+with scenarios
+
+test "a win is proved by one move, once every defence to it has lost" {
+  with_server(() => {
+    (ami, dispute) = (enrolled("ami"), opened("root"))
+    _ = answer(ami, dispute, 0, successors(["a", "b"]))
+    _ = answer(ami, dispute, 1, successors(["a1", "a2", "a3"]))
+    _ = answer(ami, dispute, 2, successors(["b1", "b2"]))
+    expect standing(dispute) == ("open", "2")
+
+    batch = ami.post("{dispute}/claims?count=3", "")
+    expect [0, 1, 2].map(i => batch.text_at("claims.{i}.board")) == ["b1", "b2", "a1"]
+    expect batch.text_at("claims.0.to_move") == "white"
+    expect ami.post("{dispute}/positions/6/report", verdict("white_wins")).status() == 201
+    expect standing(dispute) == ("open", "1")
+    expect ami.post("{dispute}/positions/7/report", verdict("white_wins")).status() == 201
+    expect standing(dispute) == ("won", "0")
+    expect ami.post("{dispute}/claims", "").int_at("claims.size") == 0
+  })
+}
+
+test "two move orders share one position, and one verdict serves both" {
+  with_server(() => {
+    (ami, dispute) = (enrolled("ami"), opened("root", "black"))
+    _ = answer(ami, dispute, 0, successors(["a", "b"]))
+    for at in [1, 2] { _ = answer(ami, dispute, at, successors(["same"])) }
+    shown = analyst().get(dispute)
+    expect shown.int_at("positions") == 4
+    expect shown.int_at("open_needed") == 1 and shown.int_at("proof_number") == 2
+    _ = answer(ami, dispute, 3, verdict("white_wins"))
+    expect standing(dispute) == ("won", "0")
+  })
+}
+
+test "a board is another position when the other side is to move, and repeating it is no win" {
+  with_server(() => {
+    (ami, dispute) = (enrolled("ami"), opened("root"))
+    _ = answer(ami, dispute, 0, successors(["root"]))
+    expect standing(dispute) == ("open", "1")
+    _ = answer(ami, dispute, 1, successors(["root"]))
+    expect standing(dispute) == ("not_won", "null")
+    expect analyst().get(dispute).int_at("positions") == 2
+  })
+}
+
+test "a report needs a claim, though it may be late, and is made once" {
+  with_server(() => {
+    (ami, bamba, dispute) = (enrolled("ami"), enrolled("bamba"), opened("root"))
+    path = "{dispute}/positions/0/report"
+    _ = ami.post("{dispute}/claims", "")
+    expect bamba.post(path, verdict("draw")).text_at("error") == "not_claimed"
+    wait(48h)
+    _ = bamba.post("{dispute}/claims", "")
+    for worker in [ami, bamba] {
+      expect worker.post(path, verdict("draw")).json_at("is_contested") == "false"
+    }
+
+    expect ami.post(path, verdict("white_wins")).text_at("error") == "already_reported"
+    expect ami.put("{dispute}/positions/0/claim", "").text_at("error") == "already_reported"
+    expect standing(dispute) == ("not_won", "null")
+  })
+}
+
+test "a second opinion that disagrees reopens a position, which isn't handed out again" {
+  with_server(() => {
+    (ami, bamba, dispute) = (enrolled("ami"), enrolled("bamba"), opened("root"))
+    _ = answer(ami, dispute, 0, verdict("white_wins"))
+    expect bamba.put("{dispute}/positions/0/claim", "").text_at("answer_with") == "verdict"
+    expect answer(bamba, dispute, 0, successors(["a"])).text_at("error") == "other_form"
+    expect answer(bamba, dispute, 0, verdict("draw")).json_at("is_contested") == "true"
+    expect standing(dispute) == ("open", "1")
+    expect analyst().get(dispute).json_at("contested") == "[0]"
+    expect analyst().get(dispute).int_at("positions") == 1
+    expect enrolled("coumba").post("{dispute}/claims", "").int_at("claims.size") == 0
+  })
+}
+
+test "a report has a verdict or some successors, and not both" {
+  with_server(() => {
+    (ami, dispute) = (enrolled("ami"), opened("root", "black"))
+    both = `{"verdict":"draw","successors":[{"move":"a","board":"a"}]}`
+    too_many = successors(List.filled_by(257, i => "{i}"))
+    for body in [`{}`, both, successors([]), too_many, verdict("won")] {
+      expect answer(ami, dispute, 0, body).status() == 400
+    }
+
+    expect standing(dispute) == ("open", "1")
+  })
+}
