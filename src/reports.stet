@@ -53,7 +53,7 @@ fn report(caller: WorkerCaller, request: Request, id: Str, at: Size, new: NewRep
 
     state.reports.insert(key, Report { answer, reported_at: tx.now })
     state.claims.remove(key)
-    is_contested = evidence.weigh(state.testimonies(id, at), Set()) is :contested
+    is_contested = evidence.weigh(state.testimonies(id, at), state.withdrawn()) is :contested
     Created(Recorded { position: at, is_contested }).respond()
   })
 }

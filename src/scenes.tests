@@ -53,3 +53,7 @@ pub fn answer(worker: TestClient, dispute: Str, at: Int, body: Str) -> Reply {
   expect worker.put("{dispute}/positions/{at}/claim", "").status() == 200
   worker.post("{dispute}/positions/{at}/report", body)
 }
+
+pub fn withdraw_worker(name: Str) -> Reply {
+  analyst().post("/workers/{name}/withdrawal", `{"reason":"It misses backward captures."}`)
+}

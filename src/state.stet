@@ -21,14 +21,25 @@ fn is_worker_name(text: Str) -> Bool {
 // The id that a worker signs in with, which keeps them apart from an analyst of the same name.
 pub fn worker_id(name: Str) -> Text { "worker:{name}" }
 
-// A member's program. It has no key once it has been shut out.
-pub data Worker { key_hash: Text?, enrolled_by: Text, enrolled_at: Moment }
+pub type Reason = Text where 1 <= it.char_count() <= 1_000
 
-pub data WorkerIndexes { key: store.Index<Text> }
+pub data Withdrawal { reason: Reason, by: Text, at: Moment }
+
+// A member's program. It has no key once it has been shut out. Its reports are kept after it's
+// withdrawn, for analysts to see, but count for nothing.
+pub data Worker {
+  key_hash: Text?,
+  enrolled_by: Text,
+  enrolled_at: Moment,
+  withdrawal: Withdrawal? = none,
+} where withdrawal is none or key_hash is none
+
+pub data WorkerIndexes { key: store.Index<Text>, withdrawn: store.Index<Moment> }
 
 WorkerIndexes is store.Indexes<Text, Worker> {
   fn add_keys(edit self, _name: Text, worker: Worker) {
     if worker.key_hash is some(hash) { @key.add_unique(hash) }
+    if worker.withdrawal is some(withdrawal) { @withdrawn.add(withdrawal.at) }
   }
 }
 
@@ -81,15 +92,20 @@ pub fn State.position(self, id: Str, at: Size) -> Position {
   @positions.get((id, at)) else panic("a stored number is a position's")
 }
 
+pub fn State.withdrawn(self) -> Set<Text> { Set.of(@workers.all_by(it => it.withdrawn).keys()) }
+
+// All that has been said of a position, even by workers who have since been withdrawn.
 pub fn State.testimonies(self, id: Str, at: Size) -> List<Testimony> {
   @reports.all()
     .under((id, at))
     .map(row => Testimony { worker: row.key().2, answer: row.value().answer })
 }
 
-// The form of the answers that a position has, or none if it's unanswered.
+// The form of a position's answers that still count, or none if it has no such answer.
 pub fn State.form_wanted(self, id: Str, at: Size) -> Form? {
-  @testimonies(id, at).first()?.answer.form()
+  @testimonies(id, at)
+    .first_where(each => @workers.get(each.worker)?.withdrawal is none)?.answer
+    .form()
 }
 
 // The workers whose claims on a position haven't expired. The rules allow only one.
@@ -118,6 +134,9 @@ pub State is saved_state.Stored {
 
     managed = workers.all_changes(before.workers, (_, _, now) => now is not none and is_analyst)
     tx.guard_rule("only analysts change workers, and none is forgotten", managed)
+
+    is_final = workers.all_old_rows(before.workers, worker => worker.withdrawal is none)
+    tx.guard_rule("a withdrawal is final", is_final)
 
     positions_kept = positions.all_old_rows(before.positions, _ => false)
     tx.guard_rule("a position keeps its number", positions_kept)

@@ -19,6 +19,8 @@ fn starting_state() -> State {
   var state = State {}
   state.disputes.insert("d", dispute(:white))
   for name in ["ami", "bamba"] { state.workers.insert(name, worker(name)) }
+  withdrawal = Withdrawal { reason: "a bug", by: "awa", at: Moment.epoch() }
+  state.workers.insert("faulty", Worker { ..worker("faulty"), key_hash: none, withdrawal })
   state.positions.insert(("d", 0), root)
   state.reports.insert(("d", 0, "ami"), draw)
   state.claims.insert(("d", 0, "bamba"), held)
@@ -50,6 +52,10 @@ test "only analysts change workers, and none is forgotten" {
   expect analyst_may(state => state.workers.put("new", worker("new")))
   expect not worker_may("ami", state => state.workers.put("new", worker("new")))
   expect not analyst_may(state => state.workers.remove("ami"))
+}
+
+test "a withdrawal is final" {
+  expect not analyst_may(state => state.workers.put("faulty", worker("faulty")))
 }
 
 test "a position keeps its number" {

@@ -10,10 +10,11 @@ pub data Survey { graph: Graph, contested: List<Size> }
 // Fails with 404 if there's no such dispute.
 pub fn survey_of(state: State, id: Str) -> Survey {
   winner = error.found(state.disputes.get(id)).winner
+  withdrawn = state.withdrawn()
   var nodes = List.filled(state.positions.count_under(id), Node { kind: :unknown })
   var contested = List<Size>()
   for_each_reported(state, id, (at, testimonies) => {
-    finding = evidence.weigh(testimonies, Set())
+    finding = evidence.weigh(testimonies, withdrawn)
     if finding is :contested { contested.push(at) }
     nodes[at] = finding.into_node(state.position(id, at).to_move, winner)
   })

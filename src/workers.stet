@@ -7,15 +7,22 @@ import server/http { Request, Response }
 import server/verbs { Verbs }
 import ./access { Analyst }
 import ./paging { PageWanted }
-import ./state { database, State, Worker, WorkerName }
+import ./state { database, Reason, State, Withdrawal, Worker, WorkerName }
 
 pub fn add_routes(edit router: http.Router<Text>) {
   router.write("POST /workers", enrol)
   router.read("GET /workers", list)
   router.write("DELETE /workers/:name/key", revoke_key)
+  router.write("POST /workers/:name/withdrawal", withdraw)
 }
 
-data WorkerView is Json { name: Text, has_key: Bool, enrolled_by: Text, enrolled_at: Moment }
+data WorkerView is Json {
+  name: Text,
+  has_key: Bool,
+  enrolled_by: Text,
+  enrolled_at: Moment,
+  withdrawal: Withdrawal?,
+}
 
 fn view(name: Str, worker: Worker) -> WorkerView {
   WorkerView {
@@ -23,6 +30,7 @@ fn view(name: Str, worker: Worker) -> WorkerView {
     has_key: worker.key_hash is not none,
     enrolled_by: worker.enrolled_by,
     enrolled_at: worker.enrolled_at,
+    withdrawal: worker.withdrawal,
   }
 }
 
@@ -57,6 +65,24 @@ fn revoke_key(analyst: Analyst, request: Request, name: WorkerName) -> Response 
   database.write(request, analyst, (state, _) => {
     shut_out(edit state, name)
     http.empty(204)
+  })
+}
+
+data NewWithdrawal is Json { reason: Reason }
+
+// Conclusions are worked out from the reports that count, so this one row reopens whatever rested
+// on the worker, in every dispute at once.
+fn withdraw(analyst: Analyst, request: Request, name: WorkerName, new: NewWithdrawal) -> Response {
+  database.write(request, analyst, (state, tx) => {
+    shut_out(edit state, name)
+    var worker = error.found(state.workers.get(name))
+    if worker.withdrawal is not none {
+      fail error.conflict("that worker is already withdrawn", code: "already_withdrawn")
+    }
+
+    worker.withdrawal = Withdrawal { reason: new.reason, by: tx.user_id, at: tx.now }
+    state.workers.put(name, worker)
+    http.json_of(200, view(name, worker))
   })
 }
 

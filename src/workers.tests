@@ -1,5 +1,9 @@
+import tasks
 import server/scenarios { kill, start }
-import ./scenes { analyst, enrolled, new_dispute, with_server }
+import ./scenes {
+  analyst, answer, enrolled, new_dispute, opened, standing, successors, verdict, with_server,
+  withdraw_worker,
+}
 
 with scenarios
 
@@ -27,5 +31,83 @@ test "a worker's name is plain, and is never given to another" {
     for name in ["", "Ami", "a/b", ".."] {
       expect analyst().post("/workers", "\{\"name\":\"{name}\"}").status() == 400
     }
+  })
+}
+
+test "a withdrawal reopens what rested on the worker, in every dispute, and is final" {
+  with_server(() => {
+    (ami, faulty) = (enrolled("ami"), enrolled("faulty"))
+    disputes = [opened("root"), opened("root")]
+    for i, dispute in disputes {
+      _ = answer(ami, dispute, 0, successors(["a"]))
+      _ = answer(faulty, dispute, 1, verdict(if i == 0 { "white_wins" } else { "draw" }))
+    }
+
+    expect standing(disputes[0]).0 == "won" and standing(disputes[1]).0 == "not_won"
+    expect withdraw_worker("faulty").text_at("withdrawal.by") == "awa"
+    for dispute in disputes {
+      expect standing(dispute) == ("open", "1")
+      expect faulty.post("{dispute}/claims", "").status() == 401
+      expect ami.post("{dispute}/claims", "").text_at("claims.0.board") == "a"
+    }
+
+    expect withdraw_worker("faulty").text_at("error") == "already_withdrawn"
+    expect withdraw_worker("nobody").status() == 404
+  })
+}
+
+test "a win stands while another move or another worker supports it" {
+  with_server(() => {
+    dispute = opened("root")
+    _ = answer(enrolled("ami"), dispute, 0, successors(["a", "b"]))
+    for (name, at) in [("one", 1), ("two", 2), ("three", 2)] {
+      _ = answer(enrolled(name), dispute, at, verdict("white_wins"))
+    }
+
+    for (name, status) in [("one", "won"), ("two", "won"), ("three", "open")] {
+      _ = withdraw_worker(name)
+      expect standing(dispute).0 == status
+    }
+  })
+}
+
+test "two wins on a cycle don't hold each other up once their verdict is withdrawn" {
+  with_server(() => {
+    (ami, dispute) = (enrolled("ami"), opened("root"))
+    _ = answer(ami, dispute, 0, successors(["around", "out"]))
+    _ = answer(ami, dispute, 1, successors(["root"]))
+    _ = answer(enrolled("faulty"), dispute, 2, verdict("white_wins"))
+    expect standing(dispute).0 == "won"
+    _ = withdraw_worker("faulty")
+    expect standing(dispute).0 == "open"
+  })
+}
+
+test "a withdrawn list of moves is asked for again, and others' work below it is reused" {
+  with_server(() => {
+    (ami, dispute) = (enrolled("ami"), opened("root", "black"))
+    _ = answer(enrolled("faulty"), dispute, 0, successors(["a"]))
+    _ = answer(ami, dispute, 1, verdict("white_wins"))
+    expect standing(dispute).0 == "won"
+    _ = withdraw_worker("faulty")
+    expect ami.post("{dispute}/claims", "").text_at("claims.0.board") == "root"
+    _ = answer(ami, dispute, 0, successors(["missed", "a"]))
+    expect standing(dispute) == ("open", "1")
+    expect ami.post("{dispute}/claims", "").text_at("claims.0.board") == "missed"
+  })
+}
+
+test "a report that races with its worker's withdrawal never counts" {
+  with_server(() => {
+    (faulty, dispute) = (enrolled("faulty"), opened("root"))
+    _ = faulty.post("{dispute}/claims", "")
+    replies = simulate(only: [], () => tasks.map_index(2, i => {
+      if i == 0 { return withdraw_worker("faulty") }
+      faulty.post("{dispute}/positions/0/report", verdict("white_wins"))
+    }))
+
+    expect replies[0].status() == 200 and replies[1].status() is 201 | 401
+    expect standing(dispute) == ("open", "1")
+    expect analyst().get("{dispute}/queue").int_at("queue.size") == 1
   })
 }
