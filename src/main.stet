@@ -10,6 +10,7 @@ import server/saved_state
 import ./access
 import ./claims
 import ./disputes
+import ./inspection
 import ./reports
 import ./state { analyst_role, database }
 import ./workers
@@ -17,6 +18,7 @@ import ./workers
 fn add_routes(edit router: http.Router<Text>) {
   claims.add_routes(edit router)
   disputes.add_routes(edit router)
+  inspection.add_routes(edit router)
   reports.add_routes(edit router)
   workers.add_routes(edit router)
   router.health("/healthz", () => true)

@@ -1,0 +1,160 @@
+// The routes that show analysts why a position has its status, and who said what.
+import error
+import json { Json }
+import server/http { Request }
+import server/verbs { Verbs }
+import ./access { Analyst }
+import ./evidence { Answer }
+import ./game { Side, Verdict }
+import ./graph { root }
+import ./outcomes { Status }
+import ./proof_tree { Analysis, Step }
+import ./state { database, State }
+import ./survey { survey_of }
+
+pub fn add_routes(edit router: http.Router<Text>) {
+  router.read("GET /disputes/:id/proof", show_proof)
+  router.read("GET /disputes/:id/positions/:at", show_position)
+}
+
+data MoveView is Json { move: Text, to: Size, status: Status }
+
+fn moves_in(answer: Answer, analysis: Analysis) -> List<MoveView> {
+  :moves(moves) = answer else return []
+  moves.map(move => MoveView {
+    move: move.name,
+    to: move.to,
+    status: analysis.outcomes.statuses[move.to],
+  })
+}
+
+fn verdict_in(answer: Answer) -> Verdict? {
+  if answer is :verdict(verdict) { verdict } else { none }
+}
+
+data StepView is Json {
+  position: Size,
+  board: Text,
+  to_move: Side,
+  status: Status,
+  supplied_by: List<Text> = [],
+  verdict: Verdict? = none,
+  moves: List<MoveView> = [],
+}
+
+fn step_view(
+  state: State,
+  id: Str,
+  analysis: Analysis,
+  step: Step,
+  withdrawn: Set<Text>,
+) -> StepView {
+  position = state.position(id, step.at)
+  var view = StepView {
+    position: step.at,
+    board: position.board,
+    to_move: position.to_move,
+    status: analysis.outcomes.statuses[step.at],
+  }
+
+  if analysis.graph.nodes[step.at].kind is :unknown { return view }
+
+  // These all agree, though they may have other names for the moves.
+  standing = state.testimonies(id, step.at).filter(each => not withdrawn.has(each.worker))
+  view.supplied_by = standing.map(each => each.worker)
+  view.verdict = verdict_in(standing[0].answer)
+  view.moves = moves_in(standing[0].answer, analysis).filter(move => step.moves.has(move.to))
+  view
+}
+
+type PageSize = Int where 1 <= it <= 10_000
+data ProofWanted is http.Query { position: Size = root, from: Text?, limit: PageSize = 1_000 }
+
+data Proof { status: Status, size: Int, positions: List<StepView>, next: Text? }
+Proof is Json { writes_null = true }
+
+fn show_proof(_: Analyst, request: Request, id: Str, wanted: ProofWanted) -> Proof {
+  database.read(request, state => {
+    if not state.positions.has((id, wanted.position)) { fail error.not_found() }
+    analysis = Analysis(survey_of(state, id).graph)
+    steps = analysis.proof_from(wanted.position)
+    withdrawn = state.withdrawn()
+
+    // Reports and withdrawals only ever grow in number, so this changes whenever the proof may.
+    version = "{wanted.position}-{state.reports.count_under(id) + withdrawn.size}"
+    start = if wanted.from is some(cursor) { offset_in(cursor, version, steps.size) } else { 0 }
+    end = min(start + wanted.limit, steps.size)
+    Proof {
+      status: analysis.outcomes.statuses[wanted.position],
+      size: steps.size,
+      positions: steps[start..end].map(step => step_view(state, id, analysis, step, withdrawn)),
+      next: if end < steps.size { "{version}-{end}" } else { none },
+    }
+  })
+}
+
+// Pages of two different proofs wouldn't add up to a proof, so a cursor names the one it's from.
+fn offset_in(cursor: Str, version: Str, size: Size) -> Size {
+  (cursor_version, rest) = cursor.cut_last('-')
+  offset = rest?.to_int() else fail error.bad_request("that isn't a cursor")
+  if cursor_version != version {
+    fail error.conflict("the proof may have changed, so start again", code: "proof_changed")
+  }
+
+  if not 0 <= offset < size { fail error.bad_request("that isn't a cursor") }
+  offset
+}
+
+data ReportView is Json {
+  worker: Text,
+  reported_at: Moment,
+  is_withdrawn: Bool,
+  verdict: Verdict?,
+  moves: List<MoveView>,
+}
+
+data PositionView {
+  position: Size,
+  board: Text,
+  to_move: Side,
+  status: Status,
+  proof_number: Int?,
+  open_needed: Int?,
+  is_contested: Bool,
+  held_by: Text?,
+  reports: List<ReportView>,
+}
+
+PositionView is Json { writes_null = true }
+
+fn show_position(_: Analyst, request: Request, id: Str, at: Size) -> PositionView {
+  now = Clock.now()
+  database.read(request, state => {
+    position = error.found(state.positions.get((id, at)))
+    survey = survey_of(state, id)
+    analysis = Analysis(survey.graph)
+    withdrawn = state.withdrawn()
+    reports = state.reports.all()
+      .under((id, at))
+      .to_list()
+      .map((((_, _, worker), report)) => ReportView {
+        worker,
+        reported_at: report.reported_at,
+        is_withdrawn: withdrawn.has(worker),
+        verdict: verdict_in(report.answer),
+        moves: moves_in(report.answer, analysis),
+      })
+
+    PositionView {
+      position: at,
+      board: position.board,
+      to_move: position.to_move,
+      status: analysis.outcomes.statuses[at],
+      proof_number: analysis.numbers.needs[at],
+      open_needed: analysis.open_needed(at),
+      is_contested: survey.contested.has(at),
+      held_by: state.holders(id, at, now).first(),
+      reports,
+    }
+  })
+}

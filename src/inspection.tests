@@ -1,0 +1,75 @@
+import server/scenarios
+import ./scenes {
+  analyst, answer, enrolled, opened, successors, verdict, with_server, withdraw_worker,
+}
+
+with scenarios
+
+// White wins by "good", to which Black has only "reply". Bamba and Coumba both judged that.
+fn won_dispute() -> Text {
+  (ami, dispute) = (enrolled("ami"), opened("root"))
+  _ = answer(ami, dispute, 0, successors(["bad", "good"]))
+  _ = answer(ami, dispute, 1, verdict("draw"))
+  _ = answer(ami, dispute, 2, successors(["reply"]))
+  for name in ["bamba", "coumba"] {
+    _ = answer(enrolled(name), dispute, 3, verdict("white_wins"))
+  }
+
+  dispute
+}
+
+test "a proof shows the winning line, and who supplied each part" {
+  with_server(() => {
+    proof = analyst().get("{won_dispute()}/proof")
+    expect proof.text_at("status") == "won" and proof.int_at("size") == 3
+    expect proof.json_at("positions.0.moves") == `[{"move":"to good","to":2,"status":"won"}]`
+    expect proof.json_at("positions.1.supplied_by") == `["ami"]`
+    expect proof.text_at("positions.2.board") == "reply"
+    expect proof.text_at("positions.2.verdict") == "white_wins"
+    expect proof.json_at("positions.2.supplied_by") == `["bamba","coumba"]`
+  })
+}
+
+test "a withdrawn worker leaves the proof, but stays on the position's record" {
+  with_server(() => {
+    dispute = won_dispute()
+    _ = withdraw_worker("bamba")
+    expect analyst().get("{dispute}/proof").json_at("positions.2.supplied_by") == `["coumba"]`
+    _ = withdraw_worker("coumba")
+    proof = analyst().get("{dispute}/proof")
+    expect proof.text_at("status") == "open" and proof.json_at("positions.2.supplied_by") == "[]"
+
+    _ = enrolled("demba").post("{dispute}/claims", "")
+    shown = analyst().get("{dispute}/positions/3")
+    expect shown.text_at("held_by") == "demba" and shown.int_at("reports.size") == 2
+    expect shown.text_at("reports.0.worker") == "bamba"
+    expect shown.text_at("reports.0.verdict") == "white_wins"
+    expect shown.json_at("reports.0.is_withdrawn") == "true"
+  })
+}
+
+test "any position can be inspected, with the moves that the proof leaves out" {
+  with_server(() => {
+    dispute = won_dispute()
+    expect analyst().get("{dispute}/positions/0").text_at("reports.0.moves.0.status") == "not_won"
+    expect analyst().get("{dispute}/proof?position=1").text_at("positions.0.verdict") == "draw"
+    for path in ["{dispute}/positions/4", "{dispute}/proof?position=4", "/disputes/none/proof"] {
+      expect analyst().get(path).status() == 404
+    }
+  })
+}
+
+test "a proof's pages all come from one proof" {
+  with_server(() => {
+    dispute = won_dispute()
+    cursor = analyst().get("{dispute}/proof?limit=2").text_at("next")
+    last = analyst().get("{dispute}/proof?from={cursor}")
+    expect last.text_at("positions.0.board") == "reply" and last.json_at("next") == "null"
+    for bad in ["nonsense", "{cursor}9"] {
+      expect analyst().get("{dispute}/proof?from={bad}").status() == 400
+    }
+
+    _ = withdraw_worker("bamba")
+    expect analyst().get("{dispute}/proof?from={cursor}").text_at("error") == "proof_changed"
+  })
+}
