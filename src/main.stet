@@ -29,7 +29,11 @@ fn main() {
   host = settings.host("HOST") else "127.0.0.1"
   port = settings.port("PORT") else 8080
   analysts = config.tokens_from_env("ANALYST_TOKENS")
-  http_config = http.Config { max_body: 65_536, staff_role: analyst_role }
+  http_config = http.Config {
+    max_body: 65_536,
+    memory: 512 << 20,  // Working out the largest dispute takes about half of this.
+    staff_role: analyst_role,
+  }
 
   // Check the settings first, since opening the data may upgrade it, and that can't be undone.
   http_config.validate(host)

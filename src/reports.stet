@@ -8,6 +8,11 @@ import ./evidence { Answer, Move }
 import ./game { Board, Position, Side, Verdict }
 import ./state { database, Report, State }
 
+// Every claim and every view goes over its whole dispute, so these bound their time and memory. The
+// positions include those that only withdrawn workers listed.
+const max_moves_per_dispute = 500_000
+const max_positions_per_dispute = 1_000_000
+
 pub fn add_routes(edit router: http.Router<Text>) {
   router.with(http.Options { max_body: 1 << 20 }, group => {
     group.write("POST /disputes/:id/positions/:at/report", report)
@@ -52,10 +57,19 @@ fn report(caller: WorkerCaller, request: Request, id: Str, at: Size, new: NewRep
     }
 
     state.reports.insert(key, Report { answer, reported_at: tx.now })
+    if is_overfull(state, id) {
+      fail error.conflict("this dispute has no room for those moves", code: "dispute_full")
+    }
+
     state.claims.remove(key)
     is_contested = evidence.weigh(state.testimonies(id, at), state.withdrawn()) is :contested
     Created(Recorded { position: at, is_contested }).respond()
   })
+}
+
+fn is_overfull(state: State, id: Str) -> Bool {
+  state.moves_in_use(id) > max_moves_per_dispute
+    or state.positions.count_under(id) > max_positions_per_dispute
 }
 
 fn merge(edit state: State, id: Str, successors: [Successor], to_move: Side) -> List<Move> {

@@ -56,6 +56,17 @@ pub type WorkKey = (Text, Size, Text)
 
 pub data Report { answer: Answer, reported_at: Moment }
 
+// These total the moves that are listed in a dispute, and by each worker in it.
+pub data ReportIndexes { moves: store.Index<Text>, moves_by_worker: store.Index<(Text, Text)> }
+
+ReportIndexes is store.Indexes<WorkKey, Report> {
+  fn add_keys(edit self, key: WorkKey, report: Report) {
+    :moves(moves) = report.answer else return
+    @moves.add_amount(key.0, moves.size)
+    @moves_by_worker.add_amount((key.0, key.2), moves.size)
+  }
+}
+
 // A worker's hold on a position. Once it expires others may claim the position too, but the row
 // stays, so that a long search isn't wasted by coming in late.
 pub data Claim { expires_at: Moment }
@@ -72,7 +83,7 @@ pub type State {
   // By dispute and number. A dispute's positions are numbered from 0, with no gaps.
   pub positions: store.Table<(Text, Size), Position, store.InMemory, PositionIndexes> =
     store.Table(),
-  pub reports: store.Table<WorkKey, Report> = store.Table(),
+  pub reports: store.Table<WorkKey, Report, store.InMemory, ReportIndexes> = store.Table(),
   pub claims: store.Table<WorkKey, Claim, store.InMemory, ClaimIndexes> = store.Table(),
 }
 
@@ -93,6 +104,12 @@ pub fn State.position(self, id: Str, at: Size) -> Position {
 }
 
 pub fn State.withdrawn(self) -> Set<Text> { Set.of(@workers.all_by(it => it.withdrawn).keys()) }
+
+// A withdrawn worker's moves aren't counted, so one that fills a dispute can't close it for good.
+pub fn State.moves_in_use(self, id: Str) -> Int {
+  withdrawn = @withdrawn().keys().sum(name => @reports.sum_by(it => it.moves_by_worker, (id, name)))
+  @reports.sum_by(it => it.moves, id) - withdrawn
+}
 
 // All that has been said of a position, even by workers who have since been withdrawn.
 pub fn State.testimonies(self, id: Str, at: Size) -> List<Testimony> {

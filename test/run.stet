@@ -1,0 +1,108 @@
+// Runs the built server on real sockets and files, with the largest dispute that it allows.
+import exec
+import json { Json }
+import settings
+import web
+
+const analyst_token: Literal = "a-long-token-for-the-script"
+const max_moves = 500_000
+const max_positions = 1_000_000
+const widest = 256
+
+data Successor is Json { move: Text, board: Text }
+
+fn start() -> exec.Child {
+  program = settings.program("PROGRAM") else panic("PROGRAM isn't set")
+  options = exec.Start {
+    output: :pipe,
+    settings: [exec.EnvVar { name: "ANALYST_TOKENS", value: "awa:{analyst_token}" }],
+    overrides: exec.any_environment(),
+  }
+
+  :started(server) = exec.start(program, options) else panic("the server didn't start")
+  if Exec.stream(server, :output)?.next() is none { panic("the server didn't start") }
+  server
+}
+
+fn client(take token: Text) -> web.Client {
+  url = settings.url("URL") else panic("URL isn't set")
+  web.Client { site: web.site(url), auth: web.bearer_from_secret(token, url) }
+}
+
+fn enrol(analyst: web.Client, name: Str) -> web.Client {
+  enrolled = analyst.post_json<json.Tree>("/workers", json.object().put("name", name).finish())
+  client(enrolled.at("key").text())
+}
+
+fn successors(first: Int, count: Int, board_size: Size = 1) -> Text {
+  moves = List.filled_by(count, i => Successor {
+    move: i.zero_pad(64),
+    board: (first + i).zero_pad(board_size),
+  })
+
+  json.object().put("successors", moves).finish()
+}
+
+// Claims a position and reports on it, and returns the report's HTTP status.
+fn answer(worker: web.Client, id: Str, at: Int, take body: Text) -> Int? {
+  _ = worker.request("/disputes/{id}/positions/{at}/claim", web.Request { method: "PUT" })
+  report = web.Request { method: "POST", body: :json(body) }
+  worker.send("/disputes/{id}/positions/{at}/report", report).status()
+}
+
+fn confirm(holds: Bool, what: Str) {
+  if not holds { panic("expected that {what}") }
+}
+
+// Lists `count` new boards, numbered from `first`, as the successors of positions 1, 2 and so on.
+fn fill(worker: web.Client, id: Str, first: Int, count: Int) {
+  for listed in 0..count by widest {
+    body = successors(first + listed, min(widest, count - listed))
+    confirm(answer(worker, id, 1 + listed / widest, body) == 201, "there's room for {count} moves")
+  }
+}
+
+fn withdraw(analyst: web.Client, name: Str) {
+  _ = analyst.post_json<json.Tree>("/workers/{name}/withdrawal", `{"reason":"It made moves up."}`)
+}
+
+fn main() {
+  var server = start()
+  analyst = client(analyst_token)
+  ami = enrol(analyst, "ami")
+  dispute = `{"title":"Largest","board":"root","to_move":"white","winner":"white"}`
+  id = analyst.post_json<json.Tree>("/disputes", dispute).at("id").text()
+  confirm(answer(ami, id, 0, successors(0, widest, 256)) == 201, "the largest report is accepted")
+
+  fill(enrol(analyst, "faulty"), id, 0, max_moves - widest)
+  confirm(answer(ami, id, 9_000, successors(0, 1)) == 409, "one more move is refused")
+  confirm(answer(ami, id, 9_000, `{"verdict":"draw"}`) == 201, "a verdict is accepted")
+
+  withdraw(analyst, "faulty")
+  confirm(
+    analyst.get_json<json.Tree>("/disputes/{id}").at("proof_number").int() == 1,
+    "its moves don't count",
+  )
+  fill(enrol(analyst, "bamba"), id, max_moves, max_moves - widest)
+
+  _ = exec.stop(server, :kill, 0s)
+  server = start()
+  shown = analyst.get_json<json.Tree>("/disputes/{id}")
+  positions = 1 + 2 * max_moves - widest
+  confirm(shown.at("positions").int() == positions, "every position survives a kill")
+  confirm(shown.at("proof_number").int() == widest, "a proof has to beat each defence")
+  claims = ami.post_json<json.Tree>("/disputes/{id}/claims?count=60", `{}`)
+  confirm(claims.at("claims").items().count() == 60, "work is handed out")
+  _ = analyst.get("/disputes/{id}/proof?limit=10000")
+  _ = analyst.get("/disputes/{id}/queue?limit=1000")
+  _ = analyst.get("/disputes/{id}/positions/0")
+
+  withdraw(analyst, "bamba")
+  room = max_positions - positions
+  confirm(
+    answer(ami, id, 1, successors(max_positions, room + 1)) == 409,
+    "one position too many is refused",
+  )
+  confirm(answer(ami, id, 1, successors(max_positions, room)) == 201, "the last position fits")
+  confirm(exec.stop(server, :term, 30s) is :exited(0), "the server stops cleanly")
+}
