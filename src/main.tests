@@ -1,0 +1,169 @@
+// Tests of the server as a whole: against a model, under faults, and as every kind of caller.
+import json
+import tasks
+import server/access_test { Customer }
+import server/request_search
+import server/scenarios { Reply, TestClient }
+import ./model { Entry, Model, Said, Spot }
+import ./scenes {
+  analyst, answer, enrolled, opened, standing, successors, verdict, with_server, withdraw_worker,
+}
+
+with scenarios
+
+// With so few boards, lines often meet and repeat.
+type Board = a | b | c
+type Judgment = white_wins | black_wins | draw
+type WorkerNumber = Int where 0 <= it < 4
+
+type Step =
+  | judge(worker: WorkerNumber, choice: u8, judgment: Judgment)
+  | list_one(worker: WorkerNumber, choice: u8, board: Board)
+  | list_two(worker: WorkerNumber, choice: u8, first: Board, second: Board)
+  | withdraw(worker: WorkerNumber)
+
+// Takes one step in both. A withdrawn worker is replaced by a new one.
+fn take_step(edit model: Model, edit workers: List<TestClient>, dispute: Str, step: Step) {
+  (number, choice, said) = match step {
+    :judge(worker, choice, judgment) => (worker, choice, Said.verdict(judgment.name))
+    :list_one(worker, choice, board) => (worker, choice, Said.boards(Set<Text>.of([board.name])))
+    :list_two(worker, choice, first, second) =>
+      (worker, choice, Said.boards(Set<Text>.of([first.name, second.name])))
+    :withdraw(worker) => {
+      expect withdraw_worker(workers[worker].name).status() == 200
+      model.withdrawn.add(workers[worker].name)
+      workers[worker] = enrolled("new{model.withdrawn.size}")
+      return
+    }
+  }
+
+  // Most choices take the newest position, so that the graph grows deep.
+  at = if choice % 2 == 0 { model.spots.size - 1 } else { choice / 2 % model.spots.size }
+  (worker, spot) = (workers[number], model.spots[at])
+  if model.standing(spot).any(entry => entry.worker == worker.name) { return }
+  reply = answer(worker, dispute, at, match said {
+    :verdict(name) => verdict(name)
+    :boards(boards) => successors(boards.keys())
+  })
+
+  is_accepted = model.record(Entry { worker: worker.name, spot, said })
+  expect reply.status() == if is_accepted { 201 } else { 409 }
+  if not is_accepted { _ = worker.delete("{dispute}/positions/{at}/claim") }
+}
+
+fn expect_agreement(model: Model, dispute: Str) {
+  needs = model.needs(model.spots[0]).map(count => "{count}") else "null"
+  expect standing(dispute) == (model.status(model.spots[0]), needs)
+
+  proof = analyst().get("{dispute}/proof")
+  for i in 0..proof.int_at("size") {
+    spot = model.spots[proof.int_at("positions.{i}.position")]
+    expect proof.text_at("positions.{i}.board") == spot.board
+    expect proof.text_at("positions.{i}.status") == model.status(spot)
+    suppliers = if model.agreed(spot) is none {
+      []
+    } else {
+      model.standing(spot).map(entry => entry.worker)
+    }
+
+    expect proof.json_at("positions.{i}.supplied_by") == json.encode(suppliers.sorted())
+  }
+
+  queue = analyst().get("{dispute}/queue")
+  for i in 0..queue.int_at("queue.size") {
+    expect model.standing(model.spots[queue.int_at("queue.{i}.position")]).is_empty()
+  }
+
+  // An open dispute never stalls, unless it's waiting for an analyst.
+  is_waiting = model.spots.any(spot => model.standing(spot).size > 0 and model.agreed(spot) is none)
+  if not is_waiting {
+    expect (queue.int_at("queue.size") > 0) == (model.status(model.spots[0]) == "open")
+  }
+}
+
+test "the server agrees with a plain model" (is_white_to_move: Bool, steps: [Step; 14]) {
+  set_time_limit(5m)
+  with_server(() => {
+    dispute = opened("a", if is_white_to_move { "white" } else { "black" })
+    var model = Model { spots: [Spot { board: "a", is_white_to_move }] }
+    var workers = List.filled_by(4, i => enrolled("w{i}"))
+    for step in steps {
+      take_step(edit model, edit workers, dispute, step)
+      expect_agreement(model, dispute)
+    }
+
+    expect analyst().get(dispute).int_at("positions") == model.spots.size
+  })
+}
+
+test "workers who report at the same time still share the position that both reach" {
+  with_server(() => {
+    (workers, dispute) = ([enrolled("ami"), enrolled("bamba")], opened("root", "black"))
+    _ = answer(workers[0], dispute, 0, successors(["a", "b"]))
+    simulate(only: [], () => {
+      _ = tasks.map_index(2, i => {
+        at = workers[i].post("{dispute}/claims", "").int_at("claims.0.position")
+        expect workers[i].post("{dispute}/positions/{at}/report", successors(["same"])).status()
+          == 201
+      })
+    })
+
+    expect analyst().get(dispute).int_at("positions") == 4
+  })
+}
+
+// This runs many times, with a crash, a power loss, a full disk or a failed sync at each write.
+test "whatever fails, an accepted report or withdrawal is kept whole, and a retry is safe" {
+  with_server(() => {
+    (ami, dispute) = (enrolled("ami"), opened("root"))
+    _ = answer(ami, dispute, 0, successors(["a", "b"]))
+    _ = answer(enrolled("faulty"), dispute, 1, verdict("white_wins"))
+    _ = ami.put("{dispute}/positions/2/claim", "")
+    replies = simulate(() => tasks.map_index(2, i => if i == 0 {
+      list_defences(ami, dispute)
+    } else {
+      withdraw_worker("faulty")
+    }))
+
+    is_listed = analyst().get("{dispute}/positions/2").int_at("reports.size") == 1
+    expect is_listed or replies[0].end is not :status(201)
+    expect analyst().get(dispute).int_at("positions") == if is_listed { 5 } else { 3 }
+    if replies[1].end is :status(200) { expect standing(dispute).0 == "open" }
+
+    expect list_defences(ami, dispute).status() == 201
+    expect analyst().get(dispute).int_at("positions") == 5
+  })
+}
+
+fn list_defences(worker: TestClient, dispute: Str) -> Reply {
+  worker.with_header("idempotency-key", "k")
+    .post("{dispute}/positions/2/report", successors(["c", "d"]))
+}
+
+// The federation's workers all share its disputes, so each "customer" is just one of them.
+fn set_up_worker(name: Str) -> Customer {
+  (worker, dispute) = (enrolled(name), opened("root"))
+  _ = answer(worker, dispute, 0, successors(["a", "b", "c"]))
+  _ = answer(worker, dispute, 1, verdict("draw"))
+  _ = worker.post("{dispute}/claims?count=2", "")
+  Customer {
+    people: [worker],
+    staff: [analyst()],
+    staff_only: [
+      "POST /disputes",
+      "/workers/*",
+      "GET /disputes/:id/proof",
+      "GET /disputes/:id/queue",
+      "GET /disputes/:id/positions/:at",
+    ],
+  }
+}
+
+test "strangers reach nothing, and workers don't reach the analysts' routes" {
+  set_time_limit(5m)
+  access_test.run(with_server, set_up_worker, [:shared("/*")])
+}
+
+test "no sequence of requests breaks a rule or causes a panic" (seed: request_search.Seed) {
+  request_search.run(with_server, seed, set_up_worker)
+}

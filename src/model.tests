@@ -1,0 +1,60 @@
+// A slow, plain coordinator, written from SPEC.md and NOTES.md. It uses none of the server's code,
+// and judges a position by playing out every line from it. White is always the winner.
+
+pub data Spot { board: Text, is_white_to_move: Bool }
+pub type Said = verdict(Text) | boards(Set<Text>)
+pub data Entry { worker: Text, spot: Spot, said: Said }
+
+pub data Model {
+  spots: List<Spot>,  // in the order they were first met, which is how the server numbers them
+  entries: List<Entry> = [],
+  withdrawn: Set<Text> = Set(),
+}
+
+pub fn Model.standing(self, spot: Spot) -> List<Entry> {
+  @entries.filter(entry => entry.spot == spot and not @withdrawn.has(entry.worker))
+}
+
+pub fn Model.agreed(self, spot: Spot) -> Said? {
+  entries = @standing(spot)
+  first = try entries.first()
+  if entries.all(entry => entry.said == first.said) { first.said } else { none }
+}
+
+// Returns false if the report has to be refused for its form.
+pub fn Model.record(edit self, take entry: Entry) -> Bool {
+  is_verdict = entry.said is :verdict(_)
+  if @standing(entry.spot).any(other => (other.said is :verdict(_)) != is_verdict) { return false }
+  if entry.said is :boards(boards) {
+    for board in boards {
+      @spots.push_unique(Spot { board, is_white_to_move: not entry.spot.is_white_to_move })
+    }
+  }
+
+  @entries.push(entry)
+  true
+}
+
+// How many open positions White's cheapest proof needs, or none if White has no proof to try.
+pub fn Model.needs(self, spot: Spot, line: List<Spot> = []) -> Int? {
+  if line.has(spot) { return none }
+  match @agreed(spot) else return 1 {
+    :verdict(verdict) => if verdict == "white_wins" { 0 } else { none }
+    :boards(boards) => {
+      counts = boards.keys().filter_map(board => {
+        @needs(Spot { board, is_white_to_move: not spot.is_white_to_move }, line + [spot])
+      })
+
+      if spot.is_white_to_move { return counts.min() }
+      if counts.size == boards.size { counts.sum() } else { none }
+    }
+  }
+}
+
+pub fn Model.status(self, spot: Spot) -> Text {
+  match @needs(spot) {
+    none => "not_won"
+    some(0) => "won"
+    some(_) => "open"
+  }
+}
