@@ -1,5 +1,6 @@
 // Tests of the server as a whole: against a model, under faults, and as every kind of caller.
 import json
+import random
 import tasks
 import server/access_test { Customer }
 import server/request_search
@@ -12,33 +13,45 @@ import ./scenes {
 with scenarios
 
 // With so few boards, lines often meet and repeat.
-type Board = a | b | c
-type Judgment = white_wins | black_wins | draw
-type WorkerNumber = Int where 0 <= it < 4
-
-type Step =
-  | judge(worker: WorkerNumber, choice: u8, judgment: Judgment)
-  | list_one(worker: WorkerNumber, choice: u8, board: Board)
-  | list_two(worker: WorkerNumber, choice: u8, first: Board, second: Board)
-  | withdraw(worker: WorkerNumber)
-
-// Takes one step in both. A withdrawn worker is replaced by a new one.
-fn take_step(edit model: Model, edit workers: List<TestClient>, dispute: Str, step: Step) {
-  (number, choice, said) = match step {
-    :judge(worker, choice, judgment) => (worker, choice, Said.verdict(judgment.name))
-    :list_one(worker, choice, board) => (worker, choice, Said.boards(Set<Text>.of([board.name])))
-    :list_two(worker, choice, first, second) =>
-      (worker, choice, Said.boards(Set<Text>.of([first.name, second.name])))
-    :withdraw(worker) => {
-      expect withdraw_worker(workers[worker].name).status() == 200
-      model.withdrawn.add(workers[worker].name)
-      workers[worker] = enrolled("new{model.withdrawn.size}")
-      return
-    }
+fn random_answer(edit rng: random.Rng) -> Said {
+  if rng.below(3) == 0 {
+    return :verdict(["white_wins", "white_wins", "black_wins", "draw"][rng.below(4)])
   }
 
-  // Most choices take the newest position, so that the graph grows deep.
-  at = if choice % 2 == 0 { model.spots.size - 1 } else { choice / 2 % model.spots.size }
+  var boards = Set<Text>()
+  for _ in 0..=rng.below(3) { boards.add(["a", "b", "c", "d"][rng.below(4)]) }
+  :boards(boards)
+}
+
+// Has a worker answer or be withdrawn, in both. A withdrawn worker is replaced by a new one.
+fn take_step(
+  edit model: Model,
+  edit workers: List<TestClient>,
+  dispute: Str,
+  edit rng: random.Rng,
+) {
+  number = rng.below(workers.size)
+  if rng.below(7) == 0 {
+    expect withdraw_worker(workers[number].name).status() == 200
+    model.withdrawn.add(workers[number].name)
+    workers[number] = enrolled("{workers[number].name}x")
+    return
+  }
+
+  // Most answers are for an unanswered position, and many second opinions agree.
+  unanswered = model.spots.find_where(spot => model.standing(spot).is_empty())
+  at = if unanswered is some(first) and rng.below(4) > 0 {
+    first
+  } else {
+    rng.below(model.spots.size)
+  }
+
+  said = if model.agreed(model.spots[at]) is some(agreed) and rng.below(2) == 0 {
+    agreed
+  } else {
+    random_answer(edit rng)
+  }
+
   (worker, spot) = (workers[number], model.spots[at])
   if model.standing(spot).any(entry => entry.worker == worker.name) { return }
   reply = answer(worker, dispute, at, match said {
@@ -81,18 +94,52 @@ fn expect_agreement(model: Model, dispute: Str) {
   }
 }
 
-test "the server agrees with a plain model" (is_white_to_move: Bool, steps: [Step; 14]) {
+test "the server agrees with a plain model" {
   set_time_limit(5m)
   with_server(() => {
-    dispute = opened("a", if is_white_to_move { "white" } else { "black" })
-    var model = Model { spots: [Spot { board: "a", is_white_to_move }] }
-    var workers = List.filled_by(4, i => enrolled("w{i}"))
-    for step in steps {
-      take_step(edit model, edit workers, dispute, step)
-      expect_agreement(model, dispute)
+    var rng = random.new(1)
+    for round in 0..40 {
+      is_white_to_move = round % 2 == 0
+      dispute = opened("a", if is_white_to_move { "white" } else { "black" })
+      var model = Model { spots: [Spot { board: "a", is_white_to_move }] }
+      var workers = List.filled_by(3, i => enrolled("w{round}-{i}"))
+      for _ in 0..20 {
+        take_step(edit model, edit workers, dispute, edit rng)
+        expect_agreement(model, dispute)
+      }
+
+      expect analyst().get(dispute).int_at("positions") == model.spots.size
+    }
+  })
+}
+
+// Plays a game in which each side takes one to three counters, and whoever can't has lost.
+fn work_until_settled(worker: TestClient, dispute: Str) {
+  while worker.get(dispute).text_at("status") == "open" {
+    reply = worker.post("{dispute}/claims", "")
+    if reply.int_at("claims.size") == 0 { continue }
+    counters = reply.text_at("claims.0.board").to_int() else panic("a board is a number")
+    body = if counters > 0 {
+      successors(List.filled_by(min(counters, 3), i => "{counters - i - 1}"))
+    } else {
+      verdict(
+        if reply.text_at("claims.0.to_move") == "white" { "black_wins" } else { "white_wins" }
+      )
     }
 
-    expect analyst().get(dispute).int_at("positions") == model.spots.size
+    at = reply.int_at("claims.0.position")
+    expect worker.post("{dispute}/positions/{at}/report", body).status() == 201
+  }
+}
+
+test "three workers at once find that the side to move loses only at a multiple of four" {
+  with_server(() => {
+    workers = [enrolled("ami"), enrolled("bamba"), enrolled("coumba")]
+    for counters in 20..24 {
+      dispute = opened("{counters}")
+      _ = tasks.map_index(3, i => work_until_settled(workers[i], dispute))
+      expect standing(dispute).0 == if counters % 4 == 0 { "not_won" } else { "won" }
+    }
   })
 }
 
