@@ -3,7 +3,7 @@ import error
 import json { Json }
 import server/http { Request, Response }
 import server/verbs { Verbs }
-import ./access { Analyst, WorkerCaller }
+import ./access { Analyst, WorkerCaller, worker_name }
 import ./evidence { Form }
 import ./game { Side }
 import ./ranking { Candidate }
@@ -77,7 +77,7 @@ fn claim_best(caller: WorkerCaller, request: Request, id: Str, batch: Batch) -> 
     for candidate in candidates {
       if claims.size == batch.count { break }
       if is_free(state, id, candidate.at, tx.now) {
-        claims.push(assign(edit state, (id, candidate.at, caller.name), tx.now))
+        claims.push(assign(edit state, (id, candidate.at, worker_name(tx)), tx.now))
       }
     }
 
@@ -88,18 +88,20 @@ fn claim_best(caller: WorkerCaller, request: Request, id: Str, batch: Batch) -> 
 // Renews a claim, or takes a position of the worker's choice, as for a second opinion.
 fn claim_one(caller: WorkerCaller, request: Request, id: Str, at: Size) -> Response {
   database.write(request, caller.by, (state, tx) => {
-    if state.reports.has((id, at, caller.name)) {
+    key = (id, at, worker_name(tx))
+    if state.reports.has(key) {
       fail error.conflict("you've already reported on this position", code: "already_reported")
     }
 
-    http.json_of(200, assign(edit state, (id, at, caller.name), tx.now))
+    http.json_of(200, assign(edit state, key, tx.now))
   })
 }
 
 fn release(caller: WorkerCaller, request: Request, id: Str, at: Size) -> Response {
-  database.write(request, caller.by, (state, _) => {
-    if not state.claims.has((id, at, caller.name)) { fail error.not_found() }
-    state.claims.remove((id, at, caller.name))
+  database.write(request, caller.by, (state, tx) => {
+    key = (id, at, worker_name(tx))
+    if not state.claims.has(key) { fail error.not_found() }
+    state.claims.remove(key)
     http.empty(204)
   })
 }

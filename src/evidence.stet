@@ -35,8 +35,25 @@ pub fn weigh(testimonies: [Testimony], withdrawn: Set<Text>) -> Finding {
     }
   }
 
+  // A withdrawn worker can't keep a position from being settled, either.
+  claim (result is :contested) == any a in testimonies {
+    any b in testimonies {
+      not withdrawn.has(a.worker)
+        and not withdrawn.has(b.worker)
+        and a.answer.finding() != b.answer.finding()
+    }
+  }
+
   var finding = Finding.unanswered
-  for testimony in testimonies {
+  for at, testimony in testimonies {
+    invariant finding is not :contested
+    invariant every each in testimonies[..at] {
+      withdrawn.has(each.worker) or each.answer.finding() == finding
+    }
+
+    invariant finding is :unanswered
+      or any each in testimonies[..at] { not withdrawn.has(each.worker) }
+
     if withdrawn.has(testimony.worker) { continue }
     said = testimony.answer.finding()
     if finding is not :unanswered and finding != said { return :contested }

@@ -3,7 +3,7 @@ import error
 import json { Json }
 import server/http { Created, Reply, Request, Response }
 import server/verbs { Verbs }
-import ./access { WorkerCaller }
+import ./access { WorkerCaller, worker_name }
 import ./evidence { Answer, Move }
 import ./game { Board, Position, Side, Verdict }
 import ./state { database, Report, State }
@@ -32,7 +32,7 @@ data Recorded is Json { position: Size, is_contested: Bool }
 fn report(caller: WorkerCaller, request: Request, id: Str, at: Size, new: NewReport) -> Response {
   database.write(request, caller.by, (state, tx) => {
     position = error.found(state.positions.get((id, at)))
-    key = (id, at, caller.name)
+    key = (id, at, worker_name(tx))
     if state.reports.has(key) {
       fail error.conflict("you've already reported on this position", code: "already_reported")
     }
@@ -73,6 +73,11 @@ fn is_overfull(state: State, id: Str) -> Bool {
 }
 
 fn merge(edit state: State, id: Str, successors: [Successor], to_move: Side) -> List<Move> {
+  claim identical(state, State { ..old state, positions: state.positions })
+  claim every key: (Text, Size) {
+    if (old state).positions.row(key) is some(position) { state.positions.row(key) == position }
+  }
+
   var moves = List<Move>()
   for successor in successors {
     to = state.number_for(id, Position { board: successor.board, to_move })

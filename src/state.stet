@@ -147,25 +147,33 @@ pub State is saved_state.Stored {
     is_analyst = tx.role >= analyst_role
 
     only_opened = disputes.all_changes(before.disputes, (_, was, _) => was is none and is_analyst)
-    tx.guard_rule("a dispute is opened by an analyst, and never changes", only_opened)
+    disputes_kept =
+      tx.keeps_rule("a dispute is opened by an analyst, and never changes", only_opened)
+    proved require disputes_kept
 
     managed = workers.all_changes(before.workers, (_, _, now) => now is not none and is_analyst)
-    tx.guard_rule("only analysts change workers, and none is forgotten", managed)
+    workers_kept = tx.keeps_rule("only analysts change workers, and none is forgotten", managed)
+    proved require workers_kept
 
     is_final = workers.all_old_rows(before.workers, worker => worker.withdrawal is none)
-    tx.guard_rule("a withdrawal is final", is_final)
+    withdrawals_kept = tx.keeps_rule("a withdrawal is final", is_final)
+    proved require withdrawals_kept
 
-    positions_kept = positions.all_old_rows(before.positions, _ => false)
-    tx.guard_rule("a position keeps its number", positions_kept)
+    same_positions = positions.all_old_rows(before.positions, _ => false)
+    positions_kept = tx.keeps_rule("a position keeps its number", same_positions)
+    proved require positions_kept
 
-    reports_kept = reports.all_old_rows(before.reports, _ => false)
-    tx.guard_rule("a report is never changed or removed", reports_kept)
+    same_reports = reports.all_old_rows(before.reports, _ => false)
+    reports_kept = tx.keeps_rule("a report is never changed or removed", same_reports)
+    proved require reports_kept
 
     own_work = reports.all_changes(before.reports, (key, _, _) => {
       worker_id(key.2) == tx.user_id and before.claims.has(key)
     })
 
-    tx.guard_rule("a report is credited to its sender, who had claimed the position", own_work)
+    credit_kept =
+      tx.keeps_rule("a report is credited to its sender, who had claimed the position", own_work)
+    proved require credit_kept
 
     held_alone = claims.all_changes(before.claims, ((id, at, worker), _, now) => {
       now is none or (worker_id(worker) == tx.user_id and after.holders(id, at, tx.now).size <= 1)

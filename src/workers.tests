@@ -52,6 +52,7 @@ test "a withdrawal reopens what rested on the worker, in every dispute, and is f
     }
 
     expect withdraw_worker("faulty").text_at("error") == "already_withdrawn"
+    expect analyst().delete("/workers/faulty/key").status() == 204
     expect withdraw_worker("nobody").status() == 404
   })
 }
