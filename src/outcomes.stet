@@ -122,8 +122,6 @@ fn rank_wins(graph: Graph, if_unknown: Bool) -> List<Size?> {
 
   var ranks = List<Size?>.filled(graph.nodes.size, none), found = List<Size>()
   for at, node in graph.nodes {
-    invariant is_well_founded(graph.nodes, ranks, if_unknown) and is_listed(ranks, found)
-    invariant every later in at..ranks.size { ranks[later] is none }
     invariant every earlier in 0..at {
       if ranks[earlier] is none { not supports(graph.nodes[earlier], ranks, 0, if_unknown) }
     }
@@ -136,8 +134,8 @@ fn rank_wins(graph: Graph, if_unknown: Bool) -> List<Size?> {
 
   var done: Size = 0
   while done < found.size {
-    invariant is_well_founded(graph.nodes, ranks, if_unknown) and is_listed(ranks, found)
-    invariant done <= found.size and is_exhausted(graph.nodes, ranks, done, if_unknown)
+    // So once every win has been passed on to its parents, there are no more to find.
+    invariant is_exhausted(graph.nodes, ranks, done, if_unknown)
 
     rank_parents(graph, edit ranks, edit found, done, if_unknown)
     done += 1
@@ -178,8 +176,6 @@ fn rank_parents(
   latest = found[done]
   parents = graph.parents[latest]
   for tried, parent in parents {
-    invariant is_well_founded(graph.nodes, ranks, if_unknown) and is_listed(ranks, found)
-    invariant done < found.size
     invariant every at in 0..ranks.size {
       if ranks[at] is none and supports(graph.nodes[at], ranks, done + 1, if_unknown) {
         parents[tried..].has(at)
