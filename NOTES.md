@@ -21,3 +21,22 @@
 5. Two workers never hold the same position at once, and the most promising free one goes first.
 6. A report that was accepted is never lost, changed or credited to someone else.
 7. Only analysts open disputes, enrol workers and withdraw them.
+
+## Other rules
+- Disputes share nothing, even where they reach the same position. A dispute can't be deleted.
+- The same board with the other side to move is another position.
+- A report lists 1 to 256 successors. A position with no legal move takes a verdict.
+- A worker reports on a position once, and can't amend it. A report is accepted after its claim has
+  expired, even if another worker has claimed or answered the position since.
+- A further report on a position has to be in the form of those that still count, or it gets 409
+  `other_form`. The claim's `answer_with` says which form that is.
+- Lists agree if they reach the same positions. Verdicts agree only if they're the same, so a draw
+  against a loss is contested too.
+- A contested position counts as open, but isn't handed out.
+- Among equally cheap proofs, work goes first to the defence that's closest to a refutation.
+- Proof numbers stop at 10^15.
+- A worker holds at most 64 unexpired claims. A request that would pass that gets none of its positions.
+- A worker who is shut out loses its claims, and neither its key nor its name can be used again.
+- A dispute holds 500,000 moves that still count, and 1,000,000 positions in all. A list that would pass
+  either gets 409 `dispute_full`, but verdicts are still accepted.
+- A proof's cursor gets 409 `proof_changed` after a report in that dispute, or any withdrawal.

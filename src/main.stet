@@ -31,7 +31,7 @@ fn main() {
   analysts = config.tokens_from_env("ANALYST_TOKENS")
   http_config = http.Config {
     max_body: 65_536,
-    memory: 512 << 20,  // Working out the largest dispute takes about half of this.
+    memory: 512 << 20,  // A request holds its dispute's whole graph.
     staff_role: analyst_role,
   }
 
