@@ -1,5 +1,7 @@
 import server/scenarios { anonymous }
-import ./scenes { analyst, enrolled, new_dispute, opened, with_server }
+import ./scenes {
+  analyst, answer, enrolled, new_dispute, opened, standing, successors, verdict, with_server,
+}
 
 with scenarios
 
@@ -28,6 +30,24 @@ test "a new dispute is open, and needs only its own position" {
     expect shown.text_at("status") == "open" and shown.text_at("opened_by") == "awa"
     expect shown.int_at("proof_number") == 1 and shown.int_at("open_needed") == 1
     expect analyst().get("/disputes/nothing").status() == 404
+  })
+}
+
+test "a dispute is about the side that the analyst named, whoever is to move" {
+  with_server(() => {
+    ami = enrolled("ami")
+    for (to_move, winner, status) in [
+      ("white", "white", "open"),
+      ("white", "black", "open"),
+      ("black", "white", "not_won"),
+      ("black", "black", "won"),
+    ] {
+      dispute = opened("root", to_move, winner)
+      expect analyst().get(dispute).text_at("winner") == winner
+      _ = answer(ami, dispute, 0, successors(["a", "b"]))
+      _ = answer(ami, dispute, 1, verdict("black_wins"))
+      expect standing(dispute).0 == status
+    }
   })
 }
 

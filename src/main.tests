@@ -12,10 +12,13 @@ import ./scenes {
 
 with scenarios
 
+const sides = ["white", "black"]
+
 // With so few boards, lines often meet and repeat.
-fn random_answer(edit rng: random.Rng) -> Said {
+fn random_answer(winner: Str, edit rng: random.Rng) -> Said {
   if rng.below(3) == 0 {
-    return :verdict(["white_wins", "white_wins", "black_wins", "draw"][rng.below(4)])
+    verdicts: List<Text> = ["{winner}_wins", "white_wins", "black_wins", "draw"]
+    return :verdict(verdicts[rng.below(4)])
   }
 
   var boards = Set<Text>()
@@ -49,7 +52,7 @@ fn take_step(
   said = if model.agreed(model.spots[at]) is some(agreed) and rng.below(2) == 0 {
     agreed
   } else {
-    random_answer(edit rng)
+    random_answer(model.winner, edit rng)
   }
 
   (worker, spot) = (workers[number], model.spots[at])
@@ -99,9 +102,9 @@ test "the server agrees with a plain model" {
   with_server(() => {
     var rng = random.new(1)
     for round in 0..40 {
-      is_white_to_move = round % 2 == 0
-      dispute = opened("a", if is_white_to_move { "white" } else { "black" })
-      var model = Model { spots: [Spot { board: "a", is_white_to_move }] }
+      (to_move, winner) = (sides[round % 2], sides[round / 2 % 2])
+      dispute = opened("a", to_move, winner)
+      var model = Model { winner, spots: [Spot { board: "a", to_move }] }
       var workers = List.filled_by(3, i => enrolled("w{round}-{i}"))
       for _ in 0..20 {
         take_step(edit model, edit workers, dispute, edit rng)

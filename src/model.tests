@@ -1,11 +1,16 @@
 // A slow, plain coordinator, written from SPEC.md and NOTES.md. It uses none of the server's code,
-// and judges a position by playing out every line from it. White is always the winner.
+// and judges a position by playing out every line from it.
 
-pub data Spot { board: Text, is_white_to_move: Bool }
+pub data Spot { board: Text, to_move: Text }
 pub type Said = verdict(Text) | boards(Set<Text>)
 pub data Entry { worker: Text, spot: Spot, said: Said }
 
+pub fn Spot.after(self, board: Str) -> Spot {
+  Spot { board, to_move: if @to_move == "white" { "black" } else { "white" } }
+}
+
 pub data Model {
+  winner: Text,
   spots: List<Spot>,  // in the order they were first met, which is how the server numbers them
   entries: List<Entry> = [],
   withdrawn: Set<Text> = Set(),
@@ -26,26 +31,22 @@ pub fn Model.record(edit self, take entry: Entry) -> Bool {
   is_verdict = entry.said is :verdict(_)
   if @standing(entry.spot).any(other => (other.said is :verdict(_)) != is_verdict) { return false }
   if entry.said is :boards(boards) {
-    for board in boards {
-      @spots.push_unique(Spot { board, is_white_to_move: not entry.spot.is_white_to_move })
-    }
+    for board in boards { @spots.push_unique(entry.spot.after(board)) }
   }
 
   @entries.push(entry)
   true
 }
 
-// How many open positions White's cheapest proof needs, or none if White has no proof to try.
+// How many open positions the cheapest proof needs, or none if there's no proof to try.
 pub fn Model.needs(self, spot: Spot, line: List<Spot> = []) -> Int? {
   if line.has(spot) { return none }
   match @agreed(spot) else return 1 {
-    :verdict(verdict) => if verdict == "white_wins" { 0 } else { none }
+    :verdict(verdict) => if verdict == "{@winner}_wins" { 0 } else { none }
     :boards(boards) => {
-      counts = boards.keys().filter_map(board => {
-        @needs(Spot { board, is_white_to_move: not spot.is_white_to_move }, line + [spot])
-      })
+      counts = boards.keys().filter_map(board => { @needs(spot.after(board), line + [spot]) })
 
-      if spot.is_white_to_move { return counts.min() }
+      if spot.to_move == @winner { return counts.min() }
       if counts.size == boards.size { counts.sum() } else { none }
     }
   }

@@ -18,19 +18,19 @@ pub fn enrolled(name: Str) -> TestClient {
   as_user(name).with_login(reply, token_at: "key")
 }
 
-// The body that asks whether White wins from this board.
-pub fn new_dispute(board: Str, to_move: Str = "white") -> Text {
+// The body that asks whether `winner` wins from this board.
+pub fn new_dispute(board: Str, to_move: Str = "white", winner: Str = "white") -> Text {
   json.object()
     .put("title", "Dakar 1961")
     .put("board", board)
     .put("to_move", to_move)
-    .put("winner", "white")
+    .put("winner", winner)
     .finish()
 }
 
 // Opens a dispute, and returns its path.
-pub fn opened(board: Str, to_move: Str = "white") -> Text {
-  "/disputes/{analyst().post("/disputes", new_dispute(board, to_move)).text_at("id")}"
+pub fn opened(board: Str, to_move: Str = "white", winner: Str = "white") -> Text {
+  "/disputes/{analyst().post("/disputes", new_dispute(board, to_move, winner)).text_at("id")}"
 }
 
 // A dispute's status, and its proof number as JSON.
