@@ -48,6 +48,22 @@ test "a withdrawn worker leaves the proof, but stays on the position's record" {
   })
 }
 
+test "a proof shows neither the verdict nor the moves of a withdrawn worker who came first" {
+  with_server(() => {
+    (ami, bamba, dispute) = (enrolled("ami"), enrolled("bamba"), opened("root", "black"))
+    _ = answer(ami, dispute, 0, successors(["a"], prefix: "wrongly to"))
+    _ = answer(ami, dispute, 1, verdict("draw"))
+    _ = answer(bamba, dispute, 0, successors(["a", "missed"]))
+    for at in [1, 2] { _ = answer(bamba, dispute, at, verdict("white_wins")) }
+    _ = withdraw_worker("ami")
+
+    proof = analyst().get("{dispute}/proof")
+    expect [0, 1].map(i => proof.text_at("positions.0.moves.{i}.move")) == ["to a", "to missed"]
+    expect proof.text_at("positions.1.verdict") == "white_wins"
+    for word in ["ami", "wrongly", "draw"] { expect not proof.body.contains(word) }
+  })
+}
+
 test "any position can be inspected, with the moves that the proof leaves out" {
   with_server(() => {
     dispute = won_dispute()

@@ -1,10 +1,10 @@
 // Tests of the server as a whole: against a model, under faults, and as every kind of caller.
-import json
 import random
 import tasks
 import server/access_test { Customer }
 import server/request_search
 import server/scenarios { Reply, TestClient }
+import ./agreement { expect_agreement }
 import ./model { Entry, Model, Said, Spot }
 import ./scenes {
   analyst, answer, enrolled, opened, standing, successors, verdict, with_server, withdraw_worker,
@@ -59,42 +59,12 @@ fn take_step(
   if model.standing(spot).any(entry => entry.worker == worker.name) { return }
   reply = answer(worker, dispute, at, match said {
     :verdict(name) => verdict(name)
-    :boards(boards) => successors(boards.keys())
+    :boards(boards) => successors(boards.keys(), prefix: worker.name)
   })
 
   is_accepted = model.record(Entry { worker: worker.name, spot, said })
   expect reply.status() == if is_accepted { 201 } else { 409 }
   if not is_accepted { _ = worker.delete("{dispute}/positions/{at}/claim") }
-}
-
-fn expect_agreement(model: Model, dispute: Str) {
-  needs = model.needs(model.spots[0]).map(count => "{count}") else "null"
-  expect standing(dispute) == (model.status(model.spots[0]), needs)
-
-  proof = analyst().get("{dispute}/proof")
-  for i in 0..proof.int_at("size") {
-    spot = model.spots[proof.int_at("positions.{i}.position")]
-    expect proof.text_at("positions.{i}.board") == spot.board
-    expect proof.text_at("positions.{i}.status") == model.status(spot)
-    suppliers = if model.agreed(spot) is none {
-      []
-    } else {
-      model.standing(spot).map(entry => entry.worker)
-    }
-
-    expect proof.json_at("positions.{i}.supplied_by") == json.encode(suppliers.sorted())
-  }
-
-  queue = analyst().get("{dispute}/queue")
-  for i in 0..queue.int_at("queue.size") {
-    expect model.standing(model.spots[queue.int_at("queue.{i}.position")]).is_empty()
-  }
-
-  // An open dispute never stalls, unless it's waiting for an analyst.
-  is_waiting = model.spots.any(spot => model.standing(spot).size > 0 and model.agreed(spot) is none)
-  if not is_waiting {
-    expect (queue.int_at("queue.size") > 0) == (model.status(model.spots[0]) == "open")
-  }
 }
 
 test "the server agrees with a plain model" {
@@ -108,10 +78,8 @@ test "the server agrees with a plain model" {
       var workers = List.filled_by(3, i => enrolled("w{round}-{i}"))
       for _ in 0..20 {
         take_step(edit model, edit workers, dispute, edit rng)
-        expect_agreement(model, dispute)
+        expect_agreement(model, dispute, rng.below(model.spots.size))
       }
-
-      expect analyst().get(dispute).int_at("positions") == model.spots.size
     }
   })
 }

@@ -16,6 +16,8 @@ pub data Model {
   withdrawn: Set<Text> = Set(),
 }
 
+pub fn Model.number(self, spot: Spot) -> Int { @spots.find(spot) else panic("it has been met") }
+
 pub fn Model.standing(self, spot: Spot) -> List<Entry> {
   @entries.filter(entry => entry.spot == spot and not @withdrawn.has(entry.worker))
 }
@@ -24,6 +26,10 @@ pub fn Model.agreed(self, spot: Spot) -> Said? {
   entries = @standing(spot)
   first = try entries.first()
   if entries.all(entry => entry.said == first.said) { first.said } else { none }
+}
+
+pub fn Model.is_contested(self, spot: Spot) -> Bool {
+  not @standing(spot).is_empty() and @agreed(spot) is none
 }
 
 // Returns false if the report has to be refused for its form.

@@ -43,8 +43,9 @@ pub fn verdict(name: Str) -> Text { json.object().put("verdict", name).finish() 
 
 data Successor is json.Json { move: Text, board: Text }
 
-pub fn successors(boards: [Text]) -> Text {
-  moves = boards.map(board => Successor { move: "to {board}", board })
+// Each move's name is `prefix` and the board that it reaches.
+pub fn successors(boards: [Text], prefix: Str = "to") -> Text {
+  moves = boards.map(board => Successor { move: "{prefix} {board}", board })
   json.object().put("successors", moves).finish()
 }
 

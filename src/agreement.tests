@@ -1,0 +1,149 @@
+// Compares all that analysts are shown of a dispute with what the model says. A move's name has to
+// be its worker's and its board, so that a reply shows whose list it came from.
+import json { Json }
+import ./model { Entry, Model, Spot }
+import ./scenes { analyst }
+
+data ShownMove is Json { move: Text, to: Int, status: Text }
+
+data ShownStep is Json {
+  position: Int,
+  board: Text,
+  to_move: Text,
+  status: Text,
+  supplied_by: List<Text>,
+  verdict: Text?,
+  moves: List<ShownMove>,
+}
+
+data ShownProof is Json { status: Text, size: Int, positions: List<ShownStep> }
+
+data ShownReport is Json {
+  worker: Text,
+  is_withdrawn: Bool,
+  verdict: Text?,
+  moves: List<ShownMove>,
+}
+
+data ShownPosition is Json {
+  board: Text,
+  to_move: Text,
+  status: Text,
+  proof_number: Int?,
+  open_needed: Int?,
+  is_contested: Bool,
+  reports: List<ShownReport>,
+}
+
+data ShownDispute is Json {
+  winner: Text,
+  status: Text,
+  proof_number: Int?,
+  open_needed: Int?,
+  positions: Int,
+  contested: List<Int>,
+}
+
+// Looks at the whole dispute, and more closely at the position `at`.
+pub fn expect_agreement(model: Model, dispute: Str, at: Int) {
+  expect_dispute(model, dispute)
+  expect_position(model, dispute, at)
+  expect_queue(model, dispute)
+}
+
+fn expect_dispute(model: Model, dispute: Str) {
+  expect json.decode<ShownDispute>(analyst().get(dispute).body) == ShownDispute {
+    winner: model.winner,
+    status: model.status(model.spots[0]),
+    proof_number: model.needs(model.spots[0]),
+    open_needed: checked_proof(model, dispute, 0).open_needed(),
+    positions: model.spots.size,
+    contested: model.spots.filter(spot => model.is_contested(spot)).map(spot => model.number(spot)),
+  }
+}
+
+fn expect_position(model: Model, dispute: Str, at: Int) {
+  spot = model.spots[at]
+  entries = model.entries.filter(entry => entry.spot == spot).sorted_by(entry => entry.worker[..])
+  shown = json.decode<ShownPosition>(analyst().get("{dispute}/positions/{at}").body)
+  expect shown == ShownPosition {
+    board: spot.board,
+    to_move: spot.to_move,
+    status: model.status(spot),
+    proof_number: model.needs(spot),
+    open_needed: checked_proof(model, dispute, at).open_needed(),
+    is_contested: model.is_contested(spot),
+    reports: entries.map(entry => shown_report(model, entry)),
+  }
+}
+
+fn shown_report(model: Model, entry: Entry) -> ShownReport {
+  boards: List<Text> = if entry.said is :boards(listed) { listed.keys() } else { [] }
+  ShownReport {
+    worker: entry.worker,
+    is_withdrawn: model.withdrawn.has(entry.worker),
+    verdict: if entry.said is :verdict(verdict) { verdict } else { none },
+    moves: boards.map(board => ShownMove {
+      move: "{entry.worker} {board}",
+      to: model.number(entry.spot.after(board)),
+      status: model.status(entry.spot.after(board)),
+    }),
+  }
+}
+
+fn checked_proof(model: Model, dispute: Str, at: Int) -> ShownProof {
+  shown = json.decode<ShownProof>(analyst().get("{dispute}/proof?position={at}").body)
+  expect shown.status == model.status(model.spots[at])
+
+  // It lists just the positions that its moves reach, each once and after a move to it.
+  var reached: List<Int> = [at]
+  for step in shown.positions {
+    expect reached.has(step.position)
+    expect_step(model, step)
+    for move in step.moves { reached.push_unique(move.to) }
+  }
+
+  expect shown.positions.map(step => step.position).sorted() == reached.sorted()
+  expect shown.size == reached.size
+  shown
+}
+
+fn ShownProof.open_needed(self) -> Int? {
+  if @status == "not_won" { none } else { @positions.count(step => step.supplied_by.is_empty()) }
+}
+
+fn expect_step(model: Model, step: ShownStep) {
+  spot = model.spots[step.position]
+  expect Spot { board: step.board, to_move: step.to_move } == spot
+  expect step.status == model.status(spot)
+  if model.agreed(spot) is none {
+    expect step.supplied_by.is_empty() and step.verdict is none and step.moves.is_empty()
+    return
+  }
+
+  suppliers = model.standing(spot).sorted_by(entry => entry.worker[..])
+  first = shown_report(model, suppliers[0])
+  expect step.supplied_by == suppliers.map(entry => entry.worker)
+  expect step.verdict == first.verdict
+
+  // The side whose case is being made plays its best move, and has to answer all of the other's.
+  is_choosing = (spot.to_move == model.winner) != (step.status == "not_won")
+  if is_choosing and first.verdict is none {
+    expect step.moves.size == 1 and first.moves.has(step.moves[0])
+    expect model.needs(model.spots[step.moves[0].to]) == model.needs(spot)
+  } else {
+    expect step.moves == first.moves
+  }
+}
+
+fn expect_queue(model: Model, dispute: Str) {
+  queue = analyst().get("{dispute}/queue")
+  for i in 0..queue.int_at("queue.size") {
+    expect model.standing(model.spots[queue.int_at("queue.{i}.position")]).is_empty()
+  }
+
+  // An open dispute never stalls, unless it's waiting for an analyst.
+  if not model.spots.any(spot => model.is_contested(spot)) {
+    expect (queue.int_at("queue.size") > 0) == (model.status(model.spots[0]) == "open")
+  }
+}
