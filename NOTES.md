@@ -39,4 +39,5 @@
 - A worker who is shut out loses its claims, and neither its key nor its name can be used again.
 - A dispute holds 500,000 moves that still count, and 1,000,000 positions in all. A list that would pass
   either gets 409 `dispute_full`, but verdicts are still accepted.
-- A proof's cursor gets 409 `proof_changed` after a report in that dispute, or any withdrawal.
+- A proof's cursor gets 409 `proof_changed` after a report in that dispute, or any withdrawal. So does
+  one from another position's or another dispute's proof.

@@ -81,7 +81,7 @@ fn show_proof(_: Analyst, request: Request, id: Str, wanted: ProofWanted) -> Pro
     withdrawn = state.withdrawn()
 
     // Reports and withdrawals only ever grow in number, so this changes whenever the proof may.
-    version = "{wanted.position}-{state.reports.count_under(id) + withdrawn.size}"
+    version = "{id}-{wanted.position}-{state.reports.count_under(id) + withdrawn.size}"
     start = if wanted.from is some(cursor) { offset_in(cursor, version, steps.size) } else { 0 }
     end = min(start + wanted.limit, steps.size)
     Proof {

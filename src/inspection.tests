@@ -89,3 +89,51 @@ test "a proof's pages all come from one proof" {
     expect analyst().get("{dispute}/proof?from={cursor}").text_at("error") == "proof_changed"
   })
 }
+
+fn second_page(dispute: Str) -> Text { analyst().get("{dispute}/proof?limit=1").text_at("next") }
+
+test "a cursor ends with a report in its own dispute, and with no other" {
+  with_server(() => {
+    (dispute, demba) = (won_dispute(), enrolled("demba"))
+    cursor = second_page(dispute)
+    _ = answer(demba, opened("elsewhere"), 0, verdict("draw"))
+    expect analyst().get("{dispute}/proof?from={cursor}").text_at("positions.0.board") == "good"
+
+    // This adds no position, and the proof keeps its size, but it's no longer a win.
+    _ = answer(demba, dispute, 3, verdict("draw"))
+    expect analyst().get("{dispute}/proof?from={cursor}").text_at("error") == "proof_changed"
+  })
+}
+
+test "a cursor doesn't continue the proof of another position, or of another dispute" {
+  with_server(() => {
+    (ami, dispute, other) = (enrolled("ami"), opened("root"), opened("elsewhere"))
+    for each in [dispute, other] {
+      for at in [0, 1] { _ = answer(ami, each, at, successors(["{at}"])) }
+    }
+
+    for path in ["{dispute}/proof?position=1", "{other}/proof?position=0"] {
+      expect analyst().get("{path}&from={second_page(dispute)}").text_at("error") == "proof_changed"
+    }
+  })
+}
+
+test "pages of any size add up to the whole proof" {
+  with_server(() => {
+    dispute = won_dispute()
+    whole = analyst().get("{dispute}/proof")
+    for limit in 1..=4 {
+      var cursor = ""
+      for start in 0..3 by limit {
+        page = analyst().get("{dispute}/proof?limit={limit}&from={cursor}")
+        expect page.int_at("positions.size") == min(limit, 3 - start)
+        for i in 0..page.int_at("positions.size") {
+          expect page.json_at("positions.{i}") == whole.json_at("positions.{start + i}")
+        }
+
+        expect (page.json_at("next") == "null") == (start + limit >= 3)
+        if start + limit < 3 { cursor = page.text_at("next") }
+      }
+    }
+  })
+}
