@@ -1,6 +1,6 @@
 import tasks
-import server/scenarios { TestClient, kill, start, wait }
-import ./scenes { analyst, enrolled, opened, with_server }
+import server/scenarios { TestClient, kill, move_clock, set_disk_fault, start, wait }
+import ./scenes { analyst, answer, enrolled, opened, successors, verdict, with_server }
 
 with scenarios
 
@@ -53,6 +53,41 @@ test "when three workers ask at once, one gets the position" {
     (workers, dispute) = ([enrolled("ami"), enrolled("bamba"), enrolled("coumba")], opened("root"))
     got = simulate(only: [], () => tasks.map_index(3, i => gets_work(workers[i], dispute)))
     expect got.count(has_work => has_work) == 1
+  })
+}
+
+test "workers who ask at once get the best positions between them" {
+  with_server(() => {
+    (workers, dispute) = ([enrolled("ami"), enrolled("bamba"), enrolled("coumba")], opened("root"))
+    _ = answer(workers[0], dispute, 0, successors(["a", "b"]))
+    _ = answer(workers[0], dispute, 1, successors(["a1", "a2", "a3", "a4"]))
+    _ = answer(workers[0], dispute, 2, successors(["b1", "b2", "b3"]))
+    replies =
+      simulate(only: [], () => tasks.map_index(3, i => workers[i].post("{dispute}/claims", "")))
+    expect replies.map(reply => reply.text_at("claims.0.board")).sorted() == ["b1", "b2", "b3"]
+  })
+}
+
+test "a position that's answered while a claim is being ranked is passed over for the next" {
+  with_server(() => {
+    (ami, bamba, dispute) = (enrolled("ami"), enrolled("bamba"), opened("root"))
+    _ = answer(ami, dispute, 0, successors(["a", "b"]))
+    expect ami.post("{dispute}/claims", "").text_at("claims.0.board") == "a"
+    wait(30m)
+
+    // A read doesn't see a change until it's saved. So Bamba's ranking finds "a" free, though
+    // Ami's late report is ahead of his change.
+    set_disk_fault(:slow(2s))
+    (reported, claimed) = tasks.all(
+      () => ami.post("{dispute}/positions/1/report", verdict("draw")),
+      () => {
+        wait(1s)
+        expect analyst().get("{dispute}/queue").text_at("queue.0.board") == "a"
+        bamba.post("{dispute}/claims", "")
+      },
+    )
+
+    expect reported.status() == 201 and claimed.text_at("claims.0.board") == "b"
   })
 }
 
