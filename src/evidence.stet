@@ -38,17 +38,15 @@ pub fn weigh(testimonies: [Testimony], withdrawn: Set<Text>) -> Finding {
   // A withdrawn worker can't keep a position from being settled, either.
   claim (result is :contested) == any a in testimonies {
     any b in testimonies {
-      not withdrawn.has(a.worker)
-        and not withdrawn.has(b.worker)
-        and a.answer.finding() != b.answer.finding()
+      not withdrawn.has(a.worker) and not withdrawn.has(b.worker) and not agree(a.answer, b.answer)
     }
   }
 
   var finding = Finding.unanswered
   for at, testimony in testimonies {
-    invariant finding is not :contested
+    invariant finding is not :contested and is_in_order(finding)
     invariant every each in testimonies[..at] {
-      withdrawn.has(each.worker) or each.answer.finding() == finding
+      withdrawn.has(each.worker) or says(each.answer, finding)
     }
 
     invariant finding is :unanswered
@@ -56,6 +54,7 @@ pub fn weigh(testimonies: [Testimony], withdrawn: Set<Text>) -> Finding {
 
     if withdrawn.has(testimony.worker) { continue }
     said = testimony.answer.finding()
+    proof says_one_thing(testimony.answer, finding, said)
     if finding is not :unanswered and finding != said { return :contested }
     finding = said
   }
@@ -63,7 +62,22 @@ pub fn weigh(testimonies: [Testimony], withdrawn: Set<Text>) -> Finding {
   finding
 }
 
-spec fn lists_exactly(answer: Answer, reached: [Size]) -> Bool {
+// The rule in NOTES.md.
+pub spec fn agree(a: Answer, b: Answer) -> Bool {
+  match (a, b) {
+    (:verdict(one), :verdict(other)) => one == other
+    (:moves(one), :moves(other)) => reaches_all(one, other) and reaches_all(other, one)
+    else => false
+  }
+}
+
+spec fn reaches_all(moves: [Move], others: [Move]) -> Bool {
+  every other in others {
+    any move in moves { move.to == other.to }
+  }
+}
+
+pub spec fn lists_exactly(answer: Answer, reached: [Size]) -> Bool {
   answer is :moves(moves)
     and (every move in moves { reached.has(move.to) })
     and every at in reached {
@@ -73,6 +87,8 @@ spec fn lists_exactly(answer: Answer, reached: [Size]) -> Bool {
 
 // Two lists agree if they reach the same positions, in whatever order and by whatever names.
 fn Answer.finding(self) -> Finding {
+  claim says(self, result) and is_in_order(result)
+
   match self {
     :verdict(verdict) => :judged(verdict)
     :moves(moves) => {
@@ -80,6 +96,27 @@ fn Answer.finding(self) -> Finding {
       reached.dedup()
       :listed(reached)
     }
+  }
+}
+
+spec fn says(answer: Answer, finding: Finding) -> Bool {
+  match finding {
+    :judged(verdict) => answer == :verdict(verdict)
+    :listed(reached) => lists_exactly(answer, reached)
+    :unanswered | :contested => false
+  }
+}
+
+spec fn is_in_order(finding: Finding) -> Bool {
+  if finding is :listed(reached) { reached.strictly_sorted((a, b) => a < b) } else { true }
+}
+
+proof fn says_one_thing(answer: Answer, a: Finding, b: Finding) {
+  require is_in_order(a), is_in_order(b), says(answer, b)
+  claim says(answer, a) == (a == b)
+
+  if says(answer, a) and a is :listed(one) and b is :listed(other) {
+    same_members_sorted(one, other, (x, y) => x < y)
   }
 }
 
