@@ -2,7 +2,7 @@
 import error
 import server/saved_state { Tx }
 import server/store
-import ./evidence { Answer, Form, Testimony }
+import ./evidence { Answer, Form, Testimony, agree }
 import ./game { Position, Side }
 
 pub const analyst_role = 1
@@ -103,7 +103,15 @@ pub fn State.position(self, id: Str, at: Size) -> Position {
   @positions.get((id, at)) else panic("a stored number is a position's")
 }
 
-pub fn State.withdrawn(self) -> Set<Text> { Set.of(@workers.all_by(it => it.withdrawn).keys()) }
+pub spec fn State.is_withdrawn(self, name: Text) -> Bool {
+  @workers.row(name) is some(worker) and worker.withdrawal is not none
+}
+
+pub fn State.withdrawn(self) -> Set<Text> {
+  claim every name: Text { result.has(name) == @is_withdrawn(name) }
+
+  Set.of(@workers.all_by(it => it.withdrawn).keys())
+}
 
 // A withdrawn worker's moves aren't counted, so one that fills a dispute can't close it for good.
 pub fn State.moves_in_use(self, id: Str) -> Int {
@@ -111,15 +119,64 @@ pub fn State.moves_in_use(self, id: Str) -> Int {
   @reports.sum_by(it => it.moves, id) - withdrawn
 }
 
+// What a worker has said of a position, if it still counts.
+pub spec fn State.standing_answer(self, id: Text, at: Size, worker: Text) -> Answer? {
+  if @is_withdrawn(worker) { none } else { @reports.row((id, at, worker))?.answer }
+}
+
+pub spec fn State.is_answered(self, id: Text, at: Size) -> Bool {
+  any worker: Text { @standing_answer(id, at, worker) is not none }
+}
+
+pub spec fn State.is_contested(self, id: Text, at: Size) -> Bool {
+  any one: Text {
+    any other: Text {
+      @standing_answer(id, at, one) is some(a)
+        and @standing_answer(id, at, other) is some(b)
+        and not agree(a, b)
+    }
+  }
+}
+
+// Whether these are all of a position's reports, and no others.
+pub spec fn State.has_testimonies(self, id: Text, at: Size, testimonies: [Testimony]) -> Bool {
+  (every each in testimonies { @reports.row((id, at, each.worker))?.answer == each.answer })
+    and every worker: Text {
+      if @reports.row((id, at, worker)) is not none {
+        any each in testimonies { each.worker == worker }
+      }
+    }
+}
+
 // All that has been said of a position, even by workers who have since been withdrawn.
 pub fn State.testimonies(self, id: Str, at: Size) -> List<Testimony> {
-  @reports.all()
-    .under((id, at))
-    .map(row => Testimony { worker: row.key().2, answer: row.value().answer })
+  claim @has_testimonies(id, at, result)
+
+  var testimonies = List<Testimony>()
+  for row in @reports.all().under((id, at)) {
+    invariant every each in testimonies {
+      @reports.row((id, at, each.worker))?.answer == each.answer
+    }
+
+    invariant every worker: Text {
+      if @reports.row((id, at, worker)) is not none {
+        _rest.rows_left().has((id, at, worker)) or any each in testimonies { each.worker == worker }
+      }
+    }
+
+    testimonies.push(Testimony { worker: row.key().2, answer: row.value().answer })
+  }
+
+  testimonies
 }
 
 // The form of a position's answers that still count, or none if it has no such answer.
 pub fn State.form_wanted(self, id: Str, at: Size) -> Form? {
+  claim (result is none) == not @is_answered(id, at)
+  claim if result is some(form) {
+    any worker: Text { @standing_answer(id, at, worker)?.form() == form }
+  }
+
   @testimonies(id, at)
     .first_where(each => @workers.get(each.worker)?.withdrawal is none)?.answer
     .form()

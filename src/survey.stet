@@ -1,34 +1,83 @@
 // Builds a dispute's graph from its reports. No conclusion is ever stored, so none can outlast the
 // reports that it came from.
 import error
-import ./evidence { Testimony }
+import ./evidence { Answer, Testimony, lists_exactly }
+import ./game { Side }
 import ./graph { Graph, Node }
-import ./state { State }
+import ./state { State, WorkKey }
 
 pub data Survey { graph: Graph, contested: List<Size> }
 
-// Fails with 404 if there's no such dispute.
-pub fn survey_of(state: State, id: Str) -> Survey {
-  winner = error.found(state.disputes.get(id)).winner
-  withdrawn = state.withdrawn()
-  var nodes = List.filled(state.positions.count_under(id), Node { kind: :unknown })
-  var contested = List<Size>()
-  for_each_reported(state, id, (at, testimonies) => {
-    finding = evidence.weigh(testimonies, withdrawn)
-    if finding is :contested { contested.push(at) }
-    nodes[at] = finding.into_node(state.position(id, at).to_move, winner)
-  })
+// Whether `node` is what the reports that still count say of a position.
+pub spec fn describes(node: Node, state: State, id: Text, at: Size) -> Bool {
+  opaque
 
-  Survey { graph: Graph(nodes), contested }
+  if not state.is_answered(id, at) or state.is_contested(id, at) { return node.kind is :unknown }
+  dispute = state.disputes.row(id) else return false
+  position = state.positions.row((id, at)) else return false
+  every worker: Text {
+    if state.standing_answer(id, at, worker) is some(answer) {
+      means(answer, node, position.to_move, dispute.winner)
+    }
+  }
 }
 
-// A position's reports are next to each other in their table.
-fn for_each_reported(state: State, id: Str, visit: fn(Size, [Testimony])) {
+spec fn means(answer: Answer, node: Node, to_move: Side, winner: Side) -> Bool {
+  match (answer, winner) {
+    (:verdict(:white_wins), :white) | (:verdict(:black_wins), :black) => node.kind is :judged_win
+    (:verdict(_), _) => node.kind is :judged_no_win
+    (:moves(_), _) => lists_exactly(answer, node.moves)
+      and node.kind == if to_move == winner { :winner_to_move } else { :defender_to_move }
+  }
+}
+
+// Fails with 404 if there's no such dispute.
+pub fn survey_of(state: State, id: Str) -> Survey {
+  claim succeeds == (state.disputes.row(id) is not none)
+  claim if succeeds {
+    result.graph.nodes.size == state.positions.count_in(:under(id))
+  }
+
+  claim if succeeds {
+    every at, node in result.graph.nodes { describes(node, state, id, at) }
+  }
+
+  claim if succeeds {
+    every at: Size { result.contested.has(at) == state.is_contested(id, at) }
+  }
+
+  var draft = Draft {
+    winner: error.found(state.disputes.get(id)).winner,
+    withdrawn: state.withdrawn(),
+    nodes: List.filled(state.positions.count_under(id), Node { kind: :unknown }),
+  }
+
+  // A position's reports are next to each other in their table.
   var current: Size = 0, testimonies = List<Testimony>()
   for row in state.reports.all().under(id) {
+    invariant every key: WorkKey {
+      if _rest.rows_left().has(key) { key.0 == id and current <= key.1 }
+    }
+
+    invariant every each in testimonies {
+      state.reports.row((id, current, each.worker))?.answer == each.answer
+    }
+
+    invariant every later: Size {
+      every worker: Text {
+        if later >= current and state.reports.row((id, later, worker)) is not none {
+          _rest.rows_left().has((id, later, worker))
+            or (later == current and any each in testimonies { each.worker == worker })
+        }
+      }
+    }
+
+    invariant draft.is_done_below(current, state, id)
+
     (_, at, worker) = row.key()
-    if at != current and not testimonies.is_empty() {
-      visit(current, testimonies)
+    if at != current {
+      draft.record(state, id, current, testimonies)
+      proof skip_unreported(draft, current + 1, at, state, id)
       testimonies.clear()
     }
 
@@ -36,5 +85,44 @@ fn for_each_reported(state: State, id: Str, visit: fn(Size, [Testimony])) {
     testimonies.push(Testimony { worker, answer: row.value().answer })
   }
 
-  if not testimonies.is_empty() { visit(current, testimonies) }
+  draft.record(state, id, current, testimonies)
+  proof skip_unreported(draft, current + 1, Int.max_value(), state, id)
+  Survey { graph: Graph(take draft.nodes), contested: take draft.contested }
+}
+
+data Draft { winner: Side, withdrawn: Set<Text>, nodes: List<Node>, contested: List<Size> = [] }
+
+// The positions below `end` are done, and the others are untouched.
+spec fn Draft.is_done_below(self, end: Int, state: State, id: Text) -> Bool {
+  state.disputes.row(id)?.winner == @winner
+    and (every name: Text { @withdrawn.has(name) == state.is_withdrawn(name) })
+    and (every at: Size {
+      @contested.has(at) == (at < end and state.is_contested(id, at))
+    })
+    and every at, node in @nodes {
+      if at < end { describes(node, state, id, at) } else { node.kind is :unknown }
+    }
+}
+
+fn Draft.record(edit self, state: State, id: Str, at: Size, testimonies: [Testimony]) {
+  proved require @is_done_below(at, state, id) and state.has_testimonies(id, at, testimonies)
+  claim @is_done_below(at + 1, state, id) and @nodes.size == old @nodes.size
+
+  finding = evidence.weigh(testimonies, @withdrawn)
+  prove (finding is :unanswered) == not state.is_answered(id, at)
+  prove (finding is :contested) == state.is_contested(id, at)
+  if finding is :contested { @contested.push(at) }
+  @nodes[at] = finding.into_node(state.position(id, at).to_move, @winner)
+  prove describes(@nodes[at], state, id, at)
+}
+
+proof fn skip_unreported(draft: Draft, start: Int, end: Int, state: State, id: Text) {
+  require start <= end, draft.is_done_below(start, state, id)
+  require every at: Size {
+    every worker: Text {
+      if start <= at < end { state.reports.row((id, at, worker)) is none }
+    }
+  }
+
+  claim draft.is_done_below(end, state, id)
 }

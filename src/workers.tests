@@ -34,6 +34,20 @@ test "a worker's name is plain, and is never given to another" {
   })
 }
 
+test "a worker who has only lost their key is still believed, until they're withdrawn" {
+  with_server(() => {
+    (bamba, dispute) = (enrolled("bamba"), opened("root"))
+    _ = answer(enrolled("ami"), dispute, 0, verdict("white_wins"))
+    expect analyst().delete("/workers/ami/key").status() == 204
+    expect standing(dispute).0 == "won"
+    expect answer(bamba, dispute, 0, successors(["a"])).text_at("error") == "other_form"
+
+    expect withdraw_worker("ami").text_at("withdrawal.reason") == "It misses backward captures."
+    expect standing(dispute).0 == "open"
+    expect answer(bamba, dispute, 0, successors(["a"])).status() == 201
+  })
+}
+
 test "a withdrawal reopens what rested on the worker, in every dispute, and is final" {
   with_server(() => {
     (ami, faulty) = (enrolled("ami"), enrolled("faulty"))
