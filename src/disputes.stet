@@ -4,6 +4,7 @@ import json { Json }
 import server/http { Created, Reply, Request, Response, SignedIn }
 import server/verbs { Verbs }
 import ./access { Analyst }
+import ./conclusions { status_of }
 import ./game { Board, Position, Side }
 import ./graph { root }
 import ./outcomes { Status }
@@ -36,10 +37,20 @@ data DisputeView {
 DisputeView is Json { writes_null = true }
 
 fn view(state: State, id: Str) -> DisputeView {
+  claim succeeds == (state.disputes.row(id) is not none)
+  claim if succeeds {
+    result.status == status_of(state, id, root) and state.disputes.row(id)?.winner == result.winner
+  }
+
+  claim if succeeds {
+    every at: Size { result.contested.has(at) == state.is_contested(id, at) }
+  }
+
   dispute = error.found(state.disputes.get(id))
   position = state.position(id, root)
   survey = survey_of(state, id)
   analysis = Analysis(survey.graph)
+  proof conclusions.statuses_match_rows(analysis.graph, analysis.outcomes.statuses, state, id)
   DisputeView {
     id,
     title: dispute.title,

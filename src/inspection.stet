@@ -4,6 +4,7 @@ import json { Json }
 import server/http { Request }
 import server/verbs { Verbs }
 import ./access { Analyst }
+import ./conclusions { status_of }
 import ./evidence { Answer }
 import ./game { Side, Verdict }
 import ./graph { root }
@@ -74,23 +75,28 @@ data Proof { status: Status, size: Int, positions: List<StepView>, next: Text? }
 Proof is Json { writes_null = true }
 
 fn show_proof(_: Analyst, request: Request, id: Str, wanted: ProofWanted) -> Proof {
-  database.read(request, state => {
-    if not state.positions.has((id, wanted.position)) { fail error.not_found() }
-    analysis = Analysis(survey_of(state, id).graph)
-    steps = analysis.proof_from(wanted.position)
-    withdrawn = state.withdrawn()
+  database.read(request, state => proof_page(state, id, wanted))
+}
 
-    // Reports and withdrawals only ever grow in number, so this changes whenever the proof may.
-    version = "{id}-{wanted.position}-{state.reports.count_under(id) + withdrawn.size}"
-    start = if wanted.from is some(cursor) { offset_in(cursor, version, steps.size) } else { 0 }
-    end = min(start + wanted.limit, steps.size)
-    Proof {
-      status: analysis.outcomes.statuses[wanted.position],
-      size: steps.size,
-      positions: steps[start..end].map(step => step_view(state, id, analysis, step, withdrawn)),
-      next: if end < steps.size { "{version}-{end}" } else { none },
-    }
-  })
+fn proof_page(state: State, id: Str, wanted: ProofWanted) -> Proof {
+  claim if succeeds { result.status == status_of(state, id, wanted.position) }
+
+  if not state.positions.has((id, wanted.position)) { fail error.not_found() }
+  analysis = Analysis(survey_of(state, id).graph)
+  proof conclusions.statuses_match_rows(analysis.graph, analysis.outcomes.statuses, state, id)
+  steps = analysis.proof_from(wanted.position)
+  withdrawn = state.withdrawn()
+
+  // Reports and withdrawals only ever grow in number, so this changes whenever the proof may.
+  version = "{id}-{wanted.position}-{state.reports.count_under(id) + withdrawn.size}"
+  start = if wanted.from is some(cursor) { offset_in(cursor, version, steps.size) } else { 0 }
+  end = min(start + wanted.limit, steps.size)
+  Proof {
+    status: analysis.outcomes.statuses[wanted.position],
+    size: steps.size,
+    positions: steps[start..end].map(step => step_view(state, id, analysis, step, withdrawn)),
+    next: if end < steps.size { "{version}-{end}" } else { none },
+  }
 }
 
 // Pages of two different proofs wouldn't add up to a proof, so a cursor names the one it's from.
@@ -129,32 +135,39 @@ PositionView is Json { writes_null = true }
 
 fn show_position(_: Analyst, request: Request, id: Str, at: Size) -> PositionView {
   now = Clock.now()
-  database.read(request, state => {
-    position = error.found(state.positions.get((id, at)))
-    survey = survey_of(state, id)
-    analysis = Analysis(survey.graph)
-    withdrawn = state.withdrawn()
-    reports = state.reports.all()
-      .under((id, at))
-      .to_list()
-      .map((((_, _, worker), report)) => ReportView {
-        worker,
-        reported_at: report.reported_at,
-        is_withdrawn: withdrawn.has(worker),
-        verdict: verdict_in(report.answer),
-        moves: moves_in(report.answer, analysis),
-      })
+  database.read(request, state => position_view(state, id, at, now))
+}
 
-    PositionView {
-      position: at,
-      board: position.board,
-      to_move: position.to_move,
-      status: analysis.outcomes.statuses[at],
-      proof_number: analysis.numbers.needs[at],
-      open_needed: analysis.open_needed(at),
-      is_contested: survey.contested.has(at),
-      held_by: state.holders(id, at, now).first(),
-      reports,
-    }
-  })
+fn position_view(state: State, id: Str, at: Size, now: Moment) -> PositionView {
+  claim if succeeds {
+    result.status == status_of(state, id, at) and result.is_contested == state.is_contested(id, at)
+  }
+
+  position = error.found(state.positions.get((id, at)))
+  survey = survey_of(state, id)
+  analysis = Analysis(survey.graph)
+  proof conclusions.statuses_match_rows(analysis.graph, analysis.outcomes.statuses, state, id)
+  withdrawn = state.withdrawn()
+  reports = state.reports.all()
+    .under((id, at))
+    .to_list()
+    .map((((_, _, worker), report)) => ReportView {
+      worker,
+      reported_at: report.reported_at,
+      is_withdrawn: withdrawn.has(worker),
+      verdict: verdict_in(report.answer),
+      moves: moves_in(report.answer, analysis),
+    })
+
+  PositionView {
+    position: at,
+    board: position.board,
+    to_move: position.to_move,
+    status: analysis.outcomes.statuses[at],
+    proof_number: analysis.numbers.needs[at],
+    open_needed: analysis.open_needed(at),
+    is_contested: survey.contested.has(at),
+    held_by: state.holders(id, at, now).first(),
+    reports,
+  }
 }
