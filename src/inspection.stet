@@ -4,7 +4,7 @@ import json { Json }
 import server/http { Request }
 import server/verbs { Verbs }
 import ./access { Analyst }
-import ./conclusions { status_of }
+import ./conclusions { is_graph_of, status_of }
 import ./evidence { Answer }
 import ./game { Side, Verdict }
 import ./graph { root }
@@ -43,6 +43,34 @@ data StepView is Json {
   moves: List<MoveView> = [],
 }
 
+// A step shows just what the workers who still count agree on, and names them all.
+spec fn is_faithful(view: StepView, state: State, id: Text) -> Bool {
+  opaque
+
+  at = view.position
+  position = state.positions.row((id, at)) else return false
+  if view.board != position.board or view.to_move != position.to_move { return false }
+  if view.status != status_of(state, id, at) { return false }
+  if not state.is_answered(id, at) or state.is_contested(id, at) {
+    return view.supplied_by.is_empty() and view.verdict is none and view.moves.is_empty()
+  }
+
+  credits_all = every worker: Text {
+    view.supplied_by.has(worker) == (state.standing_answer(id, at, worker) is not none)
+  }
+
+  credits_all and any worker in view.supplied_by {
+    match state.standing_answer(id, at, worker) {
+      none => false
+      some(:verdict(verdict)) => view.verdict == verdict and view.moves.is_empty()
+      some(:moves(moves)) => view.verdict is none and every shown in view.moves {
+        shown.status == status_of(state, id, shown.to)
+          and any move in moves { move.name == shown.move and move.to == shown.to }
+      }
+    }
+  }
+}
+
 fn step_view(
   state: State,
   id: Str,
@@ -50,6 +78,24 @@ fn step_view(
   step: Step,
   withdrawn: Set<Text>,
 ) -> StepView {
+  proved require is_graph_of(analysis.graph, state, id)
+  proved require every at, status in analysis.outcomes.statuses {
+    status == status_of(state, id, at)
+  }
+
+  proved require every name: Text { withdrawn.has(name) == state.is_withdrawn(name) }
+  claim result.position == step.at and is_faithful(result, state, id)
+
+  // It shows just the moves that the proof follows.
+  claim every shown in result.moves { step.moves.has(shown.to) }
+  claim if analysis.graph.nodes[step.at].kind is :winner_to_move | :defender_to_move {
+    every next in analysis.graph.nodes[step.at].moves {
+      if step.moves.has(next) {
+        any shown in result.moves { shown.to == next }
+      }
+    }
+  }
+
   position = state.position(id, step.at)
   var view = StepView {
     position: step.at,
@@ -64,7 +110,20 @@ fn step_view(
   standing = state.testimonies(id, step.at).filter(each => not withdrawn.has(each.worker))
   view.supplied_by = standing.map(each => each.worker)
   view.verdict = verdict_in(standing[0].answer)
-  view.moves = moves_in(standing[0].answer, analysis).filter(move => step.moves.has(move.to))
+  listed = moves_in(standing[0].answer, analysis)
+  spec node = analysis.graph.nodes[step.at]
+  prove state.standing_answer(id, step.at, standing[0].worker) == standing[0].answer
+  prove if node.kind is :winner_to_move | :defender_to_move {
+    evidence.lists_exactly(standing[0].answer, node.moves)
+  }
+
+  prove if node.kind is :winner_to_move | :defender_to_move {
+    every next in node.moves {
+      any move in listed { move.to == next }
+    }
+  }
+
+  view.moves = listed.filter(move => step.moves.has(move.to))
   view
 }
 
@@ -80,6 +139,9 @@ fn show_proof(_: Analyst, request: Request, id: Str, wanted: ProofWanted) -> Pro
 
 fn proof_page(state: State, id: Str, wanted: ProofWanted) -> Proof {
   claim if succeeds { result.status == status_of(state, id, wanted.position) }
+  claim if succeeds {
+    every view in result.positions { is_faithful(view, state, id) }
+  }
 
   if not state.positions.has((id, wanted.position)) { fail error.not_found() }
   analysis = Analysis(survey_of(state, id).graph)
