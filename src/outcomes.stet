@@ -32,8 +32,44 @@ pub data Outcomes {
   ranks: List<Size?>,
 }
 
+// Whether following just these moves from a settled position makes the case for its status. A win's
+// moves go down in rank, so they can never come back to it.
+pub spec fn Outcomes.is_justified(self, nodes: [Node], at: Size, moves: [Size]) -> Bool {
+  if at >= nodes.size or @statuses.size != nodes.size or @ranks.size != nodes.size { return false }
+  node = nodes[at]
+  is_one_move = moves.size == 1 and node.moves.has(moves[0])
+  all_descend = @ranks[at] is some(rank) and every next in moves {
+    is_ranked_below(@ranks, next, rank) and @statuses[next] is :won
+  }
+
+  all_fail = every next in moves { @statuses.get(next) is some(:not_won) }
+  match (@statuses[at], node.kind) {
+    (:won, :judged_win) | (:not_won, :judged_no_win) => true
+    (:won, :winner_to_move) => is_one_move and all_descend
+    (:won, :defender_to_move) => moves == node.moves and all_descend
+    (:not_won, :winner_to_move) => moves == node.moves and all_fail
+    (:not_won, :defender_to_move) => is_one_move and all_fail
+    else => false
+  }
+}
+
+// All that it takes to pick out those moves.
+pub spec fn Outcomes.fits(self, nodes: [Node]) -> Bool {
+  is_well_founded(nodes, @ranks, if_unknown: false)
+    and @statuses.size == nodes.size
+    and (every at, status in @statuses { (status is :won) == (@ranks[at] is not none) })
+    and every at, node in nodes {
+      if @statuses[at] is :not_won {
+        node.kind is :judged_no_win | :defender_to_move
+          or (node.kind is :winner_to_move
+            and every next in node.moves { @statuses.get(next) is some(:not_won) })
+      }
+    }
+}
+
 pub fn solve(graph: Graph) -> Outcomes {
   claim result.statuses.size == graph.nodes.size
+  claim result.fits(graph.nodes)
   claim every at, status in result.statuses {
     (status is :won) == wins(graph.nodes, at, if_unknown: false)
   }
@@ -118,6 +154,7 @@ spec fn is_listed(ranks: [Size?], found: [Size]) -> Bool {
 // Gives each win a rank above those that it rests on, and the other positions none.
 fn rank_wins(graph: Graph, if_unknown: Bool) -> List<Size?> {
   claim is_well_founded(graph.nodes, result, if_unknown)
+  claim is_exhausted(graph.nodes, result, Int.max_value(), if_unknown)
   claim every at, rank in result { (rank is not none) == wins(graph.nodes, at, if_unknown) }
 
   var ranks = List<Size?>.filled(graph.nodes.size, none), found = List<Size>()

@@ -4,7 +4,12 @@ import ./graph { Graph }
 import ./numbers { ProofNumbers }
 import ./outcomes { Outcomes }
 
-pub data Analysis { graph: Graph, outcomes: Outcomes, numbers: ProofNumbers }
+pub type Analysis {
+  pub readonly graph: Graph,
+  pub readonly outcomes: Outcomes,
+  pub readonly numbers: ProofNumbers,
+}
+  claim @outcomes.fits(@graph.nodes)
 
 pub fn Analysis.new(take graph: Graph) -> Analysis {
   Analysis { outcomes: outcomes.solve(graph), numbers: numbers.proof_numbers(graph), graph }
@@ -13,23 +18,51 @@ pub fn Analysis.new(take graph: Graph) -> Analysis {
 // A position in a proof, and where the moves that the proof follows from it lead.
 pub data Step { at: Size, moves: List<Size> }
 
+// An open position has no case to make yet.
+pub spec fn Analysis.is_sound(self, step: Step) -> Bool {
+  opaque
+
+  @outcomes.statuses.get(step.at) is some(:open)
+    or @outcomes.is_justified(@graph.nodes, step.at, step.moves)
+}
+
 // Lists each position of the proof once, nearest first. Written out as a tree, a proof could double
 // in size at each transposition, and a refutation by repetition would never end.
 pub fn Analysis.proof_from(self, start: Size) -> List<Step> {
-  var steps = List<Step>(), waiting = Deque<Size>()
+  claim result.first()?.at == start and result.all_distinct(step => step.at)
+  claim every step in result { @is_sound(step) }
+  claim every step in result {
+    every next in step.moves {
+      any other in result { other.at == next }
+    }
+  }
+
+  var steps = List<Step>(), order: List<Size> = [start]
   var is_listed = List.filled(@graph.nodes.size, false)
-  waiting.push_back(start)
   is_listed[start] = true
-  while waiting.pop_front() is some(at) {
+  while order.get(steps.size) is some(at) {
+    invariant order.first() == start and steps.size <= order.size and marks(is_listed, order)
+    invariant every i, step in steps { step.at == order[i] and @is_sound(step) }
+    invariant every step in steps {
+      every next in step.moves { is_listed.get(next) == true }
+    }
+
     moves = @moves_to_follow(at)
-    for next in moves {
-      if not replace(edit is_listed[next], true) { waiting.push_back(next) }
+    for done, next in moves {
+      invariant order.first() == start and order.get(steps.size) == at and marks(is_listed, order)
+      invariant every earlier in moves[..done] { is_listed.get(earlier) == true }
+
+      if not replace(edit is_listed[next], true) { order.push(next) }
     }
 
     steps.push(Step { at, moves })
   }
 
   steps
+}
+
+spec fn marks(is_listed: [Bool], order: [Size]) -> Bool {
+  order.all_distinct(at => at) and every at in 0..is_listed.size { is_listed[at] == order.has(at) }
 }
 
 // How many different open positions the cheapest proof needs, or none if there can be no proof.
@@ -43,6 +76,8 @@ pub fn Analysis.open_needed(self, start: Size) -> Int? {
 
 // The side whose case is being made plays one move, and has to answer all of the other side's.
 fn Analysis.moves_to_follow(self, at: Size) -> List<Size> {
+  claim @is_sound(Step { at, moves: result })
+
   node = @graph.nodes[at]
   chosen: Size? = match (node.kind, @outcomes.statuses[at]) {
     // A move to just any won position might go round in a circle. The first one found can't.
