@@ -36,6 +36,7 @@
 - Among equally cheap proofs, work goes first to the defence that's closest to a refutation.
 - Proof numbers stop at 10^15.
 - A worker holds at most 64 unexpired claims. A request that would pass that gets none of its positions.
+- A claim that another worker has taken over stays expired, even if the server's clock is set back.
 - A worker who is shut out loses its claims, and neither its key nor its name can be used again.
 - A dispute holds 500,000 moves that still count, and 1,000,000 positions in all. A list that would pass
   either gets 409 `dispute_full`, but verdicts are still accepted.

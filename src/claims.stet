@@ -7,7 +7,7 @@ import ./access { Analyst, WorkerCaller, worker_name }
 import ./evidence { Form }
 import ./game { Side }
 import ./ranking { Candidate }
-import ./state { Claim, database, State, WorkKey }
+import ./state { Claim, database, lapsed, State, WorkKey }
 import ./survey { survey_of }
 
 const lease = 30m
@@ -46,6 +46,10 @@ fn assign(edit state: State, key: WorkKey, now: Moment) -> Assignment {
   position = error.found(state.positions.get((id, at)))
   if state.holders(id, at, now).any(holder => holder != worker) {
     fail error.conflict("another worker holds this position", code: "held")
+  }
+
+  for earlier in state.holders(id, at, lapsed.expires_at) {
+    state.claims.put((id, at, earlier), lapsed)
   }
 
   expires_at = now + lease

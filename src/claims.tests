@@ -39,6 +39,20 @@ test "only its holder can renew or release a claim" {
   })
 }
 
+test "a claim that was taken over doesn't come back when a fast clock is put right" {
+  with_server(() => {
+    (ami, bamba, dispute) = (enrolled("ami"), enrolled("bamba"), opened("root"))
+    expect gets_work(ami, dispute)
+    move_clock(1h)
+    expect gets_work(bamba, dispute)
+    move_clock(-1h)
+    expect analyst().get("{dispute}/positions/0").text_at("held_by") == "bamba"
+    expect bamba.put("{dispute}/positions/0/claim", "").status() == 200
+    expect ami.put("{dispute}/positions/0/claim", "").text_at("error") == "held"
+    expect ami.post("{dispute}/positions/0/report", verdict("draw")).status() == 201
+  })
+}
+
 test "a worker whose key is revoked holds nothing" {
   with_server(() => {
     dispute = opened("root")

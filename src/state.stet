@@ -71,6 +71,9 @@ ReportIndexes is store.Indexes<WorkKey, Report> {
 // stays, so that a long search isn't wasted by coming in late.
 pub data Claim { expires_at: Moment }
 
+// What's left of a claim that was taken over. It stays expired even if the clock is set back.
+pub const lapsed = Claim { expires_at: Moment.epoch() }
+
 pub data ClaimIndexes { expiry: store.Index<(Text, Moment)> }
 
 ClaimIndexes is store.Indexes<WorkKey, Claim> {
@@ -232,8 +235,10 @@ pub State is saved_state.Stored {
       tx.keeps_rule("a report is credited to its sender, who had claimed the position", own_work)
     proved require credit_kept
 
-    held_alone = claims.all_changes(before.claims, ((id, at, worker), _, now) => {
-      now is none or (worker_id(worker) == tx.user_id and after.holders(id, at, tx.now).size <= 1)
+    held_alone = claims.all_changes(before.claims, ((id, at, worker), was, now) => {
+      now is none
+        or (now == lapsed and was is some(held) and held.expires_at <= tx.now)
+        or (worker_id(worker) == tx.user_id and after.holders(id, at, lapsed.expires_at).size <= 1)
     })
 
     tx.guard_rule("a worker claims for themselves, and only what nobody else holds", held_alone)

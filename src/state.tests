@@ -76,6 +76,18 @@ test "a worker claims for themselves, and only what nobody else holds" {
   expect not worker_may("ami", state => state.claims.put(("d", 0, "ami"), held))
 }
 
+test "another's claim lapses only once it has expired, and has to before it's taken over" {
+  expect not worker_may("ami", state => state.claims.put(("d", 0, "bamba"), lapsed))
+  for is_lapsed in [false, true] {
+    before = starting_state()
+    var after = copy before, tx = saved_state.fake_tx(worker_id("ami"), held.expires_at, 0)
+    if is_lapsed { after.claims.put(("d", 0, "bamba"), lapsed) }
+    after.claims.put(("d", 0, "ami"), Claim { expires_at: held.expires_at + 1m })
+    saved_state.run_rules(before, after, edit tx)
+    expect (tx.broken_rule is none) == is_lapsed
+  }
+}
+
 test "a report is credited to its sender, who had claimed the position" {
   expect worker_may("bamba", state => state.reports.put(("d", 0, "bamba"), draw))
   expect not worker_may("ami", state => state.reports.put(("d", 0, "bamba"), draw))
