@@ -23,8 +23,16 @@ pub fn add_routes(edit router: http.Router<Text>) {
   router.read("GET /disputes/:id/queue", show_queue)
 }
 
+spec fn is_unclaimed_and_unanswered(state: State, id: Text, at: Size, now: Moment) -> Bool {
+  every worker: Text {
+    not state.holds((id, at, worker), now) and state.standing_answer(id, at, worker) is none
+  }
+}
+
 // A contested position isn't free, since a third answer wouldn't settle it.
 fn is_free(state: State, id: Str, at: Size, now: Moment) -> Bool {
+  claim result == is_unclaimed_and_unanswered(state, id, at, now)
+
   state.holders(id, at, now).is_empty() and state.form_wanted(id, at) is none
 }
 
@@ -42,6 +50,22 @@ data Assignment is Json {
 }
 
 fn assign(edit state: State, key: WorkKey, now: Moment) -> Assignment {
+  require lapsed.expires_at <= now < now + lease
+  claim identical(state, State { ..old state, claims: state.claims })
+
+  // The worker now holds the position, nobody else does, and no one has lost a claim.
+  claim if succeeds {
+    result.position == key.1 and every worker: Text {
+      state.holds((key.0, key.1, worker), now) == (worker == key.2)
+    }
+  }
+
+  claim if succeeds {
+    every other: WorkKey {
+      state.holds(other, now) == (other == key or (old state).holds(other, now))
+    }
+  }
+
   (id, at, worker) = key
   position = error.found(state.positions.get((id, at)))
   if state.holders(id, at, now).any(holder => holder != worker) {
@@ -49,6 +73,10 @@ fn assign(edit state: State, key: WorkKey, now: Moment) -> Assignment {
   }
 
   for earlier in state.holders(id, at, lapsed.expires_at) {
+    invariant every other: WorkKey {
+      other == key or state.holds(other, now) == (old state).holds(other, now)
+    }
+
     state.claims.put((id, at, earlier), lapsed)
   }
 
@@ -77,16 +105,59 @@ fn claim_best(caller: WorkerCaller, request: Request, id: Str, batch: Batch) -> 
   now = Clock.now()
   candidates = database.read(request, state => shortlist(state, id, shortlist_size, now))
   database.write(request, caller.by, (state, tx) => {
-    var claims = List<Assignment>()
-    for candidate in candidates {
-      if claims.size == batch.count { break }
-      if is_free(state, id, candidate.at, tx.now) {
-        claims.push(assign(edit state, (id, candidate.at, worker_name(tx)), tx.now))
-      }
-    }
-
+    claims = hand_out(edit state, id, worker_name(tx), candidates, batch.count, tx.now)
     http.json_of(200, Assignments { claims })
   })
+}
+
+// Gives a worker the first `count` candidates that are free, however stale their ranking is.
+fn hand_out(
+  edit state: State,
+  id: Str,
+  worker: Str,
+  candidates: [Candidate],
+  count: BatchSize,
+  now: Moment,
+) -> List<Assignment> {
+  require lapsed.expires_at <= now < now + lease
+  claim identical(state, State { ..old state, claims: state.claims })
+  claim if succeeds {
+    result.size <= count and every given in result {
+      is_unclaimed_and_unanswered(old state, id, given.position, now)
+        and state.holds((id, given.position, worker), now)
+    }
+  }
+
+  // It gives fewer only if no candidate is left free.
+  claim if succeeds and result.size < count {
+    every candidate in candidates {
+      not is_unclaimed_and_unanswered(state, id, candidate.at, now)
+    }
+  }
+
+  var claims = List<Assignment>()
+  for done, candidate in candidates {
+    invariant identical(state, State { ..old state, claims: state.claims })
+    invariant every key: WorkKey {
+      if (old state).holds(key, now) { state.holds(key, now) }
+    }
+
+    invariant claims.size <= count and every given in claims {
+      is_unclaimed_and_unanswered(old state, id, given.position, now)
+        and state.holds((id, given.position, worker), now)
+    }
+
+    invariant every earlier in candidates[..done] {
+      not is_unclaimed_and_unanswered(state, id, earlier.at, now)
+    }
+
+    if claims.size == count { break }
+    if is_free(state, id, candidate.at, now) {
+      claims.push(assign(edit state, (id, candidate.at, worker), now))
+    }
+  }
+
+  claims
 }
 
 // Renews a claim, or takes a position of the worker's choice, as for a second opinion.

@@ -185,11 +185,25 @@ pub fn State.form_wanted(self, id: Str, at: Size) -> Form? {
     .form()
 }
 
+pub spec fn State.holds(self, key: WorkKey, now: Moment) -> Bool {
+  @claims.row(key) is some(held) and now < held.expires_at
+}
+
 // The workers whose claims on a position haven't expired. The rules allow only one.
 pub fn State.holders(self, id: Str, at: Size, now: Moment) -> List<Text> {
-  @claims.all()
-    .under((id, at))
-    .filter_map(row => if now < row.value().expires_at { row.key().2 } else { none })
+  claim every worker: Text { result.has(worker) == @holds((id, at, worker), now) }
+
+  var workers = List<Text>()
+  for row in @claims.all().under((id, at)) {
+    invariant every worker: Text {
+      workers.has(worker)
+        == (@holds((id, at, worker), now) and not _rest.rows_left().has((id, at, worker)))
+    }
+
+    if now < row.value().expires_at { workers.push(row.key().2) }
+  }
+
+  workers
 }
 
 pub const database = saved_state.Database<State>.new()
