@@ -1,5 +1,6 @@
+import json
 import tasks
-import server/scenarios { TestClient, kill, move_clock, set_disk_fault, start, wait }
+import server/scenarios { TestClient, checkpoint, kill, move_clock, set_disk_fault, start, wait }
 import ./scenes { analyst, answer, enrolled, opened, successors, verdict, with_server }
 
 with scenarios
@@ -22,6 +23,26 @@ test "a claim holds a position for half an hour, even across a restart" {
     wait(1m)
     expect gets_work(bamba, dispute)
     expect ami.put("{dispute}/positions/0/claim", "").text_at("error") == "held"
+  })
+}
+
+test "the queue shows what's handed out next, and each claim says when it ends" {
+  with_server(() => {
+    (ami, dispute) = (enrolled("ami"), opened("root"))
+    _ = answer(ami, dispute, 0, successors(["a", "b"]))
+    _ = answer(ami, dispute, 1, successors(["a1", "a2"]))
+    queue = analyst().get("{dispute}/queue?limit=2")
+    expect queue.int_at("queue.size") == 2
+    expect queue.json_at("queue.0")
+      == `{"position":2,"board":"b","to_move":"black","proof_number":1}`
+    expect queue.json_at("queue.1")
+      == `{"position":3,"board":"a1","to_move":"white","proof_number":2}`
+
+    asked_at = Moment.from_ms(checkpoint().at)
+    given = ami.post("{dispute}/claims?count=2", "")
+    expect [0, 1].map(i => given.int_at("claims.{i}.position")) == [2, 3]
+    expires_at = json.decode<Moment>(given.json_at("claims.0.expires_at"))
+    expect asked_at <= expires_at - 30m <= Moment.from_ms(checkpoint().at)
   })
 }
 

@@ -1,3 +1,4 @@
+import random
 import ./graph { Node }
 import ./outcomes
 import ./sketches { Sketch, defender, graph_of, no_win, unknown, win, winner }
@@ -51,4 +52,48 @@ test "every position whose answer could settle the dispute is ranked" (sketches:
 
     expect outcomes.solve(Graph(nodes)).statuses[root] is not :open
   }
+}
+
+// A tree in which the sides take turns, and every leaf is open.
+fn random_tree(edit rng: random.Rng) -> List<Node> {
+  var nodes: List<Node> = [if rng.below(2) == 0 { winner([]) } else { defender([]) }]
+  for at in 1..40 {
+    parent = rng.below(at)
+    nodes[parent].moves.push(at)
+    nodes.push(if nodes[parent].kind is :winner_to_move { defender([]) } else { winner([]) })
+  }
+
+  nodes.map(node => if node.moves.is_empty() { unknown } else { node })
+}
+
+// The textbook's proof and disproof numbers.
+fn numbers_by_play(nodes: [Node], at: Size) -> (Int, Int) {
+  below = nodes[at].moves.map(next => numbers_by_play(nodes, next))
+  (proofs, disproofs) = (below.map(each => each.0), below.map(each => each.1))
+  cheapest = proofs.min() else return (1, 1)
+  weakest = disproofs.min() else return (1, 1)
+  if nodes[at].kind is :winner_to_move {
+    (cheapest, disproofs.sum())
+  } else {
+    (proofs.sum(), weakest)
+  }
+}
+
+// For each leaf, the size of the cheapest proof that uses it, its detour and its number. `others`
+// is what it takes to beat the other defences along the way.
+fn leaves_by_play(nodes: [Node], at: Size, others: Int, detour: Int) -> List<(Int, Int, Size)> {
+  if nodes[at].kind is :unknown { return [(others + 1, detour, at)] }
+  here = numbers_by_play(nodes, at)
+  nodes[at].moves.flat_map(next => {
+    if nodes[at].kind is :winner_to_move { return leaves_by_play(nodes, next, others, detour) }
+    there = numbers_by_play(nodes, next)
+    leaves_by_play(nodes, next, others + here.0 - there.0, detour + there.1 - here.1)
+  })
+}
+
+test "on a tree, the whole order is the one that the textbook's numbers give" (seed: u32) {
+  var rng = random.new(seed)
+  nodes = random_tree(edit rng)
+  expect order(nodes).map(((at, needs)) => (at, Int(needs)))
+    == leaves_by_play(nodes, root, 0, 0).sorted().map(((needs, _, at)) => (at, needs))
 }
