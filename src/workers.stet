@@ -34,6 +34,12 @@ fn view(name: Str, worker: Worker) -> WorkerView {
   }
 }
 
+// What's shown of a worker says whether they have a key, and nothing about which.
+pub proof fn view_hides_the_key(name: Str, worker: Worker, other_hash: Text) {
+  require worker.key_hash is not none
+  claim view(name, worker) == view(name, Worker { ..worker, key_hash: other_hash })
+}
+
 data NewWorker is Json { name: WorkerName }
 
 fn enrol(analyst: Analyst, request: Request, new: NewWorker) -> Response {

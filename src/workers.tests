@@ -1,5 +1,7 @@
+import codec
+import sha256
 import tasks
-import server/scenarios { kill, start }
+import server/scenarios { anonymous, as_user, checkpoint, count_writes_containing, kill, start }
 import ./scenes {
   analyst, answer, enrolled, new_dispute, opened, standing, successors, verdict, with_server,
   withdraw_worker,
@@ -20,6 +22,54 @@ test "a worker's key signs them in, but not as an analyst, until it's revoked" {
     expect ami.get("/workers").status() == 401
     expect analyst().get("/workers").json_at("workers.0.has_key") == "false"
     expect analyst().delete("/workers/nobody/key").status() == 404
+  })
+}
+
+test "a key is shown once, and neither it nor its hash is in any other reply or in the log" {
+  with_server(() => {
+    since = checkpoint()
+    retrying = analyst().with_header("idempotency-key", "k")
+    enrolment = retrying.post("/workers", `{"name":"ami"}`)
+    key = enrolment.text_at("key")
+    hash = codec.hex(sha256.sha256(key))
+    expect anonymous().with_header("authorization", "Bearer {hash}").get("/disputes").status()
+      == 401
+
+    (ami, bamba) = (as_user("ami").with_login(enrolment, token_at: "key"), enrolled("bamba"))
+    dispute = opened("root")
+    var replies: List<scenarios.Reply> = [
+      retrying.post("/workers", `{"name":"ami"}`),
+      analyst().post("/workers", `{"name":"ami"}`),
+      answer(ami, dispute, 0, successors(["a", "b"])),
+      ami.post("{dispute}/claims", ""),
+      bamba.put("{dispute}/positions/1/claim", ""),
+      answer(bamba, dispute, 0, verdict("draw")),
+    ]
+
+    for client in [analyst(), ami, bamba, anonymous()] {
+      for path in ["/workers", "/disputes"] { replies.push(client.get(path)) }
+      for path in ["", "/proof", "/queue", "/positions/0", "/positions/1"] {
+        replies.push(client.get("{dispute}{path}"))
+      }
+    }
+
+    replies += [withdraw_worker("ami"), ami.get(dispute)]
+    for secret in [key, hash] {
+      expect not replies.any(reply => reply.contains(secret))
+      expect since.places_reached(secret).is_empty()
+    }
+
+    expect count_writes_containing(key) == 0 and count_writes_containing(hash) > 0
+  })
+}
+
+test "workers are listed in pages, by name" {
+  with_server(() => {
+    for name in ["coumba", "ami", "bamba"] { _ = enrolled(name) }
+    first = analyst().get("/workers?limit=2")
+    expect first.text_at("workers.0.name") == "ami" and first.int_at("workers.size") == 2
+    second = analyst().get("/workers?limit=2&from={first.text_at("next")}")
+    expect second.text_at("workers.0.name") == "coumba" and second.json_at("next") == "null"
   })
 }
 
