@@ -78,8 +78,19 @@ fn merge(edit state: State, id: Str, successors: [Successor], to_move: Side) -> 
     if (old state).positions.row(key) is some(position) { state.positions.row(key) == position }
   }
 
+  // Each move leads to the board that was sent with it.
+  claim result.size == successors.size and every i, move in result {
+    move.name == successors[i].move
+      and state.positions.row((id, move.to)) == Position { board: successors[i].board, to_move }
+  }
+
   var moves = List<Move>()
-  for successor in successors {
+  for done, successor in successors {
+    invariant moves.size == done and every i, move in moves {
+      move.name == successors[i].move
+        and state.positions.row((id, move.to)) == Position { board: successors[i].board, to_move }
+    }
+
     to = state.number_for(id, Position { board: successor.board, to_move })
     moves.push(Move { name: successor.move, to })
   }

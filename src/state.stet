@@ -94,6 +94,16 @@ pub State is store.Tables
 
 // Returns the number that a position already has in a dispute, or else adds it under the next one.
 pub fn State.number_for(edit self, id: Str, take position: Position) -> Size {
+  claim identical(self, State { ..old self, positions: @positions })
+  claim @positions.row((id, result)) == old position
+  claim @positions.differs_only_at(old @positions, (id, result))
+  claim (old @positions).row((id, result)) is none or identical(@positions, old @positions)
+
+  // A position that's met again is never added again.
+  claim every at: Size {
+    if (old @positions).row((id, at)) == old position { result == at }
+  }
+
   known = @positions.find(it => it.identity, (id, position.to_move.name, position.board))
   if known is some(((_, number), _)) { return number }
   number = @positions.count_under(id)
