@@ -64,24 +64,41 @@ call $awa /disputes/$id          # "status":"open" again
 
 ## What's proved, and what isn't
 
-**Proved,** for every input:
-- Given a dispute's graph, a position is won exactly when the winner can force play to a winning
-  verdict in a finite number of moves, so repetition never wins. It's not won exactly when that would
-  be impossible even if every open position were a win.
-- Given a position's reports and the withdrawn workers, it's unanswered exactly when no report still
-  counts. Otherwise it has a verdict exactly when all that count gave that verdict, and successors only
-  if they all listed just those. Only a verdict for the dispute's winner counts as a win.
-- No route changes or removes a report, a position, a dispute or a withdrawal. A report is stored under
-  the worker who sent it, who had claimed the position. Only analysts add disputes or change workers.
-  These proofs assume that the library's store works as it says.
+**Proved,** for any stored data, assuming that the library's store works as it says:
+- **Statuses** (src/conclusions.stet). A dispute, a position or a step of a proof is shown as won exactly
+  when the reports that still count let the winner force play to a verdict for them in a finite number of
+  moves, so repetition never wins. It's not won exactly when that would be impossible even if every open
+  position were a win.
+- **Withdrawals.** A report counts unless its worker is withdrawn, and what a withdrawn worker said makes
+  no difference to any status. A position is contested exactly when two reports that count disagree.
+- **Proofs.** The proof that's picked for a win has one of the winner's moves and all of the defender's at
+  each turn, and never goes round in a circle. A refutation has all of the winner's and one of the
+  defender's. Each lists every position that it reaches, once. A step shows only a verdict or moves from a
+  worker who still counts, and credits just the workers who do.
+- **Merging.** Each move of a report is given the position that has its board, and a position that the
+  dispute already has is never added again.
+- **Claims.** A worker who asks for the best positions gets only those that nobody holds and that have no
+  answer that counts, however stale the ranking is. It gets fewer than it asked for only if none of those
+  ranked is left free. A worker who is given a position is then its only holder.
+- **The record.** No route changes or removes a report, a position, a dispute or a withdrawal. A report is
+  stored under the worker who sent it, who had claimed the position. Only analysts add disputes or change
+  workers.
+- **Keys.** A worker's entry in a reply doesn't depend on which key they have.
 
-**Checked on every write:** a position is stored once in a dispute, and two workers never hold the same
-one.
+**Where the proofs stop.** Only those about the record cover every route. The rest are about the functions
+that today's handlers call, and mostly about the calls that succeed. That a handler passes on what was
+sent, such as the winner, the verdict and the side to move, and accepts a valid request, is only tested.
 
-**Only tested:** gathering the stored reports and withdrawals into the graph, that lists which agree are
-seen to agree, proof numbers, the order of work, the proof that analysts are shown, sign-in and who may
-read what, and that accepted writes survive crashes. The tests compare the server with a plain model that
-plays out every line. Nothing can check that a worker tells the truth, except another worker.
+**Checked on every write,** whichever route makes it: a position is stored once in a dispute, a worker
+claims only for themselves, and two workers never hold the same position.
+
+**Only tested:** proof numbers and `open_needed`, the order of work, the proof that's left to try for an open
+position, a proof's pages and cursors, the reports listed on a position, the limits on claims and on a
+dispute's size, sign-in and who may read what, that keys stay out of other replies, the log and the disk,
+and that accepted writes survive crashes. The tests compare the server with a plain model that plays out
+every line, for either winner. The whole order of work is compared with a model on trees alone. Where
+positions merge, the tests ask that it's sorted, starts with the cheapest proof and leaves out nothing
+that's needed. Nothing can check that a worker tells the truth, except another worker.
 
 ## Size
 
