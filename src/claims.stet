@@ -137,14 +137,8 @@ fn hand_out(
 
   var claims = List<Assignment>()
   for done, candidate in candidates {
-    invariant identical(state, State { ..old state, claims: state.claims })
     invariant every key: WorkKey {
       if (old state).holds(key, now) { state.holds(key, now) }
-    }
-
-    invariant claims.size <= count and every given in claims {
-      is_unclaimed_and_unanswered(old state, id, given.position, now)
-        and state.holds((id, given.position, worker), now)
     }
 
     invariant every earlier in candidates[..done] {

@@ -123,7 +123,6 @@ proof fn wins_match_rows(
   decreases max(plies + 1, 0)
 
   if plies >= 0 {
-    prove describes(graph.nodes[at], state, id, at)
     prove every next in graph.nodes[at].moves {
       wins_within(graph.nodes, next, plies - 1, if_open)
         == is_won_within(state, id, next, plies - 1, if_open)

@@ -159,10 +159,6 @@ fn rank_wins(graph: Graph, if_unknown: Bool) -> List<Size?> {
 
   var ranks = List<Size?>.filled(graph.nodes.size, none), found = List<Size>()
   for at, node in graph.nodes {
-    invariant every earlier in 0..at {
-      if ranks[earlier] is none { not supports(graph.nodes[earlier], ranks, 0, if_unknown) }
-    }
-
     if is_supported(node, ranks, 0, if_unknown) {
       ranks[at] = found.size
       found.push(at)

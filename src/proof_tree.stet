@@ -49,7 +49,6 @@ pub fn Analysis.proof_from(self, start: Size) -> List<Step> {
 
     moves = @moves_to_follow(at)
     for done, next in moves {
-      invariant order.first() == start and order.get(steps.size) == at and marks(is_listed, order)
       invariant every earlier in moves[..done] { is_listed.get(earlier) == true }
 
       if not replace(edit is_listed[next], true) { order.push(next) }

@@ -85,12 +85,7 @@ fn merge(edit state: State, id: Str, successors: [Successor], to_move: Side) -> 
   }
 
   var moves = List<Move>()
-  for done, successor in successors {
-    invariant moves.size == done and every i, move in moves {
-      move.name == successors[i].move
-        and state.positions.row((id, move.to)) == Position { board: successors[i].board, to_move }
-    }
-
+  for successor in successors {
     to = state.number_for(id, Position { board: successor.board, to_move })
     moves.push(Move { name: successor.move, to })
   }

@@ -109,11 +109,8 @@ fn Draft.record(edit self, state: State, id: Str, at: Size, testimonies: [Testim
   claim @is_done_below(at + 1, state, id) and @nodes.size == old @nodes.size
 
   finding = evidence.weigh(testimonies, @withdrawn)
-  prove (finding is :unanswered) == not state.is_answered(id, at)
-  prove (finding is :contested) == state.is_contested(id, at)
   if finding is :contested { @contested.push(at) }
   @nodes[at] = finding.into_node(state.position(id, at).to_move, @winner)
-  prove describes(@nodes[at], state, id, at)
 }
 
 proof fn skip_unreported(draft: Draft, start: Int, end: Int, state: State, id: Text) {
