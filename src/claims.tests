@@ -103,6 +103,36 @@ test "workers who ask at once get the best positions between them" {
   })
 }
 
+// Opens a dispute whose proof needs a win after each of `defences` moves, each of which has 256
+// equally promising replies. Those are ranked by number, from `defences + 1` on.
+fn wide_dispute(defences: Size) -> Text {
+  (lister, dispute) = (enrolled("lister"), opened("root", "black"))
+  _ = answer(lister, dispute, 0, successors(List.filled_by(defences, i => "{i}")))
+  for at in 1..=defences {
+    _ = answer(lister, dispute, at, successors(List.filled_by(256, i => "{at}-{i}")))
+  }
+
+  dispute
+}
+
+// Has a new worker ask for each of `counts`, and returns the positions that each is given. The
+// disk is slow, so they all rank the dispute before any of their claims is saved.
+fn claim_at_once(dispute: Str, counts: [Int]) -> List<List<Int>> {
+  workers = List.filled_by(counts.size, i => enrolled("w{i}"))
+  set_disk_fault(:slow(100ms))
+  tasks.map_index(counts.size, i => {
+    reply = workers[i].post("{dispute}/claims?count={counts[i]}", "")
+    json.parse(reply.body).at("claims").items().map(given => given.at("position").int())
+  })
+}
+
+test "seventeen workers who each ask for 64 positions at once all get them" {
+  with_server(() => {
+    given = claim_at_once(wide_dispute(5), List.filled(17, 64))
+    expect given.map(positions => Int(positions.size)) == List.filled(17, 64)
+  })
+}
+
 test "a position that's answered while a claim is being ranked is passed over for the next" {
   with_server(() => {
     (ami, bamba, dispute) = (enrolled("ami"), enrolled("bamba"), opened("root"))
