@@ -133,6 +133,30 @@ test "seventeen workers who each ask for 64 positions at once all get them" {
   })
 }
 
+type Defences = Int where 1 <= it <= 20
+type Crowd = Int where 0 <= it <= 80
+
+test "workers who ask at once get what they would by asking in turn" (
+  defences: Defences,
+  crowd: Crowd,
+  others: [BatchSize; 4],
+) {
+  set_time_limit(5m)
+  with_server(() => {
+    counts = List.filled(crowd, 64) + others.map(count => Int(count))
+    given = claim_at_once(wide_dispute(defences), counts)
+
+    // In some order, each takes the best that are left, and is short only if that's all of them.
+    var next = defences + 1
+    end = next + 256 * defences
+    turns = List.filled_by(counts.size, i => i).sorted_by(i => given[i].first() else end)
+    for i in turns {
+      expect given[i] == List.filled_by(min(counts[i], end - next), taken => next + taken)
+      next += given[i].size
+    }
+  })
+}
+
 test "a position that's answered while a claim is being ranked is passed over for the next" {
   with_server(() => {
     (ami, bamba, dispute) = (enrolled("ami"), enrolled("bamba"), opened("root"))
