@@ -35,8 +35,8 @@
 - A contested position counts as open, but isn't handed out.
 - Among equally cheap proofs, work goes first to the defence that's closest to a refutation.
 - Proof numbers stop at 10^15.
-- A request for work ranks the best 1,000 free positions. If others take those first, it gets fewer than
-  it asked for, or none, and can ask again.
+- A request for work gets fewer positions than it asked for only if no more were free when it ranked them,
+  or others have taken the rest since. So an empty reply doesn't mean that the dispute is settled.
 - A worker holds at most 64 unexpired claims. A request that would pass that gets none of its positions.
 - A claim that another worker has taken over stays expired, even if the server's clock is set back.
 - A worker who is shut out loses its claims, and neither its key nor its name can be used again.

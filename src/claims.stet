@@ -13,7 +13,7 @@ import ./survey { survey_of }
 const lease = 30m
 const max_held = 64
 
-// How many positions are ranked for a request, so that some are left if others get there first.
+// How many positions a request ranks at first, so that some are left if others get there first.
 const shortlist_size = 1_000
 
 pub fn add_routes(edit router: http.Router<Text>) {
@@ -99,13 +99,39 @@ type BatchSize = Int where 1 <= it <= max_held
 data Batch is http.Query { count: BatchSize = 1 }
 data Assignments is Json { claims: List<Assignment> }
 
+// If others take so much of the shortlist that the worker would go short, it ranks a longer one.
+// That ends, since a long enough list has every free position.
+fn claim_best(caller: WorkerCaller, request: Request, id: Str, batch: Batch) -> Response {
+  var size: Size = shortlist_size
+  loop {
+    return claim_among_best(caller, request, id, batch.count, size) catch error.Error {
+      code: "shortlist_taken",
+      ..,
+    } {
+      size *= 4
+      continue
+    }
+  }
+}
+
 // Ranking a large dispute is too slow for a change, which other writers wait for. So it comes
 // first, and the change checks again that each position is free.
-fn claim_best(caller: WorkerCaller, request: Request, id: Str, batch: Batch) -> Response {
+fn claim_among_best(
+  caller: WorkerCaller,
+  request: Request,
+  id: Str,
+  count: BatchSize,
+  size: Size,
+) -> Response {
   now = Clock.now()
-  candidates = database.read(request, state => shortlist(state, id, shortlist_size, now))
+  candidates = database.read(request, state => shortlist(state, id, size, now))
   database.write(request, caller.by, (state, tx) => {
-    claims = hand_out(edit state, id, worker_name(tx), candidates, batch.count, tx.now)
+    claims = hand_out(edit state, id, worker_name(tx), candidates, count, tx.now)
+    if claims.size < count and candidates.size == size {
+      tx.rollback()  // so that this request may write again
+      fail error.conflict(code: "shortlist_taken")
+    }
+
     http.json_of(200, Assignments { claims })
   })
 }

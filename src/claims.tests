@@ -116,12 +116,15 @@ fn wide_dispute(defences: Size) -> Text {
 }
 
 // Has a new worker ask for each of `counts`, and returns the positions that each is given. The
-// disk is slow, so they all rank the dispute before any of their claims is saved.
+// disk is slow, so they all rank the dispute before any of their claims is saved. Each then repeats
+// its request, which has to get the same reply.
 fn claim_at_once(dispute: Str, counts: [Int]) -> List<List<Int>> {
-  workers = List.filled_by(counts.size, i => enrolled("w{i}"))
+  workers = List.filled_by(counts.size, i => enrolled("w{i}").with_header("idempotency-key", "k"))
   set_disk_fault(:slow(100ms))
   tasks.map_index(counts.size, i => {
-    reply = workers[i].post("{dispute}/claims?count={counts[i]}", "")
+    path = "{dispute}/claims?count={counts[i]}"
+    reply = workers[i].post(path, "")
+    expect workers[i].post(path, "").body == reply.body
     json.parse(reply.body).at("claims").items().map(given => given.at("position").int())
   })
 }
