@@ -2,6 +2,7 @@
 import exec
 import json { Json }
 import settings
+import tasks
 import web
 
 const analyst_token: Literal = "a-long-token-for-the-script"
@@ -15,7 +16,10 @@ fn start() -> exec.Child {
   program = settings.program("PROGRAM") else panic("PROGRAM isn't set")
   options = exec.Start {
     output: :pipe,
-    settings: [exec.EnvVar { name: "ANALYST_TOKENS", value: "awa:{analyst_token}" }],
+    settings: [
+      exec.EnvVar { name: "ANALYST_TOKENS", value: "awa:{analyst_token}" },
+      exec.EnvVar { name: "STET_MEMORY", value: "1G" },
+    ],
     overrides: exec.any_environment(),
   }
 
@@ -66,6 +70,17 @@ fn withdraw(analyst: web.Client, name: Str) {
   _ = analyst.post_json<json.Tree>("/workers/{name}/withdrawal", `{"reason":"It made moves up."}`)
 }
 
+// Were they all ranked side by side, these claims would need several times the server's memory.
+fn claim_in_a_crowd(analyst: web.Client, id: Str) {
+  workers = List.filled_by(80, i => enrol(analyst, "w{i}"))
+  statuses = tasks.map_index(workers.size, i => {
+    workers[i].send("/disputes/{id}/claims", web.Request { method: "POST", timeout: 1m }).status()
+  })
+
+  served = statuses.count(status => status == 200)
+  confirm(served == workers.size, "every worker in a crowd is served, and not just {served}")
+}
+
 fn main() {
   var server = start()
   analyst = client(analyst_token)
@@ -96,6 +111,7 @@ fn main() {
   _ = analyst.get("/disputes/{id}/proof?limit=10000")
   _ = analyst.get("/disputes/{id}/queue?limit=1000")
   _ = analyst.get("/disputes/{id}/positions/0")
+  claim_in_a_crowd(analyst, id)
 
   withdraw(analyst, "bamba")
   room = max_positions - positions
