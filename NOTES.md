@@ -37,6 +37,7 @@
 - Proof numbers stop at 10^15.
 - A request for work gets fewer positions than it asked for only if no more were free when it ranked them,
   or others have taken the rest since. So an empty reply doesn't mean that the dispute is settled.
+- A request that has waited 20 s for its turn at a dispute gets 503 `busy`, and can be sent again.
 - A worker holds at most 64 unexpired claims. A request that would pass that gets none of its positions.
 - A claim that another worker has taken over stays expired, even if the server's clock is set back.
 - A worker who is shut out loses its claims, and neither its key nor its name can be used again.

@@ -103,5 +103,6 @@ that's needed. Nothing can check that a worker tells the truth, except another w
 ## Size
 
 No conclusion is stored, so each claim and view works its dispute out afresh. That took 10 ms at 50,000
-moves, and 0.1 to 0.3 s at the limit of 500,000. All data is in memory, so allow
-about 1.5 GB for a full dispute with 40 workers claiming at once.
+moves, and 0.1 to 0.3 s at the limit of 500,000. Requests on large disputes take turns, about four at
+once, so a full dispute serves some 25 a second on four cores, and a worker should ask for a batch. All data
+is in memory. Allow 400 MB for the requests, and 100 to 400 MB for each full dispute, by its boards' length.

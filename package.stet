@@ -9,4 +9,4 @@ limits src/main.stet
   // So that no route can opt out of the proofs of `State.rules`.
   nobody may use saved_state.Tx.skip_proof
   // So that no route goes over a large dispute without waiting for its turn.
-  only src/access, src/workers may use saved_state.Database.read, saved_state.Database.state
+  only src/access, src/turns, src/workers may use saved_state.Database.read, saved_state.Database.state

@@ -9,6 +9,7 @@ import ./game { Side }
 import ./ranking { Candidate }
 import ./state { Claim, database, lapsed, State, WorkKey }
 import ./survey { survey_of }
+import ./turns
 
 const lease = 30m
 const max_held = 64
@@ -124,7 +125,7 @@ fn claim_among_best(
   size: Size,
 ) -> Response {
   now = Clock.now()
-  candidates = database.read(request, state => shortlist(state, id, size, now))
+  candidates = turns.read(request, [id], state => shortlist(state, id, size, now))
   database.write(request, caller.by, (state, tx) => {
     claims = hand_out(edit state, id, worker_name(tx), candidates, count, tx.now)
     if claims.size < count and candidates.size == size {
@@ -209,7 +210,7 @@ data QueueWanted is http.Query { limit: QueueSize = 20 }
 
 fn show_queue(_: Analyst, request: Request, id: Str, wanted: QueueWanted) -> Queue {
   now = Clock.now()
-  database.read(request, state => {
+  turns.read(request, [id], state => {
     queue = shortlist(state, id, wanted.limit, now).map(candidate => {
       position = state.position(id, candidate.at)
       Queued {

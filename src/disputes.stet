@@ -12,6 +12,7 @@ import ./paging { PageWanted }
 import ./proof_tree { Analysis }
 import ./state { database, Dispute, State, Title }
 import ./survey { survey_of }
+import ./turns
 
 pub fn add_routes(edit router: http.Router<Text>) {
   router.write("POST /disputes", open)
@@ -86,15 +87,18 @@ fn open(analyst: Analyst, request: Request, new: NewDispute) -> Response {
 }
 
 fn show(_: SignedIn<Text>, request: Request, id: Str) -> DisputeView {
-  database.read(request, state => view(state, id))
+  turns.read(request, [id], state => view(state, id))
 }
 
 data Disputes { disputes: List<DisputeView>, next: Text? }
 Disputes is Json { writes_null = true }
 
 fn list(_: SignedIn<Text>, request: Request, wanted: PageWanted) -> Disputes {
-  database.read(request, state => {
-    page = state.disputes.all().page(wanted.from, wanted.limit, (id, _) => some(copy id))
+  page = turns.read(request, [], state => {
+    state.disputes.all().page(wanted.from, wanted.limit, (id, _) => some(copy id))
+  })
+
+  turns.read(request, page.items, state => {
     Disputes { disputes: page.items.map(id => view(state, id)), next: page.next }
   })
 }

@@ -10,8 +10,9 @@ import ./game { Side, Verdict }
 import ./graph { root }
 import ./outcomes { Status }
 import ./proof_tree { Analysis, Step }
-import ./state { database, State }
+import ./state { State }
 import ./survey { survey_of }
+import ./turns
 
 pub fn add_routes(edit router: http.Router<Text>) {
   router.read("GET /disputes/:id/proof", show_proof)
@@ -134,7 +135,7 @@ data Proof { status: Status, size: Int, positions: List<StepView>, next: Text? }
 Proof is Json { writes_null = true }
 
 fn show_proof(_: Analyst, request: Request, id: Str, wanted: ProofWanted) -> Proof {
-  database.read(request, state => proof_page(state, id, wanted))
+  turns.read(request, [id], state => proof_page(state, id, wanted))
 }
 
 fn proof_page(state: State, id: Str, wanted: ProofWanted) -> Proof {
@@ -197,7 +198,7 @@ PositionView is Json { writes_null = true }
 
 fn show_position(_: Analyst, request: Request, id: Str, at: Size) -> PositionView {
   now = Clock.now()
-  database.read(request, state => position_view(state, id, at, now))
+  turns.read(request, [id], state => position_view(state, id, at, now))
 }
 
 fn position_view(state: State, id: Str, at: Size, now: Moment) -> PositionView {

@@ -1,0 +1,30 @@
+// Going over a large dispute takes tens of megabytes, so requests take turns at it. A turn goes
+// first to the caller who has the least under way, so one busy program can't shut out the rest.
+import error
+import server/http { Request }
+import server/slots
+import ./state { database, State }
+
+// What all requests together may use, which is enough for four on the largest tree.
+const max_bytes = 256 << 20
+
+// This leaves time for the work itself within a request's 30 s.
+const max_wait = 20s
+
+// About what it takes to work out a dispute.
+fn bytes_needed(state: State, id: Str) -> Size {
+  64 * (state.positions.count_under(id) + state.moves_in_use(id))
+}
+
+// Runs `f`, which may go over each of these disputes, one at a time. Fails with 503 if the wait for
+// a turn is too long.
+pub fn read<T: Copy + Owned>(
+  request: Request,
+  ids: [Text],
+  f: pure fn(State) -> T fails error.Error,
+) -> T {
+  bytes = ids.map(id => bytes_needed(database.state(), id)).max() else 0
+  slots.run_when_free_by_size("disputes", bytes, max_bytes, max_wait, () => {
+    database.read(request, f)
+  }) else fail error.unavailable("too many requests are waiting for a turn", code: "busy")
+}
