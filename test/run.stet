@@ -81,6 +81,30 @@ fn claim_in_a_crowd(analyst: web.Client, id: Str) {
   confirm(served == workers.size, "every worker in a crowd is served, and not just {served}")
 }
 
+// A refutation by one long repetition, which lists every move in the dispute. White's have names
+// that take six times their size in JSON.
+fn show_the_largest_proof(analyst: web.Client, worker: web.Client) {
+  dispute = `{"title":"Longest","board":"0","to_move":"white","winner":"white"}`
+  id = analyst.post_json<json.Tree>("/disputes", dispute).at("id").text()
+  turns = max_moves / (widest + 1)
+  for turn in 0..turns {
+    // White's moves all reach one position, from which Black has a single way on.
+    onward = Successor { move: "\u{1}".repeat(64), board: "{turn}" }
+    reply = Successor { move: "back", board: "{(turn + 1) % turns}" }
+    for at, moves in [List.filled(widest, onward), [reply]] {
+      body = json.object().put("successors", moves).finish()
+      confirm(answer(worker, id, 2 * turn + at, body) == 201, "there's room for the longest line")
+    }
+  }
+
+  page = web.Request { max_body: 256 << 20, timeout: 1m }
+  status = analyst.send("/disputes/{id}/proof?limit=10000", page).status()
+  confirm(
+    status == 200,
+    "the largest page of a proof is sent, and not refused with {status else 0}",
+  )
+}
+
 fn main() {
   var server = start()
   analyst = client(analyst_token)
@@ -120,5 +144,6 @@ fn main() {
     "one position too many is refused",
   )
   confirm(answer(ami, id, 1, successors(max_positions, room)) == 201, "the last position fits")
+  show_the_largest_proof(analyst, ami)
   confirm(exec.stop(server, :term, 30s) is :exited(0), "the server stops cleanly")
 }
