@@ -44,6 +44,8 @@ data StepView is Json {
   moves: List<MoveView> = [],
 }
 
+fn StepView.entries(self) -> Int { @moves.size + @supplied_by.size }
+
 // A step shows just what the workers who still count agree on, and names them all.
 spec fn is_faithful(view: StepView, state: State, id: Text) -> Bool {
   opaque
@@ -128,6 +130,9 @@ fn step_view(
   view
 }
 
+// One position can have 256 moves, so a limit on positions alone would allow a page of 200 MB.
+const max_page_entries = 20_000
+
 type PageSize = Int where 1 <= it <= 10_000
 data ProofWanted is http.Query { position: Size = root, from: Text?, limit: PageSize = 1_000 }
 
@@ -142,6 +147,12 @@ fn proof_page(state: State, id: Str, wanted: ProofWanted) -> Proof {
   claim if succeeds { result.status == status_of(state, id, wanted.position) }
   claim if succeeds {
     every view in result.positions { is_faithful(view, state, id) }
+  }
+
+  // A page never goes on once it's full, and isn't empty.
+  claim if succeeds {
+    0 < result.positions.size <= wanted.limit
+      and result.positions[..result.positions.size - 1].sum(StepView.entries) < max_page_entries
   }
 
   if not state.positions.has((id, wanted.position)) { fail error.not_found() }
