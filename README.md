@@ -60,6 +60,7 @@ call $awa /disputes/$id          # "status":"open" again
 - A **proof** lists each position once, and its moves point to others by number. A refutation may
   point back, which is a repetition.
 - The proof and the lists of workers and disputes come in pages: pass `limit`, and `next` as `from`.
+  A proof's page also ends once it lists 20,000 moves and workers, so go on until `next` is null.
 - To retry a write safely, send an `idempotency-key` header. Errors are `{error, message}`.
 
 ## What's proved, and what isn't

@@ -164,11 +164,19 @@ fn proof_page(state: State, id: Str, wanted: ProofWanted) -> Proof {
   // Reports and withdrawals only ever grow in number, so this changes whenever the proof may.
   version = "{id}-{wanted.position}-{state.reports.count_under(id) + withdrawn.size}"
   start = if wanted.from is some(cursor) { offset_in(cursor, version, steps.size) } else { 0 }
-  end = min(start + wanted.limit, steps.size)
+  var positions = List<StepView>(), entries = 0
+  for step in steps[start..] {
+    if positions.size == wanted.limit or entries >= max_page_entries { break }
+    view = step_view(state, id, analysis, step, withdrawn)
+    entries += view.entries()
+    positions.push(view)
+  }
+
+  end = start + positions.size
   Proof {
     status: analysis.outcomes.statuses[wanted.position],
     size: steps.size,
-    positions: steps[start..end].map(step => step_view(state, id, analysis, step, withdrawn)),
+    positions,
     next: if end < steps.size { "{version}-{end}" } else { none },
   }
 }

@@ -11,6 +11,8 @@ const max_positions = 1_000_000
 const widest = 256
 
 data Successor is Json { move: Text, board: Text }
+data Step is Json { position: Int }
+data Page is Json { positions: List<Step>, next: Text? }
 
 fn start() -> exec.Child {
   program = settings.program("PROGRAM") else panic("PROGRAM isn't set")
@@ -97,12 +99,18 @@ fn show_the_largest_proof(analyst: web.Client, worker: web.Client) {
     }
   }
 
-  page = web.Request { max_body: 256 << 20, timeout: 1m }
-  status = analyst.send("/disputes/{id}/proof?limit=10000", page).status()
-  confirm(
-    status == 200,
-    "the largest page of a proof is sent, and not refused with {status else 0}",
-  )
+  var cursor: Text? = "", shown = 0
+  while cursor is some(from) {
+    page = analyst.get_json<Page>("/disputes/{id}/proof?limit=10000&from={from}")
+    for step in page.positions {
+      confirm(step.position == shown, "the largest proof's pages follow on from each other")
+      shown += 1
+    }
+
+    cursor = page.next
+  }
+
+  confirm(shown == 2 * turns, "the largest proof is sent whole")
 }
 
 fn main() {
