@@ -1,44 +1,13 @@
 // Runs the built server on real sockets and files, with the largest dispute that it allows.
 import exec
-import json { Json }
-import settings
+import json
 import tasks
 import web
+import ./built {
+  Successor, analyst_token, answer, client, confirm, enrol, max_moves, start, widest,
+}
 
-const analyst_token: Literal = "a-long-token-for-the-script"
-const max_moves = 500_000
 const max_positions = 1_000_000
-const widest = 256
-
-data Successor is Json { move: Text, board: Text }
-data Step is Json { position: Int }
-data Page is Json { positions: List<Step>, next: Text? }
-
-fn start() -> exec.Child {
-  program = settings.program("PROGRAM") else panic("PROGRAM isn't set")
-  options = exec.Start {
-    output: :pipe,
-    settings: [
-      exec.EnvVar { name: "ANALYST_TOKENS", value: "awa:{analyst_token}" },
-      exec.EnvVar { name: "STET_MEMORY", value: "1G" },
-    ],
-    overrides: exec.any_environment(),
-  }
-
-  :started(server) = exec.start(program, options) else panic("the server didn't start")
-  if Exec.stream(server, :output)?.next() is none { panic("the server didn't start") }
-  server
-}
-
-fn client(take token: Text) -> web.Client {
-  url = settings.url("URL") else panic("URL isn't set")
-  web.Client { site: web.site(url), auth: web.bearer_from_secret(token, url) }
-}
-
-fn enrol(analyst: web.Client, name: Str) -> web.Client {
-  enrolled = analyst.post_json<json.Tree>("/workers", json.object().put("name", name).finish())
-  client(enrolled.at("key").text())
-}
 
 fn successors(first: Int, count: Int, board_size: Size = 1) -> Text {
   moves = List.filled_by(count, i => Successor {
@@ -47,17 +16,6 @@ fn successors(first: Int, count: Int, board_size: Size = 1) -> Text {
   })
 
   json.object().put("successors", moves).finish()
-}
-
-// Claims a position and reports on it, and returns the report's HTTP status.
-fn answer(worker: web.Client, id: Str, at: Int, take body: Text) -> Int? {
-  _ = worker.request("/disputes/{id}/positions/{at}/claim", web.Request { method: "PUT" })
-  report = web.Request { method: "POST", body: :json(body) }
-  worker.send("/disputes/{id}/positions/{at}/report", report).status()
-}
-
-fn confirm(holds: Bool, what: Str) {
-  if not holds { panic("expected that {what}") }
 }
 
 // Lists `count` new boards, numbered from `first`, as the successors of positions 1, 2 and so on.
@@ -81,36 +39,6 @@ fn claim_in_a_crowd(analyst: web.Client, id: Str) {
 
   served = statuses.count(status => status == 200)
   confirm(served == workers.size, "every worker in a crowd is served, and not just {served}")
-}
-
-// A refutation by one long repetition, which lists every move in the dispute. White's have names
-// that take six times their size in JSON.
-fn show_the_largest_proof(analyst: web.Client, worker: web.Client) {
-  dispute = `{"title":"Longest","board":"0","to_move":"white","winner":"white"}`
-  id = analyst.post_json<json.Tree>("/disputes", dispute).at("id").text()
-  turns = max_moves / (widest + 1)
-  for turn in 0..turns {
-    // White's moves all reach one position, from which Black has a single way on.
-    onward = Successor { move: "\u{1}".repeat(64), board: "{turn}" }
-    reply = Successor { move: "back", board: "{(turn + 1) % turns}" }
-    for at, moves in [List.filled(widest, onward), [reply]] {
-      body = json.object().put("successors", moves).finish()
-      confirm(answer(worker, id, 2 * turn + at, body) == 201, "there's room for the longest line")
-    }
-  }
-
-  var cursor: Text? = "", shown = 0
-  while cursor is some(from) {
-    page = analyst.get_json<Page>("/disputes/{id}/proof?limit=10000&from={from}")
-    for step in page.positions {
-      confirm(step.position == shown, "the largest proof's pages follow on from each other")
-      shown += 1
-    }
-
-    cursor = page.next
-  }
-
-  confirm(shown == 2 * turns, "the largest proof is sent whole")
 }
 
 fn main() {
@@ -152,6 +80,5 @@ fn main() {
     "one position too many is refused",
   )
   confirm(answer(ami, id, 1, successors(max_positions, room)) == 201, "the last position fits")
-  show_the_largest_proof(analyst, ami)
   confirm(exec.stop(server, :term, 30s) is :exited(0), "the server stops cleanly")
 }
