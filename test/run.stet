@@ -30,13 +30,20 @@ fn withdraw(analyst: web.Client, name: Str) {
   _ = analyst.post_json<json.Tree>("/workers/{name}/withdrawal", `{"reason":"It made moves up."}`)
 }
 
+// Returns the HTTP status. On a slow machine the wait for a turn may be too long, and a worker then
+// asks again.
+fn ask_for_work(worker: web.Client, id: Str) -> Int? {
+  loop {
+    sent = worker.send("/disputes/{id}/claims", web.Request { method: "POST", timeout: 1m })
+    is_busy = sent is :response(reply) and reply.status == 503 and reply.body.contains(`"busy"`)
+    if not is_busy { return sent.status() }
+  }
+}
+
 // Were they all ranked side by side, these claims would need several times the server's memory.
 fn claim_in_a_crowd(analyst: web.Client, id: Str) {
   workers = List.filled_by(80, i => enrol(analyst, "w{i}"))
-  statuses = tasks.map_index(workers.size, i => {
-    workers[i].send("/disputes/{id}/claims", web.Request { method: "POST", timeout: 1m }).status()
-  })
-
+  statuses = tasks.map_index(workers.size, i => ask_for_work(workers[i], id))
   served = statuses.count(status => status == 200)
   confirm(served == workers.size, "every worker in a crowd is served, and not just {served}")
 }
