@@ -21,6 +21,7 @@ test "a claim holds a position for half an hour, even across a restart" {
     expect bamba.put("{dispute}/positions/0/claim", "").text_at("error") == "held"
     expect analyst().get("{dispute}/queue").int_at("queue.size") == 0
     wait(1m)
+    expect analyst().get("{dispute}/positions/0").json_at("held_by") == "null"
     expect gets_work(bamba, dispute)
     expect ami.put("{dispute}/positions/0/claim", "").text_at("error") == "held"
   })

@@ -1,4 +1,5 @@
-import server/scenarios
+import json
+import server/scenarios { Reply, checkpoint, wait }
 import ./scenes {
   analyst, answer, enrolled, opened, successors, verdict, with_server, withdraw_worker,
 }
@@ -72,6 +73,34 @@ test "any position can be inspected, with the moves that the proof leaves out" {
     for path in ["{dispute}/positions/4", "{dispute}/proof?position=4", "/disputes/none/proof"] {
       expect analyst().get(path).status() == 404
     }
+  })
+}
+
+// Lets an hour pass, and returns a time that's within a minute of whatever is done next.
+fn an_hour_later() -> Moment {
+  wait(1h)
+  Moment.from_ms(checkpoint().at)
+}
+
+fn is_dated(reply: Reply, path: Str, start: Moment) -> Bool {
+  start <= json.decode<Moment>(reply.json_at(path)) < start + 1m
+}
+
+test "the record says who did each thing, and when" {
+  with_server(() => {
+    (enrolled_at, ami) = (an_hour_later(), enrolled("ami"))
+    (opened_at, dispute) = (an_hour_later(), opened("root"))
+    _ = ami.post("{dispute}/claims", "")
+    (reported_at, _) = (an_hour_later(), ami.post("{dispute}/positions/0/report", verdict("draw")))
+    (withdrawn_at, _) = (an_hour_later(), withdraw_worker("ami"))
+    _ = an_hour_later()
+
+    (workers, shown) = (analyst().get("/workers"), analyst().get(dispute))
+    expect workers.text_at("workers.0.enrolled_by") == "awa"
+    expect is_dated(workers, "workers.0.enrolled_at", enrolled_at)
+    expect is_dated(workers, "workers.0.withdrawal.at", withdrawn_at)
+    expect shown.text_at("title") == "Dakar 1961" and is_dated(shown, "opened_at", opened_at)
+    expect is_dated(analyst().get("{dispute}/positions/0"), "reports.0.reported_at", reported_at)
   })
 }
 

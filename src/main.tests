@@ -64,7 +64,11 @@ fn take_step(
 
   is_accepted = model.record(Entry { worker: worker.name, spot, said })
   expect reply.status() == if is_accepted { 201 } else { 409 }
-  if not is_accepted { _ = worker.delete("{dispute}/positions/{at}/claim") }
+  if is_accepted {
+    expect reply.json_at("is_contested") == "{model.is_contested(spot)}"
+  } else {
+    _ = worker.delete("{dispute}/positions/{at}/claim")
+  }
 }
 
 test "the server agrees with a plain model" {
