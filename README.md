@@ -91,7 +91,7 @@ that today's handlers call, and mostly about the calls that succeed. That a hand
 sent, such as the winner, the verdict and the side to move, and accepts a valid request, is only tested.
 
 **Checked on every write,** whichever route makes it: a position is stored once in a dispute, a worker
-claims only for themselves, and two workers never hold the same position.
+claims only for themselves and can't remove another's claim, and two workers never hold the same position.
 
 **Only tested:** proof numbers and `open_needed`, the order of work, the proof that's left to try for an open
 position, a proof's pages and cursors, the reports listed on a position, the limits on claims and on a

@@ -259,6 +259,12 @@ pub State is saved_state.Stored {
       tx.keeps_rule("a report is credited to its sender, who had claimed the position", own_work)
     proved require credit_kept
 
+    given_up = claims.all_changes(before.claims, ((_, _, worker), _, now) => {
+      now is not none or worker_id(worker) == tx.user_id or is_analyst
+    })
+
+    tx.guard_rule("a claim is removed only by its worker or an analyst", given_up)
+
     held_alone = claims.all_changes(before.claims, ((id, at, worker), was, now) => {
       now is none
         or (now == lapsed and was is some(held) and held.expires_at <= tx.now)

@@ -76,6 +76,12 @@ test "a worker claims for themselves, and only what nobody else holds" {
   expect not worker_may("ami", state => state.claims.put(("d", 0, "ami"), held))
 }
 
+test "a claim is removed only by its worker or an analyst" {
+  expect worker_may("bamba", state => state.claims.remove(("d", 0, "bamba")))
+  expect analyst_may(state => state.claims.remove(("d", 0, "bamba")))
+  expect not worker_may("ami", state => state.claims.remove(("d", 0, "bamba")))
+}
+
 test "another's claim lapses only once it has expired, and has to before it's taken over" {
   expect not worker_may("ami", state => state.claims.put(("d", 0, "bamba"), lapsed))
   for is_lapsed in [false, true] {
