@@ -54,6 +54,13 @@ fn assign(edit state: State, key: WorkKey, now: Moment) -> Assignment {
   require lapsed.expires_at <= now < now + lease
   claim identical(state, State { ..old state, claims: state.claims })
 
+  // A verdict on any other board would be filed under the wrong position.
+  claim if succeeds {
+    state.positions.row((key.0, key.1)) is some(position)
+      and result.board == position.board
+      and result.to_move == position.to_move
+  }
+
   // The worker now holds the position, nobody else does, and no one has lost a claim.
   claim if succeeds {
     result.position == key.1 and every worker: Text {

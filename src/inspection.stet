@@ -81,7 +81,7 @@ fn step_view(
   step: Step,
   withdrawn: Set<Text>,
 ) -> StepView {
-  proved require is_graph_of(analysis.graph, state, id)
+  proved require is_graph_of(analysis.graph, state, id) and analysis.is_sound(step)
   proved require every at, status in analysis.outcomes.statuses {
     status == status_of(state, id, at)
   }
@@ -147,6 +147,10 @@ fn proof_page(state: State, id: Str, wanted: ProofWanted) -> Proof {
   claim if succeeds { result.status == status_of(state, id, wanted.position) }
   claim if succeeds {
     every view in result.positions { is_faithful(view, state, id) }
+  }
+
+  claim if succeeds and wanted.from is none {
+    result.positions.first()?.position == wanted.position
   }
 
   // A page never goes on once it's full, and isn't empty.
