@@ -1,6 +1,6 @@
 import ./graph { Node }
 import ./outcomes
-import ./sketches { Sketch, defender, graph_of, no_win, unknown, win, winner }
+import ./sketches { Sketch, defender, graph_of, needs_by_play, no_win, unknown, win, winner }
 
 fn root_needs(take nodes: List<Node>) -> Count? { proof_numbers(Graph(nodes)).needs[0] }
 
@@ -23,20 +23,6 @@ test "a hundred transpositions in a row reach the ceiling, and don't overflow" {
 
   expect root_needs(nodes + [unknown]) == ceiling
   expect root_needs(nodes + [win]) == 0
-}
-
-// The textbook's proof number, on the tree of every line that doesn't repeat a position.
-fn needs_by_play(nodes: [Node], at: Size, line: List<Size>) -> Int? {
-  if line.has(at) { return none }
-  longer = line + [at]
-  counts = nodes[at].moves.filter_map(next => needs_by_play(nodes, next, longer))
-  match nodes[at].kind {
-    :unknown => 1
-    :judged_win => 0
-    :judged_no_win => none
-    :winner_to_move => counts.min()
-    :defender_to_move => if counts.size == nodes[at].moves.size { counts.sum() } else { none }
-  }
 }
 
 test "proof numbers are those of the unmerged tree, and agree with the outcomes" (

@@ -6,7 +6,8 @@
 import ./graph { Graph, root }
 import ./numbers { Count, add_counts }
 
-// `needs` is the proof number of the cheapest proof that would use this position.
+// `needs` is the proof number of the cheapest proof that would use this position. It can be too low
+// if that proof repeats a position, though never so low as to be among the cheapest (NOTES.md).
 pub data Candidate { at: Size, needs: Count }
 
 // The proof number through a position, the detour from the easiest refutation, and the position.

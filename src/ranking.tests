@@ -1,7 +1,7 @@
 import random
 import ./graph { Node }
 import ./outcomes
-import ./sketches { Sketch, defender, graph_of, no_win, unknown, win, winner }
+import ./sketches { Sketch, defender, graph_of, needs_by_play, no_win, unknown, win, winner }
 
 fn order(take nodes: List<Node>) -> List<(Size, Count)> {
   most_promising(Graph(nodes), 100, _ => true).map(candidate => (candidate.at, candidate.needs))
@@ -52,6 +52,39 @@ test "every position whose answer could settle the dispute is ranked" (sketches:
 
     expect outcomes.solve(Graph(nodes)).statuses[root] is not :open
   }
+}
+
+// For each line that ends at an open position without repeating one, that position and the size of
+// the cheapest proof that follows the line.
+fn proofs_by_play(nodes: [Node], at: Size, line: List<Size>, others: Int) -> List<(Size, Int)> {
+  here = needs_by_play(nodes, at, line) else return []
+  if here == 0 { return [] }
+  if nodes[at].kind is :unknown { return [(at, others + 1)] }
+  longer = line + [at]
+  nodes[at].moves.flat_map(next => {
+    there = needs_by_play(nodes, next, longer) else return []
+    other_defences = if nodes[at].kind is :defender_to_move { here - there } else { 0 }
+    proofs_by_play(nodes, next, longer, others + other_defences)
+  })
+}
+
+test "where lines meet and repeat, the cheapest proofs' positions still come first" (
+  sketches: [Sketch; 8],
+) {
+  graph = graph_of(sketches)
+  ranked = order(graph.nodes).map(((at, needs)) => (at, Int(needs)))
+  proofs = proofs_by_play(graph.nodes, root, [], 0)
+  least = proofs.map(each => each.1).min() else return
+  cheapest = Set.of(proofs.filter(each => each.1 == least))
+  expect Set.of(ranked.first_items(cheapest.size)) == cheapest
+
+  // No position is put off for longer than a proof that uses it would be.
+  for (at, needs) in proofs { expect ranked.any(each => each.0 == at and each.1 <= needs) }
+}
+
+test "after the cheapest proofs, a line that repeats is ranked as if it could win (see NOTES.md)" {
+  nodes: List<Node> = [winner([1, 2, 3]), unknown, defender([0, 4]), defender([5, 6, 7])]
+  expect order(nodes + List.filled(4, unknown)) == [(1, 1), (4, 2), (5, 3), (6, 3), (7, 3)]
 }
 
 // A tree in which the sides take turns, and every leaf is open.

@@ -1,4 +1,4 @@
-// Small graphs for tests, written by hand or generated.
+// Small graphs for tests, written by hand or generated, and a plain way to count their proofs.
 import ./graph { Graph, Kind, Node }
 
 pub const unknown = Node { kind: :unknown }
@@ -20,4 +20,18 @@ pub fn graph_of(sketches: [Sketch; 8]) -> Graph {
     if sketch.third is some(third) { moves.push_unique(third) }
     Node { kind: sketch.kind, moves }
   }))
+}
+
+// The textbook's proof number, on the tree of every line that doesn't repeat a position.
+pub fn needs_by_play(nodes: [Node], at: Size, line: List<Size>) -> Int? {
+  if line.has(at) { return none }
+  longer = line + [at]
+  counts = nodes[at].moves.filter_map(next => needs_by_play(nodes, next, longer))
+  match nodes[at].kind {
+    :unknown => 1
+    :judged_win => 0
+    :judged_no_win => none
+    :winner_to_move => counts.min()
+    :defender_to_move => if counts.size == nodes[at].moves.size { counts.sum() } else { none }
+  }
 }
