@@ -56,7 +56,8 @@ call $awa /disputes/$id          # "status":"open" again
 - A **verdict** is `white_wins`, `black_wins` or `draw`. A **status** is `won`, `not_won` or `open`,
   always for the dispute's `winner`.
 - `proof_number` counts the open positions that the cheapest proof needs, once for each route to
-  them, and `open_needed` counts each once. Both are null if no proof is possible.
+  them, and `open_needed` counts each once. Another proof may need fewer different ones. Both are null if no
+  proof is possible.
 - A **proof** lists each position once, and its moves point to others by number. A refutation may
   point back, which is a repetition.
 - The proof and the lists of workers and disputes come in pages: pass `limit`, and `next` as `from`.
@@ -75,12 +76,14 @@ call $awa /disputes/$id          # "status":"open" again
 - **Proofs.** The proof that's picked for a win has one of the winner's moves and all of the defender's at
   each turn, and never goes round in a circle. A refutation has all of the winner's and one of the
   defender's. Each lists every position that it reaches, once. A step shows only a verdict or moves from a
-  worker who still counts, and credits just the workers who do.
+  worker who still counts, and credits just the workers who do. The first page starts at the position that
+  was asked for, and no page is empty or goes on once it's full.
 - **Merging.** Each move of a report is given the position that has its board, and a position that the
   dispute already has is never added again.
 - **Claims.** A worker who asks for the best positions gets only those that nobody holds and that have no
   answer that counts, however stale the ranking is. It gets fewer than it asked for only if none of those
-  ranked is left free. A worker who is given a position is then its only holder.
+  ranked is left free. A worker who is given a position is then its only holder, and is sent its board
+  and side to move.
 - **The record.** No route changes or removes a report, a position, a dispute or a withdrawal. A report is
   stored under the worker who sent it, who had claimed the position. Only analysts add disputes or change
   workers.
@@ -93,17 +96,20 @@ sent, such as the winner, the verdict and the side to move, and accepts a valid 
 **Checked on every write,** whichever route makes it: a position is stored once in a dispute, a worker
 claims only for themselves and can't remove another's claim, and two workers never hold the same position.
 
-**Only tested:** proof numbers and `open_needed`, the order of work, the proof that's left to try for an open
-position, a proof's pages and cursors, the reports listed on a position, the limits on claims and on a
-dispute's size, sign-in and who may read what, that keys stay out of other replies, the log and the disk,
-and that accepted writes survive crashes. The tests compare the server with a plain model that plays out
-every line, for either winner. The whole order of work is compared with a model on trees alone. Where
-positions merge, the tests ask that it's sorted, starts with the cheapest proof and leaves out nothing
-that's needed. Nothing can check that a worker tells the truth, except another worker.
+**Only tested:** proof numbers and `open_needed`, the order of work, that workers who ask at once get what
+they would in turn, the proof that's left to try for an open position, that a proof's pages add up to all of
+it, the reports listed on a position, the limits on claims and on a dispute's size, the memory that a crowd
+takes, sign-in and who may read what, that keys stay out of other replies, the log and the disk, and that
+accepted writes survive crashes. The tests compare the server with a plain model that plays out every line,
+for either winner. The whole order of work is compared with a model on trees alone. Where lines meet or
+repeat, the tests ask that the cheapest proofs' positions come first, and that no other is ranked worse than
+the model says, though it may be ranked better (NOTES.md). No test covers 503 `busy`, or that turns are shared
+fairly. Nothing can check that a worker tells the truth, except another worker.
 
 ## Size
 
 No conclusion is stored, so each claim and view works its dispute out afresh. That took 10 ms at 50,000
-moves, and 0.1 to 0.3 s at the limit of 500,000. Requests on large disputes take turns, about four at
-once, so a full dispute serves some 25 a second on four cores, and a worker should ask for a batch. All data
-is in memory. Allow 400 MB for the requests, and 100 to 400 MB for each full dispute, by its boards' length.
+moves, and 0.1 to 0.3 s at the limit of 500,000. Requests on large disputes take turns, about four at once,
+so a full dispute serves some 25 a second on four cores, and a worker should ask for a batch. All data is in
+memory. Allow 400 MB for the requests, and up to 250 MB for each 500,000 moves, withdrawn ones included, and
+keep that under half of `STET_MEMORY`.
