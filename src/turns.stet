@@ -8,6 +8,9 @@ import ./state { database, State }
 // What all requests together may use, which is enough for four on the largest tree.
 const max_bytes = 256 << 20
 
+// A list of many large disputes keeps its turn for seconds, so some is always left for others.
+const max_bytes_per_caller = max_bytes / 2
+
 // This leaves time for the work itself within a request's 30 s.
 const max_wait = 20s
 
@@ -24,7 +27,7 @@ pub fn read<T: Copy + Owned>(
   f: pure fn(State) -> T fails error.Error,
 ) -> T {
   bytes = ids.map(id => bytes_needed(database.state(), id)).max() else 0
-  slots.run_when_free_by_size("disputes", bytes, max_bytes, max_wait, () => {
+  slots.run_when_free_by_size("disputes", bytes, max_bytes, max_wait, max_bytes_per_caller, () => {
     database.read(request, f)
   }) else fail error.unavailable("too many requests are waiting for a turn", code: "busy")
 }
