@@ -110,6 +110,6 @@ fairly. Nothing can check that a worker tells the truth, except another worker.
 
 No conclusion is stored, so each claim and view works its dispute out afresh. That took 10 ms at 50,000
 moves, and 0.1 to 0.3 s at the limit of 500,000. Requests on large disputes take turns, about four at once,
-so a full dispute serves some 25 a second on four cores, and a worker should ask for a batch. All data is in
+so a full dispute serves 12 to 25 a second on four cores, and a worker should ask for a batch. All data is in
 memory. Allow 400 MB for the requests, and up to 250 MB for each 500,000 moves, withdrawn ones included, and
 keep that under half of `STET_MEMORY`.
