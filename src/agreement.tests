@@ -116,12 +116,12 @@ fn expect_step(model: Model, step: ShownStep) {
   spot = model.spots[step.position]
   expect Spot { board: step.board, to_move: step.to_move } == spot
   expect step.status == model.status(spot)
-  if model.agreed(spot) is none {
+  suppliers = model.believed(spot).sorted_by(entry => entry.worker[..])
+  if suppliers.is_empty() {
     expect step.supplied_by.is_empty() and step.verdict is none and step.moves.is_empty()
     return
   }
 
-  suppliers = model.standing(spot).sorted_by(entry => entry.worker[..])
   first = shown_report(model, suppliers[0])
   expect step.supplied_by == suppliers.map(entry => entry.worker)
   expect step.verdict == first.verdict
@@ -143,7 +143,7 @@ fn expect_queue(model: Model, dispute: Str) {
   }
 
   // An open dispute never stalls, unless it's waiting for an analyst.
-  if not model.spots.any(spot => model.is_contested(spot)) {
+  if not model.spots.any(spot => model.is_contested(spot) and model.believed(spot).is_empty()) {
     expect (queue.int_at("queue.size") > 0) == (model.status(model.spots[0]) == "open")
   }
 }

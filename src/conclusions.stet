@@ -1,5 +1,6 @@
 // SPEC.md's three rules, stated of the stored rows alone. The replies' claims refer to these, so
 // they cover the whole way from a report to the status that's shown. None of this is built.
+import ./game { Side }
 import ./graph { Graph }
 import ./outcomes { Status, wins, wins_within }
 import ./state { State, WorkKey }
@@ -37,6 +38,25 @@ pub spec fn status_of(state: State, id: Text, at: Size) -> Status {
   } else {
     :not_won
   }
+}
+
+// No status goes against a position's verdicts, whether or not they agree. One denial that counts
+// keeps it from being won, and it's not won if it has nothing but denials.
+pub proof fn statuses_heed_denials(state: State, id: Text, at: Size, winner: Side) {
+  require state.disputes.row(id)?.winner == winner
+  claim every worker: Text {
+    if state.standing_answer(id, at, worker) is some(:verdict(said)) and said.winner() != winner {
+      status_of(state, id, at) is not :won
+    }
+  }
+
+  spec has_only_denials = state.is_answered(id, at) and every worker: Text {
+    if state.standing_answer(id, at, worker) is some(answer) {
+      answer is :verdict(said) and said.winner() != winner
+    }
+  }
+
+  claim if has_only_denials { status_of(state, id, at) is :not_won }
 }
 
 // Whatever withdrawn workers said, or if they had said nothing, every status would be the same.

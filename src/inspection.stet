@@ -74,6 +74,16 @@ spec fn is_faithful(view: StepView, state: State, id: Text) -> Bool {
   }
 }
 
+// No worker is credited with a verdict that it didn't give.
+spec fn credits_truly(view: StepView, state: State, id: Text) -> Bool {
+  opaque
+
+  verdict = view.verdict else return true
+  every worker in view.supplied_by {
+    state.reports.row((id, view.position, worker))?.answer == :verdict(verdict)
+  }
+}
+
 fn step_view(
   state: State,
   id: Str,
@@ -88,6 +98,7 @@ fn step_view(
 
   proved require every name: Text { withdrawn.has(name) == state.is_withdrawn(name) }
   claim result.position == step.at and is_faithful(result, state, id)
+  claim credits_truly(result, state, id)
 
   // It shows just the moves that the proof follows.
   claim every shown in result.moves { step.moves.has(shown.to) }
@@ -146,7 +157,9 @@ fn show_proof(_: Analyst, request: Request, id: Str, wanted: ProofWanted) -> Pro
 fn proof_page(state: State, id: Str, wanted: ProofWanted) -> Proof {
   claim if succeeds { result.status == status_of(state, id, wanted.position) }
   claim if succeeds {
-    every view in result.positions { is_faithful(view, state, id) }
+    every view in result.positions {
+      is_faithful(view, state, id) and credits_truly(view, state, id)
+    }
   }
 
   claim if succeeds and wanted.from is none {

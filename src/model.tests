@@ -32,6 +32,18 @@ pub fn Model.is_contested(self, spot: Spot) -> Bool {
   not @standing(spot).is_empty() and @agreed(spot) is none
 }
 
+// The reports that conclusions rest on. Of verdicts that differ but all deny the win, that's the
+// draws, and after any other disagreement there are none.
+pub fn Model.believed(self, spot: Spot) -> List<Entry> {
+  entries = @standing(spot)
+  if not @is_contested(spot) { return entries }
+  if entries.all(entry => entry.said is :verdict(verdict) and verdict != "{@winner}_wins") {
+    entries.filter(entry => entry.said == :verdict("draw"))
+  } else {
+    []
+  }
+}
+
 // Returns false if the report has to be refused for its form.
 pub fn Model.record(edit self, take entry: Entry) -> Bool {
   is_verdict = entry.said is :verdict(_)
@@ -47,7 +59,7 @@ pub fn Model.record(edit self, take entry: Entry) -> Bool {
 // How many open positions the cheapest proof needs, or none if there's no proof to try.
 pub fn Model.needs(self, spot: Spot, line: List<Spot> = []) -> Int? {
   if line.has(spot) { return none }
-  match @agreed(spot) else return 1 {
+  match @believed(spot).first()?.said else return 1 {
     :verdict(verdict) => if verdict == "{@winner}_wins" { 0 } else { none }
     :boards(boards) => {
       counts = boards.keys().filter_map(board => { @needs(spot.after(board), line + [spot]) })
