@@ -11,7 +11,7 @@
   though that line can't win. It wastes members' time, and changes no status. Leaving out the lines that
   return to the disputed position would be easy, but an exact answer means a search of each line.
 - **Who is believed when workers disagree?** Neither. The position is *contested*, and supports no
-  conclusion until an analyst withdraws one of them.
+  conclusion until an analyst withdraws one of them, unless their verdicts all deny the win (rule 9).
 - **Should a list of moves be able to challenge a verdict, or a verdict a list?** Today the later one is
   refused and not kept. So a program that only lists moves can't expose a false verdict, and a holder's
   answer is lost if a late report in the other form gets in first. The alternative is to keep both, and call
@@ -34,6 +34,9 @@
 5. Two workers never hold the same position at once, and the most promising free one goes first.
 6. A report that was accepted is never lost, changed or credited to someone else.
 7. Only analysts open disputes, enrol workers and withdraw them.
+8. A position is never called won while a verdict on it that counts says otherwise.
+9. A position whose verdicts that count all deny the win is not won, if it has any.
+10. No worker is ever credited with a verdict that it didn't give.
 
 ## Other rules
 - Disputes share nothing, even where they reach the same position. A dispute can't be deleted.
@@ -45,7 +48,9 @@
   `other_form`. The claim's `answer_with` says which form that is, as of when the claim was made.
 - Lists agree if they reach the same positions. Verdicts agree only if they're the same, so a draw
   against a loss is contested too.
-- A contested position counts as open, but isn't handed out.
+- A position with a draw against a loss for the `winner`, and no win, is not won, though it's still shown
+  as contested. Its step in a refutation says `draw`, and names just the workers who count and said that.
+- Any other contested position counts as open, but isn't handed out.
 - Among equally cheap proofs, work goes first to the defence that's closest to a refutation.
 - Proof numbers stop at 10^15.
 - A request for work gets fewer positions than it asked for only if no more were free when it ranked them,

@@ -55,6 +55,8 @@ call $awa /disputes/$id          # "status":"open" again
   workers have to write each board the same way, as with its squares in ascending order.
 - A **verdict** is `white_wins`, `black_wins` or `draw`. A **status** is `won`, `not_won` or `open`,
   always for the dispute's `winner`.
+- A position is **contested** if its reports that count disagree. It's then `open`, unless they're verdicts
+  and none is a win for the `winner`, which makes it `not_won`.
 - `proof_number` counts the open positions that the cheapest proof needs, once for each route to
   them, and `open_needed` counts each once. Another proof may need fewer different ones. Both are null if no
   proof is possible.
@@ -70,14 +72,16 @@ call $awa /disputes/$id          # "status":"open" again
 - **Statuses** (src/conclusions.stet). A dispute, a position or a step of a proof is shown as won exactly
   when the reports that still count let the winner force play to a verdict for them in a finite number of
   moves, so repetition never wins. It's not won exactly when that would be impossible even if every open
-  position were a win.
+  position were a win. A position is never won while a verdict on it that counts denies the win, and it's
+  not won if it has reports that count and all are such verdicts, even if they differ.
 - **Withdrawals.** A report counts unless its worker is withdrawn, and what a withdrawn worker said makes
   no difference to any status. A position is contested exactly when two reports that count disagree.
 - **Proofs.** The proof that's picked for a win has one of the winner's moves and all of the defender's at
   each turn, and never goes round in a circle. A refutation has all of the winner's and one of the
   defender's. Each lists every position that it reaches, once. A step shows only a verdict or moves from a
-  worker who still counts, and credits just the workers who do. The first page starts at the position that
-  was asked for, and no page is empty or goes on once it's full.
+  worker who still counts, and credits just the workers who do, or for a draw against a loss, just those
+  of them who said `draw`. No step credits a worker with a verdict that it didn't give. The first page starts
+  at the position that was asked for, and no page is empty or goes on once it's full.
 - **Merging.** Each move of a report is given the position that has its board, and a position that the
   dispute already has is never added again.
 - **Claims.** A worker who asks for the best positions gets only those that nobody holds and that have no

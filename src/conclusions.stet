@@ -7,12 +7,12 @@ import ./state { State, WorkKey }
 import ./survey { describes }
 
 // Whether the reports that still count give a win in at most `plies` moves. `if_open` is what to
-// assume of a position that's unanswered or contested.
+// assume of a position that its own reports leave unknown.
 pub spec fn is_won_within(state: State, id: Text, at: Size, plies: Int, if_open: Bool) -> Bool {
   decreases max(plies + 1, 0)
 
   if plies < 0 { return false }
-  if not state.is_answered(id, at) or state.is_contested(id, at) { return if_open }
+  if state.is_unknown(id, at) { return if_open }
   dispute = state.disputes.row(id) else return false
   position = state.positions.row((id, at)) else return false
   any worker: Text {

@@ -120,6 +120,22 @@ proof fn says_one_thing(answer: Answer, a: Finding, b: Finding) {
   }
 }
 
+// Whether an answer is a verdict other than a win for `winner`.
+pub spec fn denies(answer: Answer, winner: Side) -> Bool {
+  answer is :verdict(verdict)
+    and (verdict, winner) is not (:white_wins, :white) | (:black_wins, :black)
+}
+
+// Workers who disagree on how a position ends may still agree that `winner` doesn't win it.
+pub fn all_deny(testimonies: [Testimony], withdrawn: Set<Text>, winner: Side) -> Bool {
+  claim result
+    == every each in testimonies { withdrawn.has(each.worker) or denies(each.answer, winner) }
+
+  testimonies.all(each => {
+    withdrawn.has(each.worker) or (each.answer is :verdict(verdict) and verdict.winner() != winner)
+  })
+}
+
 // What a finding means in a dispute about whether `winner` wins.
 pub fn Finding.into_node(take self, to_move: Side, winner: Side) -> Node {
   claim (result.kind is :judged_win)

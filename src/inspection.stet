@@ -46,7 +46,8 @@ data StepView is Json {
 
 fn StepView.entries(self) -> Int { @moves.size + @supplied_by.size }
 
-// A step shows just what the workers who still count agree on, and names them all.
+// A step shows just what the workers who still count agree on, and names them all. If they only
+// agree that it's no win, it shows a draw, and names all who said that.
 spec fn is_faithful(view: StepView, state: State, id: Text) -> Bool {
   opaque
 
@@ -54,12 +55,14 @@ spec fn is_faithful(view: StepView, state: State, id: Text) -> Bool {
   position = state.positions.row((id, at)) else return false
   if view.board != position.board or view.to_move != position.to_move { return false }
   if view.status != status_of(state, id, at) { return false }
-  if not state.is_answered(id, at) or state.is_contested(id, at) {
+  if state.is_unknown(id, at) {
     return view.supplied_by.is_empty() and view.verdict is none and view.moves.is_empty()
   }
 
   credits_all = every worker: Text {
-    view.supplied_by.has(worker) == (state.standing_answer(id, at, worker) is not none)
+    answer = state.standing_answer(id, at, worker)
+    view.supplied_by.has(worker)
+      == if state.is_contested(id, at) { answer == :verdict(:draw) } else { answer is not none }
   }
 
   credits_all and any worker in view.supplied_by {
@@ -120,15 +123,17 @@ fn step_view(
 
   if analysis.graph.nodes[step.at].kind is :unknown { return view }
 
-  // These all agree, though they may have other names for the moves.
+  // These agree, apart from their names for the moves, unless it's a draw against a loss.
   standing = state.testimonies(id, step.at).filter(each => not withdrawn.has(each.worker))
-  view.supplied_by = standing.map(each => each.worker)
-  view.verdict = verdict_in(standing[0].answer)
-  listed = moves_in(standing[0].answer, analysis)
+  draws = standing.filter(each => each.answer is :verdict(:draw))
+  suppliers = if draws.is_empty() { standing } else { draws }
+  view.supplied_by = suppliers.map(each => each.worker)
+  view.verdict = verdict_in(suppliers[0].answer)
+  listed = moves_in(suppliers[0].answer, analysis)
   spec node = analysis.graph.nodes[step.at]
-  prove state.standing_answer(id, step.at, standing[0].worker) == standing[0].answer
+  prove state.standing_answer(id, step.at, suppliers[0].worker) == suppliers[0].answer
   prove if node.kind is :winner_to_move | :defender_to_move {
-    evidence.lists_exactly(standing[0].answer, node.moves)
+    evidence.lists_exactly(suppliers[0].answer, node.moves)
   }
 
   prove if node.kind is :winner_to_move | :defender_to_move {

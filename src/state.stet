@@ -2,7 +2,7 @@
 import error
 import server/saved_state { Tx }
 import server/store
-import ./evidence { Answer, Form, Testimony, agree }
+import ./evidence { Answer, Form, Testimony, agree, denies }
 import ./game { Position, Side }
 
 pub const analyst_role = 1
@@ -149,6 +149,16 @@ pub spec fn State.is_contested(self, id: Text, at: Size) -> Bool {
         and not agree(a, b)
     }
   }
+}
+
+// Whether a position's own reports tell nothing about the win: it has none that count, or they
+// disagree and don't all deny it.
+pub spec fn State.is_unknown(self, id: Text, at: Size) -> Bool {
+  all_deny = @disputes.row(id) is some(dispute) and every worker: Text {
+    if @standing_answer(id, at, worker) is some(answer) { denies(answer, dispute.winner) }
+  }
+
+  not @is_answered(id, at) or (@is_contested(id, at) and not all_deny)
 }
 
 // Whether these are all of a position's reports, and no others.

@@ -12,7 +12,7 @@ pub data Survey { graph: Graph, contested: List<Size> }
 pub spec fn describes(node: Node, state: State, id: Text, at: Size) -> Bool {
   opaque
 
-  if not state.is_answered(id, at) or state.is_contested(id, at) { return node.kind is :unknown }
+  if state.is_unknown(id, at) { return node.kind is :unknown }
   dispute = state.disputes.row(id) else return false
   position = state.positions.row((id, at)) else return false
   every worker: Text {
@@ -108,8 +108,14 @@ fn Draft.record(edit self, state: State, id: Str, at: Size, testimonies: [Testim
   proved require @is_done_below(at, state, id) and state.has_testimonies(id, at, testimonies)
   claim @is_done_below(at + 1, state, id) and @nodes.size == old @nodes.size
 
-  finding = evidence.weigh(testimonies, @withdrawn)
-  if finding is :contested { @contested.push(at) }
+  var finding = evidence.weigh(testimonies, @withdrawn)
+  if finding is :contested {
+    @contested.push(at)
+
+    // A draw against a loss is at best a draw.
+    if evidence.all_deny(testimonies, @withdrawn, @winner) { finding = :judged(:draw) }
+  }
+
   @nodes[at] = finding.into_node(state.position(id, at).to_move, @winner)
 }
 
