@@ -147,6 +147,19 @@ test "a cursor doesn't continue the proof of another position, or of another dis
   })
 }
 
+test "a cursor from when a draw against a loss was open doesn't continue today's proof" {
+  with_server(() => {
+    (ami, dispute) = (enrolled("ami"), opened("root", "black"))
+    _ = answer(ami, dispute, 0, successors(["a", "b"]))
+    _ = answer(ami, dispute, 2, verdict("draw"))
+    _ = answer(enrolled("bamba"), dispute, 2, verdict("black_wins"))
+
+    // That release's proof was of positions 0, 1 and 2, and this was its second page.
+    cursor = "{analyst().get(dispute).text_at("id")}-0-3-1"
+    expect analyst().get("{dispute}/proof?from={cursor}").text_at("error") == "proof_changed"
+  })
+}
+
 test "pages of any size add up to the whole proof" {
   with_server(() => {
     dispute = won_dispute()
