@@ -64,4 +64,4 @@
 - A dispute holds 500,000 moves that still count, and 1,000,000 positions in all. A list that would pass
   either gets 409 `dispute_full`, but verdicts are still accepted.
 - A proof's cursor gets 409 `proof_changed` after a report in that dispute, or any withdrawal. So does
-  one from another position's or another dispute's proof.
+  one from another position's or another dispute's proof, or from a release whose rules gave other proofs.

@@ -149,6 +149,9 @@ fn step_view(
 // One position can have 256 moves, so a limit on positions alone would allow a page of 200 MB.
 const max_page_entries = 20_000
 
+// Raise this whenever the same reports would give another proof, so that older cursors end.
+const rules_edition = 2
+
 type PageSize = Int where 1 <= it <= 10_000
 data ProofWanted is http.Query { position: Size = root, from: Text?, limit: PageSize = 1_000 }
 
@@ -184,7 +187,8 @@ fn proof_page(state: State, id: Str, wanted: ProofWanted) -> Proof {
   withdrawn = state.withdrawn()
 
   // Reports and withdrawals only ever grow in number, so this changes whenever the proof may.
-  version = "{id}-{wanted.position}-{state.reports.count_under(id) + withdrawn.size}"
+  changes = state.reports.count_under(id) + withdrawn.size
+  version = "{rules_edition}-{id}-{wanted.position}-{changes}"
   start = if wanted.from is some(cursor) { offset_in(cursor, version, steps.size) } else { 0 }
   var positions = List<StepView>(), entries = 0
   for step in steps[start..] {
