@@ -5,8 +5,10 @@ import ./main
 
 const analyst_token = "a-long-token-for-the-tests"
 
+pub const analysts_setting = "ANALYST_TOKENS=awa:{analyst_token}"
+
 pub fn with_server(scene: fn()) {
-  scenarios.run(main.main, settings: ["ANALYST_TOKENS=awa:{analyst_token}"], scene)
+  scenarios.run(main.main, settings: [analysts_setting], scene)
 }
 
 pub fn analyst() -> TestClient {

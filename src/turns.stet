@@ -27,7 +27,10 @@ pub fn read<T: Copy + Owned>(
   f: pure fn(State) -> T fails error.Error,
 ) -> T {
   bytes = ids.map(id => bytes_needed(database.state(), id)).max() else 0
-  slots.run_when_free_by_size("disputes", bytes, max_bytes, max_wait, max_bytes_per_caller, () => {
-    database.read(request, f)
-  }) else fail error.unavailable("too many requests are waiting for a turn", code: "busy")
+  in_turn(bytes, () => database.read(request, f))
+}
+
+fn in_turn<T>(bytes: Size, f: fn() -> T fails error.Error) -> T {
+  slots.run_when_free_by_size("disputes", bytes, max_bytes, max_wait, max_bytes_per_caller, f)
+    else fail error.unavailable("too many requests are waiting for a turn", code: "busy")
 }
