@@ -90,3 +90,24 @@ test "a request whose turn comes within 20 s is served" {
     expect reply.int_at("claims.0.position") == 0 and 18s < waited < 20s
   })
 }
+
+// Eight turns of any of these sizes leave no room for a ninth. They run from about the least that
+// a dispute with all its moves can take to the most.
+test "one caller's requests don't keep another's from starting" {
+  bytes: Size = each(32_000_000, 64_000_000, max_bytes / 4, 96_000_000)
+  with_slow_server(() => {
+    (ami, bamba, dispute) = (enrolled("ami"), enrolled("bamba"), opened("root"))
+    _ = tasks.all(
+      () => tasks.map_index(8, _ => take_turn(ami, bytes, 2s)),
+      () => {
+        wait(1s)
+        start = Clock.monotonic()
+        expect bamba.post("{dispute}/claims", "").int_at("claims.0.position") == 0
+        take_turn(bamba, bytes, 0s)
+
+        // The first of Ami's turns has almost a second left.
+        expect Clock.monotonic() - start < 500ms
+      },
+    )
+  })
+}
