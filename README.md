@@ -117,3 +117,6 @@ moves, and 0.1 to 0.3 s at the limit of 500,000. Requests on large disputes take
 so a full dispute serves 12 to 25 a second on four cores, and a worker should ask for a batch. All data is in
 memory. Allow 400 MB for the requests, and up to 250 MB for each 500,000 moves, withdrawn ones included, and
 keep that under half of `STET_MEMORY`.
+
+A dispute holds 1,000,000 positions. Withdrawn workers' positions are kept, and count toward that limit. If
+they use it up, open a new dispute.
