@@ -107,8 +107,9 @@ takes, sign-in and who may read what, that keys stay out of other replies, the l
 accepted writes survive crashes. The tests compare the server with a plain model that plays out every line,
 for either winner. The whole order of work is compared with a model on trees alone. Where lines meet or
 repeat, the tests ask that the cheapest proofs' positions come first, and that no other is ranked worse than
-the model says, though it may be ranked better (NOTES.md). No test covers 503 `busy`, or that turns are shared
-fairly. Nothing can check that a worker tells the truth, except another worker.
+the model says, though it may be ranked better (NOTES.md). 503 `busy`, and that one caller can't hold all the
+turns, are tested on a simulated clock, with requests that sleep through their turns in place of large
+disputes. Nothing can check that a worker tells the truth, except another worker.
 
 ## Size
 
