@@ -119,5 +119,10 @@ so a full dispute serves 12 to 25 a second on four cores, and a worker should as
 memory. Allow 400 MB for the requests, and up to 250 MB for each 500,000 moves, withdrawn ones included, and
 keep that under half of `STET_MEMORY`.
 
+slow/crowd.stet tests that an overloaded server answers only 200 or 503 `busy`. It takes over a minute, so
+the gate leaves it out. After `stet build`, run:
+
+    PROGRAM=$PWD/tmp/main DATA=$(mktemp -d) PORT=8091 URL=http://127.0.0.1:8091 stet run slow/crowd.stet
+
 A dispute holds 1,000,000 positions. Withdrawn workers' positions are kept, and count toward that limit. If
 they use it up, open a new dispute.

@@ -10,13 +10,13 @@ pub const widest = 256
 
 pub data Successor is Json { move: Text, board: Text }
 
-pub fn start() -> exec.Child {
+pub fn start(memory: Setting = "1G") -> exec.Child {
   program = settings.program("PROGRAM") else panic("PROGRAM isn't set")
   options = exec.Start {
     output: :pipe,
     settings: [
       exec.EnvVar { name: "ANALYST_TOKENS", value: "awa:{analyst_token}" },
-      exec.EnvVar { name: "STET_MEMORY", value: "1G" },
+      exec.EnvVar { name: "STET_MEMORY", value: memory },
     ],
     overrides: exec.any_environment(),
   }
