@@ -18,10 +18,12 @@ const max_held = 64
 const shortlist_size = 1_000
 
 pub fn add_routes(edit router: http.Router<Text>) {
-  router.write("POST /disputes/:id/claims", claim_best)
   router.write("PUT /disputes/:id/positions/:at/claim", claim_one)
   router.write("DELETE /disputes/:id/positions/:at/claim", release)
-  router.read("GET /disputes/:id/queue", show_queue)
+  router.with(turns.route_options, group => {
+    group.write("POST /disputes/:id/claims", claim_best)
+    group.read("GET /disputes/:id/queue", show_queue)
+  })
 }
 
 spec fn is_unclaimed_and_unanswered(state: State, id: Text, at: Size, now: Moment) -> Bool {

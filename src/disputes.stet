@@ -16,8 +16,10 @@ import ./turns
 
 pub fn add_routes(edit router: http.Router<Text>) {
   router.write("POST /disputes", open)
-  router.read("GET /disputes", list)
-  router.read("GET /disputes/:id", show)
+  router.with(turns.route_options, group => {
+    group.read("GET /disputes", list)
+    group.read("GET /disputes/:id", show)
+  })
 }
 
 data DisputeView {

@@ -15,8 +15,10 @@ import ./survey { survey_of }
 import ./turns
 
 pub fn add_routes(edit router: http.Router<Text>) {
-  router.read("GET /disputes/:id/proof", show_proof)
-  router.read("GET /disputes/:id/positions/:at", show_position)
+  router.with(turns.route_options, group => {
+    group.read("GET /disputes/:id/proof", show_proof)
+    group.read("GET /disputes/:id/positions/:at", show_position)
+  })
 }
 
 data MoveView is Json { move: Text, to: Size, status: Status }

@@ -1,7 +1,7 @@
 // Going over a large dispute takes tens of megabytes, so requests take turns at it. A turn goes
 // first to the caller who has the least under way, so one busy program can't shut out the rest.
 import error
-import server/http { Request }
+import server/http { Options, Request }
 import server/slots
 import ./state { database, State }
 
@@ -13,6 +13,10 @@ const max_bytes_per_caller = max_bytes / 2
 
 // This leaves time for the work itself within a request's 30 s.
 const max_wait = 20s
+
+// For each route that calls `read`. A busy server stops a request that has used 250 ms of CPU time
+// in all, unless its route has a time limit of its own.
+pub const route_options = Options { time_limit: 30s }
 
 // About what it takes to work out a dispute.
 fn bytes_needed(state: State, id: Str) -> Size {
