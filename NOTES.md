@@ -1,7 +1,12 @@
 # Notes
 
 ## Open questions
-None.
+1. Checks have to work on a full dispute, but a check's list counts toward its 500,000 moves like any
+   other. So checks are let past that limit (see "Other rules"). Should they also leave room for first
+   answers? Today they don't: if a check overturns a result after 500,000 moves, checks included, the
+   reopened positions take only verdicts until a withdrawal makes room.
+2. Should a check also pass the limit of 1,000,000 positions? Today it doesn't, so at that limit a check
+   that finds a new position gets 409 `dispute_full`, while one that agrees is accepted.
 
 ## Rules that must always hold
 1. A position is called won only if workers judged it so, one of the winner's moves wins, or every
@@ -12,10 +17,14 @@ None.
 4. A position is stored once in a dispute, whichever move order reaches it.
 5. Two workers never hold the same position at once, and the most promising free one goes first.
 6. A report that was accepted is never lost, changed or credited to someone else.
-7. Only analysts open disputes, enrol workers and withdraw them.
+7. Only analysts open disputes, set their `witnesses`, enrol workers and withdraw them.
 8. A position is never called won while a verdict on it that counts says otherwise.
 9. A position whose verdicts that count all deny the win is not won, if it has any.
 10. No worker is ever credited with a verdict that it didn't give.
+11. A result is confirmed only if it has a whole proof or refutation with the dispute's `witnesses` on
+    every step, so withdrawing fewer workers than that never changes its status.
+12. No worker is ever handed a check of its own report.
+13. Changing `witnesses` never changes a status or a proof number.
 
 ## Other rules
 - Disputes share nothing, even where they reach the same position. A dispute can't be deleted.
@@ -31,7 +40,13 @@ None.
   against a loss is contested too.
 - A position with a draw against a loss for the `winner`, and no win, is not won, though it's still shown
   as contested. Its step in a refutation says `draw`, and names just the workers who count and said that.
-- Any other contested position counts as open, but isn't handed out.
+- Any other contested position counts as open, and has no witnesses. It's handed out only for a third
+  opinion, even if no proof could use it, and that opinion outvotes nobody.
+- A position that isn't confirmed is shown with its usual proof, even where a part of that has another
+  proof that's confirmed. So the steps of that part are still checked.
+- A worker who gives back a position that has a report that counts is never again handed it as a check.
+  That holds whatever `witnesses` was then, and even if the claim had already expired. It may still claim it
+  by number, and be handed it if it's unanswered again. Just letting a claim expire isn't giving it back.
 - A proof number counts a position once for each route to it, and work is ranked by that number. So one
   position that three defences all reach goes after a proof that needs two different ones.
 - The cheapest proofs never repeat a position, and their positions go first. After those, a line that only
@@ -49,6 +64,9 @@ None.
 - A worker who is shut out loses its claims, and neither its key nor its name can be used again.
 - A repeated enrolment doesn't show the key again, so if the first reply was lost, enrol a new name.
 - A dispute holds 500,000 moves that still count, and 1,000,000 positions in all. A list that would pass
-  either gets 409 `dispute_full`, but verdicts are still accepted.
-- A proof's cursor gets 409 `proof_changed` after a report in that dispute, or any withdrawal. So does
-  one from another position's or another dispute's proof, or from a release whose rules gave other proofs.
+  either gets 409 `dispute_full`, but verdicts are still accepted. A list for a position that's short of
+  witnesses, or is due a third opinion, has 500,000 more moves of room for each of the dispute's `witnesses`.
+- A proof's cursor gets 409 `proof_changed` after a report in that dispute, any withdrawal, or a change to
+  its `witnesses`, even one that was undone. Setting the number that it already has isn't a change. A cursor
+  from another position's or another dispute's proof gets the same, as does one from a release whose rules
+  gave other proofs.
