@@ -1,4 +1,4 @@
-// The routes that open disputes, and say how they stand.
+// The routes that open disputes, set how many witnesses they need, and say how they stand.
 import error
 import json { Json }
 import server/http { Created, Reply, Request, Response, SignedIn }
@@ -10,7 +10,7 @@ import ./graph { root }
 import ./outcomes { Status }
 import ./paging { PageWanted }
 import ./proof_tree { Analysis }
-import ./state { database, Dispute, State, Title }
+import ./state { database, Dispute, Standard, State, Title, Witnesses }
 import ./survey { survey_of }
 import ./turns
 
@@ -19,6 +19,7 @@ pub fn add_routes(edit router: http.Router<Text>) {
   router.with(turns.route_options, group => {
     group.read("GET /disputes", list)
     group.read("GET /disputes/:id", show)
+    group.write("PUT /disputes/:id/witnesses", set_witnesses)
   })
 }
 
@@ -35,11 +36,15 @@ data DisputeView {
   open_needed: Int?,
   positions: Int,
   contested: List<Size>,
+  witnesses: Witnesses,
 }
 
 DisputeView is Json { writes_null = true }
 
-fn view(state: State, id: Str) -> DisputeView {
+fn view(state: State, id: Str) -> DisputeView { view_with(state, id, state.standard(id).witnesses) }
+
+// How a dispute stands if each step needs this many witnesses.
+fn view_with(state: State, id: Str, witnesses: Witnesses) -> DisputeView {
   claim succeeds == (state.disputes.row(id) is not none)
   claim if succeeds {
     result.status == status_of(state, id, root) and state.disputes.row(id)?.winner == result.winner
@@ -67,6 +72,7 @@ fn view(state: State, id: Str) -> DisputeView {
     open_needed: analysis.open_needed(root),
     positions: analysis.graph.nodes.size,
     contested: survey.contested,
+    witnesses,
   }
 }
 
@@ -90,6 +96,22 @@ fn open(analyst: Analyst, request: Request, new: NewDispute) -> Response {
 
 fn show(_: SignedIn<Text>, request: Request, id: Str) -> DisputeView {
   turns.read(request, [id], state => view(state, id))
+}
+
+data NewStandard is Json { witnesses: Witnesses }
+
+// Working out a large dispute is too slow for a change, so the reply comes first. A request that
+// gets 404 or 503 there has changed nothing.
+fn set_witnesses(analyst: Analyst, request: Request, id: Str, new: NewStandard) -> Response {
+  shown = turns.read(request, [id], state => view_with(state, id, new.witnesses))
+  database.write(request, analyst, (state, _) => {
+    was = state.standard(id)
+    if was.witnesses != new.witnesses {
+      state.standards.put(id, Standard { witnesses: new.witnesses, changes: was.changes + 1 })
+    }
+
+    http.json_of(200, shown)
+  })
 }
 
 data Disputes { disputes: List<DisputeView>, next: Text? }

@@ -188,8 +188,8 @@ fn proof_page(state: State, id: Str, wanted: ProofWanted) -> Proof {
   steps = analysis.proof_from(wanted.position)
   withdrawn = state.withdrawn()
 
-  // Reports and withdrawals only ever grow in number, so this changes whenever the proof may.
-  changes = state.reports.count_under(id) + withdrawn.size
+  // Each of these counts only ever grows, so their sum changes whenever the proof may.
+  changes = state.reports.count_under(id) + withdrawn.size + state.standard(id).changes
   version = "{rules_edition}-{id}-{wanted.position}-{changes}"
   start = if wanted.from is some(cursor) { offset_in(cursor, version, steps.size) } else { 0 }
   var positions = List<StepView>(), entries = 0

@@ -173,6 +173,7 @@ fn set_up_worker(name: Str) -> Customer {
     staff: [analyst()],
     staff_only: [
       "POST /disputes",
+      "PUT /disputes/:id/witnesses",
       "/workers/*",
       "GET /disputes/:id/proof",
       "GET /disputes/:id/queue",

@@ -60,3 +60,15 @@ pub fn answer(worker: TestClient, dispute: Str, at: Int, body: Str) -> Reply {
 pub fn withdraw_worker(name: Str) -> Reply {
   analyst().post("/workers/{name}/withdrawal", `{"reason":"It misses backward captures."}`)
 }
+
+pub fn set_witnesses(dispute: Str, witnesses: Int) -> Reply {
+  analyst().put("{dispute}/witnesses", json.object().put("witnesses", witnesses).finish())
+}
+
+// Black is to move, and Ami lists two defences, and says that White wins after both.
+pub fn small_proof(ami: TestClient) -> Text {
+  dispute = opened("root", "black")
+  _ = answer(ami, dispute, 0, successors(["a", "b"]))
+  for at in [1, 2] { _ = answer(ami, dispute, at, verdict("white_wins")) }
+  dispute
+}

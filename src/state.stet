@@ -12,6 +12,11 @@ pub type Title = Text where 1 <= it.char_count() <= 200
 // The question of whether `winner` can force a win from the position whose number is 0.
 pub data Dispute { title: Title, winner: Side, opened_by: Text, opened_at: Moment }
 
+pub type Witnesses = Int where 1 <= it <= 5
+
+// How many witnesses each step of a dispute's result needs, and how often that has been changed.
+pub data Standard { witnesses: Witnesses, changes: Size }
+
 pub type WorkerName = Text where is_worker_name(it), "must be 1 to 40 of a-z, 0-9, - and _"
 
 fn is_worker_name(text: Str) -> Bool {
@@ -88,6 +93,8 @@ pub type State {
     store.Table(),
   pub reports: store.Table<WorkKey, Report, store.InMemory, ReportIndexes> = store.Table(),
   pub claims: store.Table<WorkKey, Claim, store.InMemory, ClaimIndexes> = store.Table(),
+  // By dispute, for those whose standard has been changed.
+  pub standards: store.Table<Text, Standard> = store.Table(),
 }
 
 pub State is store.Tables
@@ -114,6 +121,10 @@ pub fn State.number_for(edit self, id: Str, take position: Position) -> Size {
 // Takes a number that came from the store, and not from a request.
 pub fn State.position(self, id: Str, at: Size) -> Position {
   @positions.get((id, at)) else panic("a stored number is a position's")
+}
+
+pub fn State.standard(self, id: Str) -> Standard {
+  @standards.get(id) else Standard { witnesses: 1, changes: 0 }
 }
 
 pub spec fn State.is_withdrawn(self, name: Text) -> Bool {
@@ -237,13 +248,18 @@ pub State is saved_state.Stored {
 
   fn rules(before: State, after: State, edit tx: Tx) {
     // A new table won't compile until it's listed here.
-    State { disputes, workers, positions, reports, claims } = after
+    State { disputes, workers, positions, reports, claims, standards } = after
     is_analyst = tx.role >= analyst_role
 
     only_opened = disputes.all_changes(before.disputes, (_, was, _) => was is none and is_analyst)
     disputes_kept =
       tx.keeps_rule("a dispute is opened by an analyst, and never changes", only_opened)
     proved require disputes_kept
+
+    only_set =
+      standards.all_changes(before.standards, (_, _, now) => now is not none and is_analyst)
+    standards_kept = tx.keeps_rule("only analysts set a dispute's witnesses", only_set)
+    proved require standards_kept
 
     managed = workers.all_changes(before.workers, (_, _, now) => now is not none and is_analyst)
     workers_kept = tx.keeps_rule("only analysts change workers, and none is forgotten", managed)

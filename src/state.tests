@@ -24,6 +24,7 @@ fn starting_state() -> State {
   state.positions.insert(("d", 0), root)
   state.reports.insert(("d", 0, "ami"), draw)
   state.claims.insert(("d", 0, "bamba"), held)
+  state.standards.insert("d", Standard { witnesses: 2, changes: 1 })
   state
 }
 
@@ -46,6 +47,13 @@ test "a dispute is opened by an analyst, and never changes" {
   expect not worker_may("ami", state => state.disputes.put("new", dispute(:white)))
   expect not analyst_may(state => state.disputes.put("d", dispute(:black)))
   expect not analyst_may(state => state.disputes.remove("d"))
+}
+
+test "only analysts set a dispute's witnesses" {
+  lowered = Standard { witnesses: 1, changes: 2 }
+  expect analyst_may(state => state.standards.put("d", lowered))
+  expect not worker_may("ami", state => state.standards.put("d", lowered))
+  expect not analyst_may(state => state.standards.remove("d"))
 }
 
 test "only analysts change workers, and none is forgotten" {
