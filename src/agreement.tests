@@ -42,6 +42,9 @@ data ShownDispute is Json {
   open_needed: Int?,
   positions: Int,
   contested: List<Int>,
+  witnesses: Int,
+  is_confirmed: Bool,
+  unchecked: Int?,
 }
 
 // Looks at the whole dispute, and more closely at the position `at`.
@@ -52,13 +55,17 @@ pub fn expect_agreement(model: Model, dispute: Str, at: Int) {
 }
 
 fn expect_dispute(model: Model, dispute: Str) {
+  proof = checked_proof(model, dispute, 0)
   expect json.decode<ShownDispute>(analyst().get(dispute).body) == ShownDispute {
     winner: model.winner,
     status: model.status(model.spots[0]),
     proof_number: model.needs(model.spots[0]),
-    open_needed: checked_proof(model, dispute, 0).open_needed(),
+    open_needed: proof.open_needed(),
     positions: model.spots.size,
     contested: model.spots.filter(spot => model.is_contested(spot)).map(spot => model.number(spot)),
+    witnesses: model.needed,
+    is_confirmed: model.is_confirmed(model.spots[0]),
+    unchecked: if proof.status == "open" { none } else { proof.unchecked(model).size },
   }
 }
 
@@ -105,7 +112,12 @@ fn checked_proof(model: Model, dispute: Str, at: Int) -> ShownProof {
 
   expect shown.positions.map(step => step.position).sorted() == reached.sorted()
   expect shown.size == reached.size
+  if model.is_confirmed(model.spots[at]) { expect shown.unchecked(model).is_empty() }
   shown
+}
+
+fn ShownProof.unchecked(self, model: Model) -> List<Int> {
+  @positions.map(step => step.position).filter(at => model.is_unchecked(model.spots[at]))
 }
 
 fn ShownProof.open_needed(self) -> Int? {

@@ -1,18 +1,13 @@
 // Positions whose verdicts differ, though none is a win for the dispute's winner.
 import server/scenarios { kill, start }
 import ./scenes {
-  analyst, answer, enrolled, opened, standing, successors, verdict, with_server, withdraw_worker,
+  analyst, answer, enrolled, opened, proof_steps, queued, standing, successors, verdict,
+  with_server, withdraw_worker,
 }
 
 with scenarios
 
 fn contested(dispute: Str) -> Text { analyst().get(dispute).json_at("contested") }
-
-// The positions in one of a reply's lists.
-fn positions_in(path: Str, list: Str) -> List<Int> {
-  reply = analyst().get(path)
-  List.filled_by(reply.int_at("{list}.size"), i => reply.int_at("{list}.{i}.position"))
-}
 
 fn expect_refuted_at_once(dispute: Str, shown_verdict: Str, supplied_by: Str) {
   expect standing(dispute) == ("not_won", "null")
@@ -80,8 +75,8 @@ test "a defence that's either a draw or a win for the defender refutes the dispu
     _ = answer(ami, dispute, 1, verdict("draw"))
     _ = answer(enrolled("bamba"), dispute, 1, verdict("black_wins"))
     expect standing(dispute) == ("not_won", "null") and contested(dispute) == "[1]"
-    expect positions_in("{dispute}/queue", "queue").is_empty()
-    expect positions_in("{dispute}/proof", "positions") == [0, 1]
+    expect queued(dispute).is_empty()
+    expect proof_steps(dispute) == [0, 1]
   })
 }
 
@@ -92,8 +87,8 @@ test "a move that's either a draw or a loss leaves the winner's other moves to t
     _ = answer(ami, dispute, 1, verdict("draw"))
     _ = answer(enrolled("bamba"), dispute, 1, verdict("black_wins"))
     expect standing(dispute) == ("open", "1") and contested(dispute) == "[1]"
-    expect positions_in("{dispute}/queue", "queue") == [2]
-    expect positions_in("{dispute}/proof", "positions") == [0, 2]
+    expect queued(dispute) == [2]
+    expect proof_steps(dispute) == [0, 2]
 
     _ = answer(ami, dispute, 2, verdict("white_wins"))
     expect standing(dispute) == ("won", "0") and contested(dispute) == "[1]"

@@ -5,6 +5,7 @@ import server/http { Created, Reply, Request, Response, SignedIn }
 import server/verbs { Verbs }
 import ./access { Analyst }
 import ./conclusions { status_of }
+import ./confirmation
 import ./game { Board, Position, Side }
 import ./graph { root }
 import ./outcomes { Status }
@@ -37,6 +38,8 @@ data DisputeView {
   positions: Int,
   contested: List<Size>,
   witnesses: Witnesses,
+  is_confirmed: Bool,
+  unchecked: Int?,
 }
 
 DisputeView is Json { writes_null = true }
@@ -59,6 +62,14 @@ fn view_with(state: State, id: Str, witnesses: Witnesses) -> DisputeView {
   survey = survey_of(state, id)
   analysis = Analysis(survey.graph)
   proof conclusions.statuses_match_rows(analysis.graph, analysis.outcomes.statuses, state, id)
+  status = analysis.outcomes.statuses[root]
+  is_confirmed = confirmation.is_confirmed(analysis, survey.report_counts, witnesses)
+  unchecked: Int? = match (status, is_confirmed) {
+    (:open, _) => none
+    (_, true) => 0
+    (_, false) => confirmation.unchecked_steps(analysis, survey.report_counts, witnesses).size
+  }
+
   DisputeView {
     id,
     title: dispute.title,
@@ -67,12 +78,14 @@ fn view_with(state: State, id: Str, witnesses: Witnesses) -> DisputeView {
     winner: dispute.winner,
     opened_by: dispute.opened_by,
     opened_at: dispute.opened_at,
-    status: analysis.outcomes.statuses[root],
+    status,
     proof_number: analysis.numbers.needs[root],
     open_needed: analysis.open_needed(root),
     positions: analysis.graph.nodes.size,
     contested: survey.contested,
     witnesses,
+    is_confirmed,
+    unchecked,
   }
 }
 

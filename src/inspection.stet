@@ -5,6 +5,7 @@ import server/http { Request }
 import server/verbs { Verbs }
 import ./access { Analyst }
 import ./conclusions { is_graph_of, status_of }
+import ./confirmation
 import ./evidence { Answer }
 import ./game { Side, Verdict }
 import ./graph { root }
@@ -183,13 +184,16 @@ fn proof_page(state: State, id: Str, wanted: ProofWanted) -> Proof {
   }
 
   if not state.positions.has((id, wanted.position)) { fail error.not_found() }
-  analysis = Analysis(survey_of(state, id).graph)
+  survey = survey_of(state, id)
+  analysis = Analysis(survey.graph)
   proof conclusions.statuses_match_rows(analysis.graph, analysis.outcomes.statuses, state, id)
-  steps = analysis.proof_from(wanted.position)
+  standard = state.standard(id)
+  steps =
+    confirmation.shown_proof(analysis, survey.report_counts, standard.witnesses, wanted.position)
   withdrawn = state.withdrawn()
 
   // Each of these counts only ever grows, so their sum changes whenever the proof may.
-  changes = state.reports.count_under(id) + withdrawn.size + state.standard(id).changes
+  changes = state.reports.count_under(id) + withdrawn.size + standard.changes
   version = "{rules_edition}-{id}-{wanted.position}-{changes}"
   start = if wanted.from is some(cursor) { offset_in(cursor, version, steps.size) } else { 0 }
   var positions = List<StepView>(), entries = 0

@@ -7,7 +7,8 @@ import server/scenarios { Reply, TestClient }
 import ./agreement { expect_agreement }
 import ./model { Entry, Model, Said, Spot }
 import ./scenes {
-  analyst, answer, enrolled, opened, standing, successors, verdict, with_server, withdraw_worker,
+  analyst, answer, enrolled, opened, set_witnesses, standing, successors, verdict, with_server,
+  withdraw_worker,
 }
 
 with scenarios
@@ -24,6 +25,13 @@ fn random_answer(winner: Str, edit rng: random.Rng) -> Said {
   var boards = Set<Text>()
   for _ in 0..=rng.below(3) { boards.add(["a", "b", "c", "d"][rng.below(4)]) }
   :boards(boards)
+}
+
+fn body_of(said: Said, worker: TestClient) -> Text {
+  match said {
+    :verdict(name) => verdict(name)
+    :boards(boards) => successors(boards.keys(), prefix: worker.name)
+  }
 }
 
 // Has a worker answer or be withdrawn, in both. A withdrawn worker is replaced by a new one.
@@ -57,11 +65,7 @@ fn take_step(
 
   (worker, spot) = (workers[number], model.spots[at])
   if model.standing(spot).any(entry => entry.worker == worker.name) { return }
-  reply = answer(worker, dispute, at, match said {
-    :verdict(name) => verdict(name)
-    :boards(boards) => successors(boards.keys(), prefix: worker.name)
-  })
-
+  reply = answer(worker, dispute, at, body_of(said, worker))
   is_accepted = model.record(Entry { worker: worker.name, spot, said })
   expect reply.status() == if is_accepted { 201 } else { 409 }
   if is_accepted {
@@ -82,6 +86,45 @@ test "the server agrees with a plain model" {
       var workers = List.filled_by(3, i => enrolled("w{round}-{i}"))
       for _ in 0..20 {
         take_step(edit model, edit workers, dispute, edit rng)
+        expect_agreement(model, dispute, rng.below(model.spots.size))
+      }
+    }
+  })
+}
+
+// Has some of the workers repeat what a position's reports say, so that results get confirmed.
+fn second_a_report(edit model: Model, workers: [TestClient], dispute: Str, edit rng: random.Rng) {
+  at = rng.below(model.spots.size)
+  spot = model.spots[at]
+  said = model.agreed(spot) else return
+  for worker in workers[rng.below(workers.size)..] {
+    if model.standing(spot).any(entry => entry.worker == worker.name) { continue }
+    expect answer(worker, dispute, at, body_of(said, worker)).status() == 201
+    expect model.record(Entry { worker: worker.name, spot, said })
+  }
+}
+
+test "the server agrees with the model while the witnesses change" {
+  set_time_limit(5m)
+  with_server(() => {
+    var rng = random.new(2)
+    for round in 0..40 {
+      (to_move, winner) = (sides[round % 2], sides[round / 2 % 2])
+      dispute = opened("a", to_move, winner)
+      var model = Model { winner, spots: [Spot { board: "a", to_move }] }
+      var workers = List.filled_by(5, i => enrolled("w{round}-{i}"))
+      for step in 0..20 {
+        if step % 5 == 0 {
+          model.needed = [1, 2, 2, 2, 3, 3, 4, 5][rng.below(8)]
+          expect set_witnesses(dispute, model.needed).status() == 200
+        }
+
+        if rng.below(3) == 0 {
+          second_a_report(edit model, workers, dispute, edit rng)
+        } else {
+          take_step(edit model, edit workers, dispute, edit rng)
+        }
+
         expect_agreement(model, dispute, rng.below(model.spots.size))
       }
     }

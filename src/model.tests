@@ -14,6 +14,7 @@ pub data Model {
   spots: List<Spot>,  // in the order they were first met, which is how the server numbers them
   entries: List<Entry> = [],
   withdrawn: Set<Text> = Set(),
+  needed: Int = 1,  // the dispute's `witnesses`
 }
 
 pub fn Model.number(self, spot: Spot) -> Int { @spots.find(spot) else panic("it has been met") }
@@ -76,4 +77,15 @@ pub fn Model.status(self, spot: Spot) -> Text {
     some(0) => "won"
     some(_) => "open"
   }
+}
+
+pub fn Model.witnesses(self, spot: Spot) -> Int {
+  if @believed(spot).is_empty() { 0 } else { @standing(spot).size }
+}
+
+pub fn Model.is_unchecked(self, spot: Spot) -> Bool { @witnesses(spot) < @needed }
+
+pub fn Model.is_confirmed(self, spot: Spot) -> Bool {
+  checked = Model { ..self, entries: @entries.filter(entry => not @is_unchecked(entry.spot)) }
+  @status(spot) != "open" and checked.status(spot) == @status(spot)
 }

@@ -72,3 +72,20 @@ pub fn small_proof(ami: TestClient) -> Text {
   for at in [1, 2] { _ = answer(ami, dispute, at, verdict("white_wins")) }
   dispute
 }
+
+// A dispute's status, whether it's confirmed, and `unchecked` as JSON.
+pub fn support(dispute: Str) -> (Text, Bool, Text) {
+  shown = analyst().get(dispute)
+  (shown.text_at("status"), shown.json_at("is_confirmed") == "true", shown.json_at("unchecked"))
+}
+
+// The positions in one of a reply's lists.
+pub fn positions_in(reply: Reply, list: Str) -> List<Int> {
+  List.filled_by(reply.int_at("{list}.size"), i => reply.int_at("{list}.{i}.position"))
+}
+
+pub fn queued(dispute: Str) -> List<Int> { positions_in(analyst().get("{dispute}/queue"), "queue") }
+
+pub fn proof_steps(dispute: Str, start: Int = 0) -> List<Int> {
+  positions_in(analyst().get("{dispute}/proof?position={start}"), "positions")
+}

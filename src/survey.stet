@@ -6,7 +6,12 @@ import ./game { Side }
 import ./graph { Graph, Node }
 import ./state { State, WorkKey }
 
-pub data Survey { graph: Graph, contested: List<Size> }
+pub data Survey {
+  graph: Graph,
+  contested: List<Size>,
+  // How many of each position's reports count. Those are its witnesses, unless its node is unknown.
+  report_counts: List<Size>,
+}
 
 // Whether `node` is what the reports that still count say of a position.
 pub spec fn describes(node: Node, state: State, id: Text, at: Size) -> Bool {
@@ -46,10 +51,12 @@ pub fn survey_of(state: State, id: Str) -> Survey {
     every at: Size { result.contested.has(at) == state.is_contested(id, at) }
   }
 
+  size = state.positions.count_under(id)
   var draft = Draft {
     winner: error.found(state.disputes.get(id)).winner,
     withdrawn: state.withdrawn(),
-    nodes: List.filled(state.positions.count_under(id), Node { kind: :unknown }),
+    nodes: List.filled(size, Node { kind: :unknown }),
+    report_counts: List.filled(size, 0),
   }
 
   // A position's reports are next to each other in their table.
@@ -87,10 +94,20 @@ pub fn survey_of(state: State, id: Str) -> Survey {
 
   draft.record(state, id, current, testimonies)
   proof skip_unreported(draft, current + 1, Int.max_value(), state, id)
-  Survey { graph: Graph(take draft.nodes), contested: take draft.contested }
+  Survey {
+    graph: Graph(take draft.nodes),
+    contested: take draft.contested,
+    report_counts: take draft.report_counts,
+  }
 }
 
-data Draft { winner: Side, withdrawn: Set<Text>, nodes: List<Node>, contested: List<Size> = [] }
+data Draft {
+  winner: Side,
+  withdrawn: Set<Text>,
+  nodes: List<Node>,
+  report_counts: List<Size>,
+  contested: List<Size> = [],
+}
 
 // The positions below `end` are done, and the others are untouched.
 spec fn Draft.is_done_below(self, end: Int, state: State, id: Text) -> Bool {
@@ -117,6 +134,7 @@ fn Draft.record(edit self, state: State, id: Str, at: Size, testimonies: [Testim
   }
 
   @nodes[at] = finding.into_node(state.position(id, at).to_move, @winner)
+  @report_counts[at] = testimonies.count(each => not @withdrawn.has(each.worker))
 }
 
 proof fn skip_unreported(draft: Draft, start: Int, end: Int, state: State, id: Text) {
