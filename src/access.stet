@@ -22,11 +22,17 @@ pub WorkerCaller is verbs.Caller<Text> {
   }
 }
 
+pub fn WorkerCaller.name(self) -> Text { name_in(@by.id) }
+
 // The worker who is making a change, in a route that takes a WorkerCaller.
 pub fn worker_name(tx: Tx) -> Text {
   claim worker_id(result) == tx.user_id
 
-  tx.user_id.strip_prefix("worker:") else panic("sign_in gave a worker this id")
+  name_in(tx.user_id)
+}
+
+fn name_in(user_id: Str) -> Text {
+  user_id.strip_prefix("worker:") else panic("sign_in gave a worker this id")
 }
 
 pub fn sign_in(analysts: config.Tokens, request: http.SignInRequest) -> auth.SignIn<Text> {

@@ -2,7 +2,7 @@
 // be its worker's and its board, so that a reply shows whose list it came from.
 import json { Json }
 import ./model { Entry, Model, Spot }
-import ./scenes { analyst }
+import ./scenes { analyst, proof_steps }
 
 data ShownMove is Json { move: Text, to: Int, status: Text }
 
@@ -148,14 +148,21 @@ fn expect_step(model: Model, step: ShownStep) {
   }
 }
 
+data ShownJob is Json { position: Int, proof_number: Int?, is_check: Bool }
+
 fn expect_queue(model: Model, dispute: Str) {
-  queue = analyst().get("{dispute}/queue")
-  for i in 0..queue.int_at("queue.size") {
-    expect model.standing(model.spots[queue.int_at("queue.{i}.position")]).is_empty()
+  queue = json.decode<List<ShownJob>>(analyst().get("{dispute}/queue").json_at("queue"))
+  checks = model.checks(proof_steps(dispute))
+  expect queue.first_items(checks.size)
+    == checks.map(position => ShownJob { position, proof_number: none, is_check: true })
+  others = queue[checks.size..]
+  for job in others {
+    expect model.standing(model.spots[job.position]).is_empty()
+    expect not job.is_check and job.proof_number is not none
   }
 
   // An open dispute never stalls, unless it's waiting for an analyst.
   if not model.spots.any(spot => model.is_contested(spot) and model.believed(spot).is_empty()) {
-    expect (queue.int_at("queue.size") > 0) == (model.status(model.spots[0]) == "open")
+    expect (others.size > 0) == (model.status(model.spots[0]) == "open")
   }
 }

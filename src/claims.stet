@@ -4,11 +4,15 @@ import json { Json }
 import server/http { Request, Response }
 import server/verbs { Verbs }
 import ./access { Analyst, WorkerCaller, worker_name }
+import ./confirmation
 import ./evidence { Form }
 import ./game { Side }
-import ./ranking { Candidate }
-import ./state { Claim, database, lapsed, State, WorkKey }
-import ./survey { survey_of }
+import ./graph { root }
+import ./outcomes
+import ./proof_tree { Analysis }
+import ./ranking
+import ./state { Claim, database, lapsed, State, Witnesses, WorkKey }
+import ./survey { Survey, survey_of }
 import ./turns
 
 const lease = 30m
@@ -32,18 +36,65 @@ spec fn is_unclaimed_and_unanswered(state: State, id: Text, at: Size, now: Momen
   }
 }
 
-// A contested position isn't free, since a third answer wouldn't settle it.
-fn is_free(state: State, id: Str, at: Size, now: Moment) -> Bool {
-  claim result == is_unclaimed_and_unanswered(state, id, at, now)
+// What a position is handed out for. Any but a first answer is a check.
+type Purpose = first_answer | witness
 
-  state.holders(id, at, now).is_empty() and state.form_wanted(id, at) is none
+data Job { at: Size, purpose: Purpose, proof_number: Int? = none }
+
+// Whether a job still needs doing, and can go to this worker. The queue is for no worker.
+fn is_free(state: State, id: Str, job: Job, worker: Str?, now: Moment) -> Bool {
+  if job.purpose is not :first_answer and worker is some(name) {
+    if state.reports.has((id, job.at, name)) { return false }
+  }
+
+  state.holders(id, job.at, now).is_empty() and match job.purpose {
+    :first_answer => state.form_wanted(id, job.at) is none
+    :witness => state.lacks_witnesses(id, job.at)
+  }
 }
 
-fn shortlist(state: State, id: Str, size: Size, now: Moment) -> List<Candidate> {
-  ranking.most_promising(survey_of(state, id).graph, size, at => is_free(state, id, at, now))
+// The first `size` jobs that are free, in the order that they're handed out.
+fn shortlist(state: State, id: Str, size: Size, worker: Str?, now: Moment) -> List<Job> {
+  survey = survey_of(state, id)
+  needed = state.standard(id).witnesses
+  if needed > 1 and outcomes.solve(survey.graph).statuses[root] is not :open {
+    return first_free(state, id, steps_to_check(survey, needed), size, worker, now)
+  }
+
+  best = ranking.most_promising(survey.graph, size, at => {
+    is_free(state, id, Job { at, purpose: :first_answer }, worker, now)
+  })
+
+  best.map(each => Job { at: each.at, purpose: :first_answer, proof_number: each.needs })
 }
 
-// `answer_with` is left out unless this is a second opinion.
+fn first_free(
+  state: State,
+  id: Str,
+  jobs: [Job],
+  size: Size,
+  worker: Str?,
+  now: Moment,
+) -> List<Job> {
+  var free = List<Job>()
+  for job in jobs {
+    if free.size == size { break }
+    if is_free(state, id, job, worker, now) { free.push(job) }
+  }
+
+  free
+}
+
+// All of a settled dispute's checks, in order.
+fn steps_to_check(take survey: Survey, needed: Witnesses) -> List<Job> {
+  analysis = Analysis(survey.graph)
+  if confirmation.is_confirmed(analysis, survey.report_counts, needed) { return [] }
+  confirmation.unchecked_steps(analysis, survey.report_counts, needed)
+    .sorted_by(at => (survey.report_counts[at], at))
+    .map(at => Job { at, purpose: :witness })
+}
+
+// `answer_with` is left out unless the position has an answer that counts.
 data Assignment is Json {
   position: Size,
   board: Text,
@@ -134,10 +185,11 @@ fn claim_among_best(
   size: Size,
 ) -> Response {
   now = Clock.now()
-  candidates = turns.read(request, [id], state => shortlist(state, id, size, now))
+  worker = caller.name()
+  jobs = turns.read(request, [id], state => shortlist(state, id, size, worker, now))
   database.write(request, caller.by, (state, tx) => {
-    claims = hand_out(edit state, id, worker_name(tx), candidates, count, tx.now)
-    if claims.size < count and candidates.size == size {
+    claims = hand_out(edit state, id, worker_name(tx), jobs, count, tx.now)
+    if claims.size < count and jobs.size == size {
       tx.rollback()  // so that this request may write again
       fail error.conflict(code: "shortlist_taken")
     }
@@ -146,12 +198,12 @@ fn claim_among_best(
   })
 }
 
-// Gives a worker the first `count` candidates that are free, however stale their ranking is.
+// Gives a worker the first `count` jobs that are free, however stale their ranking is.
 fn hand_out(
   edit state: State,
   id: Str,
   worker: Str,
-  candidates: [Candidate],
+  jobs: [Job],
   count: BatchSize,
   now: Moment,
 ) -> List<Assignment> {
@@ -164,26 +216,24 @@ fn hand_out(
     }
   }
 
-  // It gives fewer only if no candidate is left free.
+  // It gives fewer only if no job is left free.
   claim if succeeds and result.size < count {
-    every candidate in candidates {
-      not is_unclaimed_and_unanswered(state, id, candidate.at, now)
-    }
+    every job in jobs { not is_unclaimed_and_unanswered(state, id, job.at, now) }
   }
 
   var claims = List<Assignment>()
-  for done, candidate in candidates {
+  for done, job in jobs {
     invariant every key: WorkKey {
       if (old state).holds(key, now) { state.holds(key, now) }
     }
 
-    invariant every earlier in candidates[..done] {
+    invariant every earlier in jobs[..done] {
       not is_unclaimed_and_unanswered(state, id, earlier.at, now)
     }
 
     if claims.size == count { break }
-    if is_free(state, id, candidate.at, now) {
-      claims.push(assign(edit state, (id, candidate.at, worker), now))
+    if is_free(state, id, job, worker, now) {
+      claims.push(assign(edit state, (id, job.at, worker), now))
     }
   }
 
@@ -211,7 +261,9 @@ fn release(caller: WorkerCaller, request: Request, id: Str, at: Size) -> Respons
   })
 }
 
-data Queued is Json { position: Size, board: Text, to_move: Side, proof_number: Int }
+data Queued { position: Size, board: Text, to_move: Side, proof_number: Int?, is_check: Bool }
+Queued is Json { writes_null = true }
+
 data Queue is Json { queue: List<Queued> }
 
 type QueueSize = Int where 1 <= it <= shortlist_size
@@ -220,13 +272,14 @@ data QueueWanted is http.Query { limit: QueueSize = 20 }
 fn show_queue(_: Analyst, request: Request, id: Str, wanted: QueueWanted) -> Queue {
   now = Clock.now()
   turns.read(request, [id], state => {
-    queue = shortlist(state, id, wanted.limit, now).map(candidate => {
-      position = state.position(id, candidate.at)
+    queue = shortlist(state, id, wanted.limit, none, now).map(job => {
+      position = state.position(id, job.at)
       Queued {
-        position: candidate.at,
+        position: job.at,
         board: position.board,
         to_move: position.to_move,
-        proof_number: candidate.needs,
+        proof_number: job.proof_number,
+        is_check: job.purpose is not :first_answer,
       }
     })
 

@@ -35,9 +35,9 @@ test "the queue shows what's handed out next, and each claim says when it ends" 
     queue = analyst().get("{dispute}/queue?limit=2")
     expect queue.int_at("queue.size") == 2
     expect queue.json_at("queue.0")
-      == `{"position":2,"board":"b","to_move":"black","proof_number":1}`
+      == `{"position":2,"board":"b","to_move":"black","proof_number":1,"is_check":false}`
     expect queue.json_at("queue.1")
-      == `{"position":3,"board":"a1","to_move":"white","proof_number":2}`
+      == `{"position":3,"board":"a1","to_move":"white","proof_number":2,"is_check":false}`
 
     asked_at = Moment.from_ms(checkpoint().at)
     given = ami.post("{dispute}/claims?count=2", "")

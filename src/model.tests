@@ -89,3 +89,9 @@ pub fn Model.is_confirmed(self, spot: Spot) -> Bool {
   checked = Model { ..self, entries: @entries.filter(entry => not @is_unchecked(entry.spot)) }
   @status(spot) != "open" and checked.status(spot) == @status(spot)
 }
+
+// The checks to hand out, in order, if these are the steps of the proof that's shown.
+pub fn Model.checks(self, steps: [Int]) -> List<Int> {
+  if @status(@spots[0]) == "open" or @is_confirmed(@spots[0]) { return [] }
+  steps.filter(at => @is_unchecked(@spots[at])).sorted_by(at => (@witnesses(@spots[at]), at))
+}

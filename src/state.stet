@@ -216,6 +216,15 @@ pub fn State.form_wanted(self, id: Str, at: Size) -> Form? {
     .form()
 }
 
+// Whether a position's reports tell something about the win, but are too few.
+pub fn State.lacks_witnesses(self, id: Str, at: Size) -> Bool {
+  standing = @testimonies(id, at).filter(each => @workers.get(each.worker)?.withdrawal is none)
+  dispute = @disputes.get(id) else return false
+  is_left_open = evidence.weigh(standing, Set()) is :contested
+    and not evidence.all_deny(standing, Set(), dispute.winner)
+  not is_left_open and 0 < standing.size < @standard(id).witnesses
+}
+
 pub spec fn State.holds(self, key: WorkKey, now: Moment) -> Bool {
   @claims.row(key) is some(held) and now < held.expires_at
 }

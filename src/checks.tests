@@ -1,0 +1,146 @@
+// Handing out positions that have answers, for other workers to check.
+import tasks
+import server/scenarios { TestClient, kill, set_disk_fault, start, wait }
+import ./scenes {
+  analyst, answer, enrolled, opened, positions_in, queued, set_witnesses, small_proof, successors,
+  support, verdict, with_server, withdraw_worker,
+}
+
+with scenarios
+
+fn ask(worker: TestClient, dispute: Str, count: Int = 1) -> List<Int> {
+  positions_in(worker.post("{dispute}/claims?count={count}", ""), "claims")
+}
+
+fn report(worker: TestClient, dispute: Str, at: Int, body: Str) {
+  expect worker.post("{dispute}/positions/{at}/report", body).status() == 201
+}
+
+// Gives Ami's answer for a position of the small proof that the worker has claimed.
+fn agree(worker: TestClient, dispute: Str, at: Int) {
+  report(worker, dispute, at, if at == 0 { successors(["a", "b"]) } else { verdict("white_wins") })
+}
+
+test "another worker checks a proof, which is confirmed until a witness is withdrawn" {
+  with_server(() => {
+    (ami, bamba) = (enrolled("ami"), enrolled("bamba"))
+    dispute = small_proof(ami)
+    expect support(dispute) == ("won", true, "0") and ask(bamba, dispute).is_empty()
+
+    _ = set_witnesses(dispute, 2)
+    expect support(dispute) == ("won", false, "3") and queued(dispute) == [0, 1, 2]
+    expect analyst().get("{dispute}/queue?limit=1").json_at("queue")
+      == `[{"position":0,"board":"root","to_move":"black","proof_number":null,"is_check":true}]`
+    expect ask(ami, dispute).is_empty()
+    given = bamba.post("{dispute}/claims?count=3", "")
+    expect positions_in(given, "claims") == [0, 1, 2]
+    expect [0, 1, 2].map(i => given.text_at("claims.{i}.answer_with"))
+      == ["successors", "verdict", "verdict"]
+    expect ask(enrolled("coumba"), dispute).is_empty() and ask(bamba, dispute).is_empty()
+    expect queued(dispute).is_empty()
+
+    for at in 0..3 { agree(bamba, dispute, at) }
+    expect support(dispute) == ("won", true, "0")
+    kill()
+    start([])
+    expect support(dispute) == ("won", true, "0") and queued(dispute).is_empty()
+    _ = withdraw_worker("ami")
+    expect support(dispute) == ("won", false, "3")
+  })
+}
+
+test "the steps with the fewest witnesses are checked first" {
+  with_server(() => {
+    (dispute, bamba) = (small_proof(enrolled("ami")), enrolled("bamba"))
+    _ = set_witnesses(dispute, 3)
+    _ = answer(bamba, dispute, 0, successors(["a", "b"]))
+    expect support(dispute) == ("won", false, "3") and queued(dispute) == [1, 2, 0]
+    expect ask(bamba, dispute, 3) == [1, 2]
+  })
+}
+
+test "a dispute that's confirmed by another proof hands out nothing" {
+  with_server(() => {
+    (ami, bamba, dispute) = (enrolled("ami"), enrolled("bamba"), opened("root"))
+    _ = set_witnesses(dispute, 2)
+    for worker in [ami, bamba] { _ = answer(worker, dispute, 0, successors(["a", "b"])) }
+    _ = answer(ami, dispute, 1, verdict("white_wins"))
+    expect queued(dispute) == [1]
+    for worker in [bamba, enrolled("coumba")] {
+      _ = answer(worker, dispute, 2, verdict("white_wins"))
+    }
+
+    expect queued(dispute).is_empty() and ask(bamba, dispute).is_empty()
+  })
+}
+
+test "a refutation by repetition is checked, without the defence that it doesn't use" {
+  with_server(() => {
+    (ami, bamba, dispute) = (enrolled("ami"), enrolled("bamba"), opened("root"))
+    _ = set_witnesses(dispute, 2)
+    lists = [successors(["a"]), successors(["root", "b"])]
+    for at, list in lists { _ = answer(ami, dispute, at, list) }
+    expect support(dispute) == ("not_won", false, "2") and queued(dispute) == [0, 1]
+    for at, list in lists { _ = answer(bamba, dispute, at, list) }
+    expect support(dispute) == ("not_won", true, "0") and queued(dispute).is_empty()
+  })
+}
+
+test "a draw against a loss is checked only if two witnesses are too few" {
+  with_server(() => {
+    dispute = opened("root")
+    _ = answer(enrolled("ami"), dispute, 0, verdict("draw"))
+    _ = answer(enrolled("bamba"), dispute, 0, verdict("black_wins"))
+    _ = set_witnesses(dispute, 2)
+    expect queued(dispute).is_empty()
+    _ = set_witnesses(dispute, 3)
+    expect ask(enrolled("coumba"), dispute) == [0]
+  })
+}
+
+test "a worker gets the checks that come after more than a shortlist of its own reports" {
+  set_time_limit(2m)
+  with_server(() => {
+    (ami, bamba, dispute) = (enrolled("ami"), enrolled("bamba"), opened("0"))
+    for at in 0..1_499 { _ = answer(ami, dispute, at, successors(["{at + 1}"])) }
+    _ = answer(bamba, dispute, 1_499, verdict("white_wins"))
+    expect set_witnesses(dispute, 2).int_at("unchecked") == 1_500
+    expect ask(ami, dispute, 64) == [1_499]
+    expect ask(bamba, dispute, 64) == List.filled_by(64, at => Int(at))
+    expect bamba.post("{dispute}/claims", "").text_at("error") == "too_many_claims"
+  })
+}
+
+test "workers who ask at once each get another check" {
+  with_server(() => {
+    dispute = small_proof(enrolled("ami"))
+    _ = set_witnesses(dispute, 5)
+    workers = List.filled_by(4, i => enrolled("w{i}"))
+    given = simulate(only: [], () => tasks.map_index(4, i => ask(workers[i], dispute)))
+    expect given.sorted() == [[], [0], [1], [2]]
+  })
+}
+
+// Returns what `worker` is handed if `change` is saved after its request is ranked.
+fn ask_during(worker: TestClient, dispute: Str, change: concurrent fn()) -> List<Int> {
+  before = queued(dispute)
+  set_disk_fault(:slow(2s))
+  tasks.all(change, () => {
+    wait(1s)
+    expect queued(dispute) == before
+    ask(worker, dispute)
+  }).1
+}
+
+test "a check that's done while a claim is being ranked is passed over for the next" {
+  // With three witnesses it still needs doing, but not by the worker who has just done it.
+  (witnesses, is_own_report) = each((2, false), (3, true))
+  with_server(() => {
+    (dispute, bamba) = (small_proof(enrolled("ami")), enrolled("bamba"))
+    _ = set_witnesses(dispute, witnesses)
+    expect ask(bamba, dispute) == [0]
+    wait(30m)
+    asker = if is_own_report { bamba } else { enrolled("coumba") }
+    expect ask_during(asker, dispute, () => agree(bamba, dispute, 0)) == [1]
+  })
+}
