@@ -98,6 +98,49 @@ test "a draw against a loss is checked only if two witnesses are too few" {
   })
 }
 
+test "a check that disagrees reopens the dispute, and a third opinion outvotes nobody" {
+  with_server(() => {
+    (ami, bamba, coumba) = (enrolled("ami"), enrolled("bamba"), enrolled("coumba"))
+    dispute = small_proof(ami)
+    _ = set_witnesses(dispute, 2)
+    expect ask(bamba, dispute) == [0]
+    report(bamba, dispute, 0, successors(["a", "b", "missed"]))
+    expect support(dispute) == ("open", false, "null") and queued(dispute) == [0]
+    expect analyst().get(dispute).json_at("contested") == "[0]"
+    expect analyst().get("{dispute}/queue").json_at("queue.0.is_check") == "true"
+    expect ask(ami, dispute).is_empty() and ask(bamba, dispute).is_empty()
+
+    expect ask(coumba, dispute) == [0]
+    report(coumba, dispute, 0, successors(["a", "b", "missed"]))
+    expect support(dispute) == ("open", false, "null") and queued(dispute).is_empty()
+
+    _ = withdraw_worker("ami")
+    expect queued(dispute) == [1, 2, 3]
+    expect not analyst().get("{dispute}/queue").contains(`"is_check":true`)
+  })
+}
+
+test "a third opinion goes ahead of the most promising position, unless one witness is enough" {
+  with_server(() => {
+    (ami, coumba, dispute) = (enrolled("ami"), enrolled("coumba"), opened("root"))
+    _ = answer(ami, dispute, 0, successors(["a", "b"]))
+    _ = answer(ami, dispute, 1, verdict("white_wins"))
+    _ = answer(enrolled("bamba"), dispute, 1, verdict("draw"))
+    expect queued(dispute) == [2]
+
+    _ = set_witnesses(dispute, 2)
+    queue = analyst().get("{dispute}/queue")
+    expect positions_in(queue, "queue") == [1, 2]
+    expect [0, 1].map(i => queue.json_at("queue.{i}.proof_number")) == ["null", "1"]
+    expect [0, 1].map(i => queue.json_at("queue.{i}.is_check")) == ["true", "false"]
+    expect positions_in(analyst().get("{dispute}/queue?limit=1"), "queue") == [1]
+
+    expect ask(ami, dispute) == [2] and ask(coumba, dispute, 2) == [1]
+    report(coumba, dispute, 1, verdict("white_wins"))
+    expect support(dispute).0 == "open" and analyst().get(dispute).json_at("contested") == "[1]"
+  })
+}
+
 test "a worker gets the checks that come after more than a shortlist of its own reports" {
   set_time_limit(2m)
   with_server(() => {
@@ -142,5 +185,16 @@ test "a check that's done while a claim is being ranked is passed over for the n
     wait(30m)
     asker = if is_own_report { bamba } else { enrolled("coumba") }
     expect ask_during(asker, dispute, () => agree(bamba, dispute, 0)) == [1]
+  })
+}
+
+test "no check is handed out if the witnesses go down to 1 while a claim is being ranked" {
+  is_contested = each(false, true)
+  with_server(() => {
+    (dispute, coumba) = (small_proof(enrolled("ami")), enrolled("coumba"))
+    if is_contested { _ = answer(enrolled("bamba"), dispute, 1, verdict("draw")) }
+    _ = set_witnesses(dispute, 2)
+    expect queued(dispute).size == if is_contested { 1 } else { 3 }
+    expect ask_during(coumba, dispute, () => { _ = set_witnesses(dispute, 1) }).is_empty()
   })
 }

@@ -11,7 +11,7 @@ import ./graph { root }
 import ./outcomes
 import ./proof_tree { Analysis }
 import ./ranking
-import ./state { Claim, database, lapsed, State, Witnesses, WorkKey }
+import ./state { Claim, database, lapsed, Purpose, State, Witnesses, WorkKey }
 import ./survey { Survey, survey_of }
 import ./turns
 
@@ -36,9 +36,6 @@ spec fn is_unclaimed_and_unanswered(state: State, id: Text, at: Size, now: Momen
   }
 }
 
-// What a position is handed out for. Any but a first answer is a check.
-type Purpose = first_answer | witness
-
 data Job { at: Size, purpose: Purpose, proof_number: Int? = none }
 
 // Whether a job still needs doing, and can go to this worker. The queue is for no worker.
@@ -47,10 +44,7 @@ fn is_free(state: State, id: Str, job: Job, worker: Str?, now: Moment) -> Bool {
     if state.reports.has((id, job.at, name)) { return false }
   }
 
-  state.holders(id, job.at, now).is_empty() and match job.purpose {
-    :first_answer => state.form_wanted(id, job.at) is none
-    :witness => state.lacks_witnesses(id, job.at)
-  }
+  state.holders(id, job.at, now).is_empty() and state.report_wanted(id, job.at) == job.purpose
 }
 
 // The first `size` jobs that are free, in the order that they're handed out.
@@ -61,11 +55,12 @@ fn shortlist(state: State, id: Str, size: Size, worker: Str?, now: Moment) -> Li
     return first_free(state, id, steps_to_check(survey, needed), size, worker, now)
   }
 
-  best = ranking.most_promising(survey.graph, size, at => {
+  checks = first_free(state, id, third_opinions(survey, needed), size, worker, now)
+  best = ranking.most_promising(survey.graph, size - checks.size, at => {
     is_free(state, id, Job { at, purpose: :first_answer }, worker, now)
   })
 
-  best.map(each => Job { at: each.at, purpose: :first_answer, proof_number: each.needs })
+  checks + best.map(each => Job { at: each.at, purpose: :first_answer, proof_number: each.needs })
 }
 
 fn first_free(
@@ -92,6 +87,14 @@ fn steps_to_check(take survey: Survey, needed: Witnesses) -> List<Job> {
   confirmation.unchecked_steps(analysis, survey.report_counts, needed)
     .sorted_by(at => (survey.report_counts[at], at))
     .map(at => Job { at, purpose: :witness })
+}
+
+// All of an open dispute's checks, in order.
+fn third_opinions(survey: Survey, needed: Witnesses) -> List<Job> {
+  if needed == 1 { return [] }
+  survey.contested
+    .filter(at => survey.graph.nodes[at].kind is :unknown and survey.report_counts[at] == 2)
+    .map(at => Job { at, purpose: :third_opinion })
 }
 
 // `answer_with` is left out unless the position has an answer that counts.

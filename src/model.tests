@@ -92,6 +92,11 @@ pub fn Model.is_confirmed(self, spot: Spot) -> Bool {
 
 // The checks to hand out, in order, if these are the steps of the proof that's shown.
 pub fn Model.checks(self, steps: [Int]) -> List<Int> {
-  if @status(@spots[0]) == "open" or @is_confirmed(@spots[0]) { return [] }
+  if @status(@spots[0]) == "open" {
+    pairs = @spots.filter(spot => @standing(spot).size == 2 and @believed(spot).is_empty())
+    return if @needed > 1 { pairs.map(spot => @number(spot)) } else { [] }
+  }
+
+  if @is_confirmed(@spots[0]) { return [] }
   steps.filter(at => @is_unchecked(@spots[at])).sorted_by(at => (@witnesses(@spots[at]), at))
 }

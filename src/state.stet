@@ -216,13 +216,22 @@ pub fn State.form_wanted(self, id: Str, at: Size) -> Form? {
     .form()
 }
 
-// Whether a position's reports tell something about the win, but are too few.
-pub fn State.lacks_witnesses(self, id: Str, at: Size) -> Bool {
+// What one more report on a position would be for. Any but a first answer is a check.
+pub type Purpose = first_answer | witness | third_opinion
+
+// Goes by the position's own reports. Whether its dispute has any use for it is decided elsewhere.
+pub fn State.report_wanted(self, id: Str, at: Size) -> Purpose? {
   standing = @testimonies(id, at).filter(each => @workers.get(each.worker)?.withdrawal is none)
-  dispute = @disputes.get(id) else return false
+  if standing.is_empty() { return :first_answer }
+  dispute = try @disputes.get(id)
+  needed = @standard(id).witnesses
   is_left_open = evidence.weigh(standing, Set()) is :contested
     and not evidence.all_deny(standing, Set(), dispute.winner)
-  not is_left_open and 0 < standing.size < @standard(id).witnesses
+  if is_left_open {
+    if needed > 1 and standing.size == 2 { :third_opinion } else { none }
+  } else {
+    if standing.size < needed { :witness } else { none }
+  }
 }
 
 pub spec fn State.holds(self, key: WorkKey, now: Moment) -> Bool {
