@@ -154,6 +154,65 @@ test "a worker gets the checks that come after more than a shortlist of its own 
   })
 }
 
+fn give_back(worker: TestClient, dispute: Str, at: Int) {
+  expect worker.delete("{dispute}/positions/{at}/claim").status() == 204
+}
+
+test "a check that's given back isn't handed to that worker again, but one that expires is" {
+  with_server(() => {
+    (dispute, bamba, coumba) = (small_proof(enrolled("ami")), enrolled("bamba"), enrolled("coumba"))
+    _ = set_witnesses(dispute, 2)
+    expect ask(bamba, dispute, 3) == [0, 1, 2]
+    give_back(bamba, dispute, 1)
+    for at in [0, 2] { agree(bamba, dispute, at) }
+    expect ask(bamba, dispute).is_empty()
+    kill()
+    start([])
+    expect ask(bamba, dispute).is_empty() and queued(dispute) == [1]
+
+    expect ask(coumba, dispute) == [1]
+    wait(30m)
+    expect ask(coumba, dispute) == [1]
+    give_back(coumba, dispute, 1)
+    expect ask(coumba, dispute).is_empty()
+    _ = answer(bamba, dispute, 1, verdict("white_wins"))
+    expect support(dispute) == ("won", true, "0")
+  })
+}
+
+test "giving back a position that has no answer doesn't rule out checking it" {
+  with_server(() => {
+    (bamba, dispute) = (enrolled("bamba"), opened("root"))
+    _ = set_witnesses(dispute, 2)
+    expect ask(bamba, dispute) == [0]
+    give_back(bamba, dispute, 0)
+    _ = answer(enrolled("ami"), dispute, 0, verdict("draw"))
+    expect ask(bamba, dispute) == [0]
+  })
+}
+
+test "a second opinion that's given back, even late, rules out checks but not a first answer" {
+  with_server(() => {
+    (bamba, dispute) = (enrolled("bamba"), opened("root"))
+    _ = answer(enrolled("ami"), dispute, 0, verdict("draw"))
+    _ = bamba.put("{dispute}/positions/0/claim", "")
+    wait(1h)
+    give_back(bamba, dispute, 0)
+    _ = set_witnesses(dispute, 2)
+    expect ask(bamba, dispute).is_empty()
+
+    _ = withdraw_worker("ami")
+    expect ask(bamba, dispute) == [0]
+    wait(30m)
+    for (name, said) in [("coumba", "draw"), ("demba", "white_wins")] {
+      _ = answer(enrolled(name), dispute, 0, verdict(said))
+      expect queued(dispute) == [0] and ask(bamba, dispute).is_empty()
+    }
+
+    give_back(bamba, dispute, 0)
+  })
+}
+
 test "workers who ask at once each get another check" {
   with_server(() => {
     dispute = small_proof(enrolled("ami"))

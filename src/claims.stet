@@ -11,7 +11,7 @@ import ./graph { root }
 import ./outcomes
 import ./proof_tree { Analysis }
 import ./ranking
-import ./state { Claim, database, lapsed, Purpose, State, Witnesses, WorkKey }
+import ./state { Claim, database, lapsed, Purpose, Refusal, State, Witnesses, WorkKey }
 import ./survey { Survey, survey_of }
 import ./turns
 
@@ -41,7 +41,8 @@ data Job { at: Size, purpose: Purpose, proof_number: Int? = none }
 // Whether a job still needs doing, and can go to this worker. The queue is for no worker.
 fn is_free(state: State, id: Str, job: Job, worker: Str?, now: Moment) -> Bool {
   if job.purpose is not :first_answer and worker is some(name) {
-    if state.reports.has((id, job.at, name)) { return false }
+    key: WorkKey = (id, job.at, name)
+    if state.reports.has(key) or state.refusals.has(key) { return false }
   }
 
   state.holders(id, job.at, now).is_empty() and state.report_wanted(id, job.at) == job.purpose
@@ -260,6 +261,10 @@ fn release(caller: WorkerCaller, request: Request, id: Str, at: Size) -> Respons
     key = (id, at, worker_name(tx))
     if not state.claims.has(key) { fail error.not_found() }
     state.claims.remove(key)
+    if state.form_wanted(id, at) is not none and not state.refusals.has(key) {
+      state.refusals.insert(key, Refusal { given_back_at: tx.now })
+    }
+
     http.empty(204)
   })
 }

@@ -85,6 +85,9 @@ ClaimIndexes is store.Indexes<WorkKey, Claim> {
   fn add_keys(edit self, key: WorkKey, held: Claim) { @expiry.add((key.2, held.expires_at)) }
 }
 
+// That a worker gave back a position which had an answer, perhaps as it couldn't check that answer.
+pub data Refusal { given_back_at: Moment }
+
 pub type State {
   pub disputes: store.Table<Text, Dispute> = store.Table(),                               // by id
   pub workers: store.Table<Text, Worker, store.InMemory, WorkerIndexes> = store.Table(),  // by name
@@ -95,6 +98,7 @@ pub type State {
   pub claims: store.Table<WorkKey, Claim, store.InMemory, ClaimIndexes> = store.Table(),
   // By dispute, for those whose standard has been changed.
   pub standards: store.Table<Text, Standard> = store.Table(),
+  pub refusals: store.Table<WorkKey, Refusal> = store.Table(),
 }
 
 pub State is store.Tables
@@ -266,7 +270,7 @@ pub State is saved_state.Stored {
 
   fn rules(before: State, after: State, edit tx: Tx) {
     // A new table won't compile until it's listed here.
-    State { disputes, workers, positions, reports, claims, standards } = after
+    State { disputes, workers, positions, reports, claims, standards, refusals } = after
     is_analyst = tx.role >= analyst_role
 
     only_opened = disputes.all_changes(before.disputes, (_, was, _) => was is none and is_analyst)
@@ -302,6 +306,13 @@ pub State is saved_state.Stored {
     credit_kept =
       tx.keeps_rule("a report is credited to its sender, who had claimed the position", own_work)
     proved require credit_kept
+
+    own_refusal = refusals.all_changes(before.refusals, (key, was, _) => {
+      was is none and worker_id(key.2) == tx.user_id and before.claims.has(key)
+    })
+
+    refusals_kept = tx.keeps_rule("a worker gives back only its own claim, for good", own_refusal)
+    proved require refusals_kept
 
     given_up = claims.all_changes(before.claims, ((_, _, worker), _, now) => {
       now is not none or worker_id(worker) == tx.user_id or is_analyst

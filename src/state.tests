@@ -15,6 +15,8 @@ const draw = Report { answer: :verdict(:draw), reported_at: Moment.epoch() }
 
 const held = Claim { expires_at: Moment.epoch() + 1m }
 
+const refusal = Refusal { given_back_at: Moment.epoch() }
+
 fn starting_state() -> State {
   var state = State {}
   state.disputes.insert("d", dispute(:white))
@@ -25,6 +27,7 @@ fn starting_state() -> State {
   state.reports.insert(("d", 0, "ami"), draw)
   state.claims.insert(("d", 0, "bamba"), held)
   state.standards.insert("d", Standard { witnesses: 2, changes: 1 })
+  state.refusals.insert(("d", 1, "bamba"), refusal)
   state
 }
 
@@ -106,4 +109,11 @@ test "a report is credited to its sender, who had claimed the position" {
   expect worker_may("bamba", state => state.reports.put(("d", 0, "bamba"), draw))
   expect not worker_may("ami", state => state.reports.put(("d", 0, "bamba"), draw))
   expect not worker_may("bamba", state => state.reports.put(("d", 1, "bamba"), draw))
+}
+
+test "a worker gives back only its own claim, for good" {
+  expect worker_may("bamba", state => state.refusals.put(("d", 0, "bamba"), refusal))
+  expect not worker_may("ami", state => state.refusals.put(("d", 0, "bamba"), refusal))
+  expect not worker_may("ami", state => state.refusals.put(("d", 0, "ami"), refusal))
+  expect not worker_may("bamba", state => state.refusals.remove(("d", 1, "bamba")))
 }
