@@ -52,6 +52,7 @@ pub fn expect_agreement(model: Model, dispute: Str, at: Int) {
   expect_dispute(model, dispute)
   expect_position(model, dispute, at)
   expect_queue(model, dispute)
+  expect_tallies(model, dispute)
 }
 
 fn expect_dispute(model: Model, dispute: Str) {
@@ -165,4 +166,20 @@ fn expect_queue(model: Model, dispute: Str) {
   if not model.spots.any(spot => model.is_contested(spot) and model.believed(spot).is_empty()) {
     expect (others.size > 0) == (model.status(model.spots[0]) == "open")
   }
+}
+
+data ShownTally is Json { name: Text, alone: Int, agreed: Int, contested: Int }
+
+fn expect_tallies(model: Model, dispute: Str) {
+  names = Set.of(model.entries.map(entry => entry.worker)).difference(model.withdrawn).keys()
+  shown = json.decode<List<ShownTally>>(analyst().get("{dispute}/workers").json_at("workers"))
+  expect shown == names.sorted().map(name => {
+    spots = model.entries.filter(entry => entry.worker == name).map(entry => entry.spot)
+    ShownTally {
+      name,
+      alone: spots.count(spot => model.standing(spot).size == 1),
+      agreed: spots.count(spot => model.standing(spot).size > 1 and not model.is_contested(spot)),
+      contested: spots.count(spot => model.is_contested(spot)),
+    }
+  })
 }

@@ -14,6 +14,7 @@ import ./disputes
 import ./inspection
 import ./reports
 import ./state { analyst_role, database }
+import ./tallies
 import ./workers
 
 fn add_routes(edit router: http.Router<Text>) {
@@ -21,6 +22,7 @@ fn add_routes(edit router: http.Router<Text>) {
   disputes.add_routes(edit router)
   inspection.add_routes(edit router)
   reports.add_routes(edit router)
+  tallies.add_routes(edit router)
   workers.add_routes(edit router)
   router.health("/healthz", () => true)
 }

@@ -220,6 +220,7 @@ fn set_up_worker(name: Str) -> Customer {
       "/workers/*",
       "GET /disputes/:id/proof",
       "GET /disputes/:id/queue",
+      "GET /disputes/:id/workers",
       "GET /disputes/:id/positions/:at",
     ],
   }
