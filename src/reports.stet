@@ -6,7 +6,7 @@ import server/verbs { Verbs }
 import ./access { WorkerCaller, worker_name }
 import ./evidence { Answer, Move }
 import ./game { Board, Position, Side, Verdict }
-import ./state { database, Report, State }
+import ./state { database, Purpose, Report, State, Witnesses }
 
 // Every claim and every view goes over its whole dispute, so these bound their time and memory. The
 // positions include those that only withdrawn workers listed.
@@ -56,8 +56,9 @@ fn report(caller: WorkerCaller, request: Request, id: Str, at: Size, new: NewRep
       )
     }
 
+    max_moves = max_moves_after(state.report_wanted(id, at), state.standard(id).witnesses)
     state.reports.insert(key, Report { answer, reported_at: tx.now })
-    if is_overfull(state, id) {
+    if new.successors is not none and is_overfull(state, id, max_moves) {
       fail error.conflict("this dispute has no room for those moves", code: "dispute_full")
     }
 
@@ -67,9 +68,19 @@ fn report(caller: WorkerCaller, request: Request, id: Str, at: Size, new: NewRep
   })
 }
 
-fn is_overfull(state: State, id: Str) -> Bool {
-  state.moves_in_use(id) > max_moves_per_dispute
-    or state.positions.count_under(id) > max_positions_per_dispute
+// A full dispute can still be checked. Each witness lists its moves again, and there's as much room
+// again for those who disagree, since to refuse just them would confirm a wrong step.
+fn max_moves_after(purpose: Purpose?, witnesses: Witnesses) -> Int {
+  match purpose {
+    some(:witness | :third_opinion) => (witnesses + 1) * max_moves_per_dispute
+    some(:first_answer) | none => max_moves_per_dispute
+  }
+}
+
+expect max_moves_after(:witness, 5) == 3_000_000 and max_moves_after(:first_answer, 5) == 500_000
+
+fn is_overfull(state: State, id: Str, max_moves: Int) -> Bool {
+  state.moves_in_use(id) > max_moves or state.positions.count_under(id) > max_positions_per_dispute
 }
 
 fn merge(edit state: State, id: Str, successors: [Successor], to_move: Side) -> List<Move> {
