@@ -4,6 +4,7 @@ import json { Json }
 import server/http { Request, Response }
 import server/verbs { Verbs }
 import ./access { Analyst, WorkerCaller, worker_name }
+import ./conclusions
 import ./confirmation
 import ./evidence { Form }
 import ./game { Side }
@@ -30,16 +31,20 @@ pub fn add_routes(edit router: http.Router<Text>) {
   })
 }
 
-spec fn is_unclaimed_and_unanswered(state: State, id: Text, at: Size, now: Moment) -> Bool {
-  every worker: Text {
-    not state.holds((id, at, worker), now) and state.standing_answer(id, at, worker) is none
-  }
-}
-
 data Job { at: Size, purpose: Purpose, proof_number: Int? = none }
+
+spec fn is_on_offer(state: State, id: Text, job: Job, worker: Text, now: Moment) -> Bool {
+  key = (id, job.at, worker)
+  state.wants(id, job.at, job.purpose)
+    and (every anyone: Text { not state.holds((id, job.at, anyone), now) })
+    and (job.purpose is :first_answer
+      or (state.reports.row(key) is none and state.refusals.row(key) is none))
+}
 
 // Whether a job still needs doing, and can go to this worker. The queue is for no worker.
 fn is_free(state: State, id: Str, job: Job, worker: Str?, now: Moment) -> Bool {
+  claim if worker is some(name) { result == is_on_offer(state, id, job, name, now) }
+
   if job.purpose is not :first_answer and worker is some(name) {
     key: WorkKey = (id, job.at, name)
     if state.reports.has(key) or state.refusals.has(key) { return false }
@@ -53,7 +58,7 @@ fn shortlist(state: State, id: Str, size: Size, worker: Str?, now: Moment) -> Li
   survey = survey_of(state, id)
   needed = state.standard(id).witnesses
   if needed > 1 and outcomes.solve(survey.graph).statuses[root] is not :open {
-    return first_free(state, id, steps_to_check(survey, needed), size, worker, now)
+    return first_free(state, id, steps_to_check(state, id, survey, needed), size, worker, now)
   }
 
   checks = first_free(state, id, third_opinions(survey, needed), size, worker, now)
@@ -82,9 +87,20 @@ fn first_free(
 }
 
 // All of a settled dispute's checks, in order.
-fn steps_to_check(take survey: Survey, needed: Witnesses) -> List<Job> {
+fn steps_to_check(state: State, id: Str, take survey: Survey, needed: Witnesses) -> List<Job> {
+  proved require conclusions.is_graph_of(survey.graph, state, id, needed: 0)
+  proved require survey.report_counts.size == survey.graph.nodes.size
+  proved require every at, count in survey.report_counts { count == state.reporters(id, at).size }
+
   analysis = Analysis(survey.graph)
-  if confirmation.is_confirmed(analysis, survey.report_counts, needed) { return [] }
+  proof conclusions.statuses_match_rows(
+    analysis.graph,
+    analysis.outcomes.statuses,
+    state,
+    id,
+    needed: 0,
+  )
+  if confirmation.is_confirmed(state, id, analysis, survey.report_counts, needed) { return [] }
   confirmation.unchecked_steps(analysis, survey.report_counts, needed)
     .sorted_by(at => (survey.report_counts[at], at))
     .map(at => Job { at, purpose: :witness })
@@ -215,14 +231,23 @@ fn hand_out(
   claim identical(state, State { ..old state, claims: state.claims })
   claim if succeeds {
     result.size <= count and every given in result {
-      is_unclaimed_and_unanswered(old state, id, given.position, now)
-        and state.holds((id, given.position, worker), now)
+      state.holds((id, given.position, worker), now) and any job in jobs {
+        job.at == given.position and is_on_offer(old state, id, job, worker, now)
+      }
+    }
+  }
+
+  // No worker is handed a check of its own report, and with one witness nobody is handed a check.
+  claim if succeeds {
+    every given in result {
+      state.standing_answer(id, given.position, worker) is none
+        and (state.standard(id).witnesses > 1 or not state.is_answered(id, given.position))
     }
   }
 
   // It gives fewer only if no job is left free.
   claim if succeeds and result.size < count {
-    every job in jobs { not is_unclaimed_and_unanswered(state, id, job.at, now) }
+    every job in jobs { not is_on_offer(state, id, job, worker, now) }
   }
 
   var claims = List<Assignment>()
@@ -231,9 +256,7 @@ fn hand_out(
       if (old state).holds(key, now) { state.holds(key, now) }
     }
 
-    invariant every earlier in jobs[..done] {
-      not is_unclaimed_and_unanswered(state, id, earlier.at, now)
-    }
+    invariant every earlier in jobs[..done] { not is_on_offer(state, id, earlier, worker, now) }
 
     if claims.size == count { break }
     if is_free(state, id, job, worker, now) {

@@ -7,12 +7,19 @@ import ./state { State, WorkKey }
 import ./survey { describes }
 
 // Whether the reports that still count give a win in at most `plies` moves. `if_open` is what to
-// assume of a position that its own reports leave unknown.
-pub spec fn is_won_within(state: State, id: Text, at: Size, plies: Int, if_open: Bool) -> Bool {
+// assume of a position that its own reports leave unknown, or that has fewer of them than `needed`.
+pub spec fn is_won_within(
+  state: State,
+  id: Text,
+  at: Size,
+  plies: Int,
+  if_open: Bool,
+  needed: Int,
+) -> Bool {
   decreases max(plies + 1, 0)
 
   if plies < 0 { return false }
-  if state.is_unknown(id, at) { return if_open }
+  if state.is_unchecked(id, at, needed) { return if_open }
   dispute = state.disputes.row(id) else return false
   position = state.positions.row((id, at)) else return false
   any worker: Text {
@@ -21,23 +28,44 @@ pub spec fn is_won_within(state: State, id: Text, at: Size, plies: Int, if_open:
       some(:verdict(verdict)) =>
         (verdict, dispute.winner) is (:white_wins, :white) | (:black_wins, :black)
       some(:moves(moves)) => if position.to_move == dispute.winner {
-        any move in moves { is_won_within(state, id, move.to, plies - 1, if_open) }
+        any move in moves {
+          is_won_within(state, id, move.to, plies - 1, if_open, needed)
+        }
       } else {
-        every move in moves { is_won_within(state, id, move.to, plies - 1, if_open) }
+        every move in moves {
+          is_won_within(state, id, move.to, plies - 1, if_open, needed)
+        }
       }
     }
   }
 }
 
 pub spec fn status_of(state: State, id: Text, at: Size) -> Status {
+  status_if_checked(state, id, at, needed: 0)
+}
+
+// The status that a position would have with every unchecked one unanswered.
+pub spec fn status_if_checked(state: State, id: Text, at: Size, needed: Int) -> Status {
   opaque
 
-  if any plies: Int { is_won_within(state, id, at, plies, if_open: false) } { return :won }
-  if any plies: Int { is_won_within(state, id, at, plies, if_open: true) } {
+  if any plies: Int {
+    is_won_within(state, id, at, plies, if_open: false, needed: needed)
+  } {
+    return :won
+  }
+
+  if any plies: Int {
+    is_won_within(state, id, at, plies, if_open: true, needed: needed)
+  } {
     :open
   } else {
     :not_won
   }
+}
+
+pub spec fn is_confirmed_at(state: State, id: Text, at: Size, needed: Int) -> Bool {
+  status_of(state, id, at) is not :open
+    and status_if_checked(state, id, at, needed) == status_of(state, id, at)
 }
 
 // No status goes against a position's verdicts, whether or not they agree. One denial that counts
@@ -66,10 +94,26 @@ pub proof fn withdrawn_reports_decide_nothing(one: State, other: State, id: Text
 
   prove every plies: Int {
     every if_open: Bool {
-      is_won_within(one, id, at, plies, if_open) == is_won_within(other, id, at, plies, if_open)
+      is_won_within(one, id, at, plies, if_open, needed: 0)
+        == is_won_within(other, id, at, plies, if_open, needed: 0)
     }
   } by {
-    wins_ignore_withdrawn(one, other, id, at, plies, if_open)
+    wins_follow_evidence(one, other, id, at, plies, if_open)
+  }
+}
+
+// Whatever any dispute's witnesses are set to, every status is the same.
+pub proof fn witnesses_decide_no_status(one: State, other: State, id: Text, at: Size) {
+  require identical(other, State { ..one, standards: other.standards })
+  claim status_of(one, id, at) == status_of(other, id, at)
+
+  prove every plies: Int {
+    every if_open: Bool {
+      is_won_within(one, id, at, plies, if_open, needed: 0)
+        == is_won_within(other, id, at, plies, if_open, needed: 0)
+    }
+  } by {
+    wins_follow_evidence(one, other, id, at, plies, if_open)
   }
 }
 
@@ -79,7 +123,14 @@ pub spec fn differ_only_in_withdrawn_reports(one: State, other: State) -> Bool {
   }
 }
 
-proof fn wins_ignore_withdrawn(
+spec fn have_same_evidence(one: State, other: State) -> Bool {
+  identical(other, State { ..one, reports: other.reports, standards: other.standards })
+    and every key: WorkKey {
+      one.is_withdrawn(key.2) or one.reports.row(key) == other.reports.row(key)
+    }
+}
+
+proof fn wins_follow_evidence(
   one: State,
   other: State,
   id: Text,
@@ -87,8 +138,9 @@ proof fn wins_ignore_withdrawn(
   plies: Int,
   if_open: Bool,
 ) {
-  require differ_only_in_withdrawn_reports(one, other)
-  claim is_won_within(one, id, at, plies, if_open) == is_won_within(other, id, at, plies, if_open)
+  require have_same_evidence(one, other)
+  claim is_won_within(one, id, at, plies, if_open, needed: 0)
+    == is_won_within(other, id, at, plies, if_open, needed: 0)
   decreases max(plies + 1, 0)
 
   if plies >= 0 {
@@ -97,36 +149,163 @@ proof fn wins_ignore_withdrawn(
     }
 
     prove every next: Size {
-      is_won_within(one, id, next, plies - 1, if_open)
-        == is_won_within(other, id, next, plies - 1, if_open)
+      is_won_within(one, id, next, plies - 1, if_open, needed: 0)
+        == is_won_within(other, id, next, plies - 1, if_open, needed: 0)
     } by {
-      wins_ignore_withdrawn(one, other, id, next, plies - 1, if_open)
+      wins_follow_evidence(one, other, id, next, plies - 1, if_open)
     }
   }
 }
 
-pub spec fn is_graph_of(graph: Graph, state: State, id: Text) -> Bool {
-  every at, node in graph.nodes { describes(node, state, id, at) }
+// Withdrawing fewer workers than a confirmed result needed never changes its status.
+pub proof fn confirmed_results_outlast_withdrawals(
+  before: State,
+  after: State,
+  gone: [Text],
+  id: Text,
+  at: Size,
+  needed: Int,
+) {
+  require differ_by_withdrawing(before, after, gone), gone.size < needed
+  claim if status_if_checked(before, id, at, needed) is not :open {
+    status_of(after, id, at) == status_if_checked(before, id, at, needed)
+  }
+
+  claim if is_confirmed_at(before, id, at, needed) {
+    status_of(after, id, at) == status_of(before, id, at)
+  }
+
+  prove every plies: Int {
+    every if_open: Bool { is_between(before, after, id, at, plies, if_open, needed) }
+  } by {
+    checked_wins_bound_wins(before, after, gone, id, at, plies, if_open, needed)
+  }
+}
+
+pub proof fn one_witness_is_enough(state: State, id: Text, at: Size) {
+  claim status_if_checked(state, id, at, needed: 1) == status_of(state, id, at)
+
+  prove every plies: Int {
+    every if_open: Bool {
+      is_won_within(state, id, at, plies, if_open, needed: 1)
+        == is_won_within(state, id, at, plies, if_open, needed: 0)
+    }
+  } by {
+    one_witness_wins(state, id, at, plies, if_open)
+  }
+}
+
+proof fn one_witness_wins(state: State, id: Text, at: Size, plies: Int, if_open: Bool) {
+  claim is_won_within(state, id, at, plies, if_open, needed: 1)
+    == is_won_within(state, id, at, plies, if_open, needed: 0)
+  decreases max(plies + 1, 0)
+
+  if plies >= 0 {
+    prove every next: Size {
+      is_won_within(state, id, next, plies - 1, if_open, needed: 1)
+        == is_won_within(state, id, next, plies - 1, if_open, needed: 0)
+    } by {
+      one_witness_wins(state, id, next, plies - 1, if_open)
+    }
+  }
+}
+
+// Withdrawing a worker also ends its claims.
+pub spec fn differ_by_withdrawing(before: State, after: State, gone: [Text]) -> Bool {
+  identical(after, State { ..before, workers: after.workers, claims: after.claims })
+    and every name: Text {
+      after.is_withdrawn(name) == (before.is_withdrawn(name) or gone.has(name))
+    }
+}
+
+// What's won afterwards is no less than if every unchecked position failed, and no more than if all
+// were won.
+spec fn is_between(
+  before: State,
+  after: State,
+  id: Text,
+  at: Size,
+  plies: Int,
+  if_open: Bool,
+  needed: Int,
+) -> Bool {
+  if is_won_within(after, id, at, plies, if_open, needed: 0) {
+    is_won_within(before, id, at, plies, true, needed)
+  } else {
+    not is_won_within(before, id, at, plies, false, needed)
+  }
+}
+
+proof fn checked_wins_bound_wins(
+  before: State,
+  after: State,
+  gone: [Text],
+  id: Text,
+  at: Size,
+  plies: Int,
+  if_open: Bool,
+  needed: Int,
+) {
+  require differ_by_withdrawing(before, after, gone), gone.size < needed
+  claim is_between(before, after, id, at, plies, if_open, needed)
+  decreases max(plies + 1, 0)
+
+  if plies >= 0 and not before.is_unchecked(id, at, needed) {
+    reporters = before.reporters(id, at)
+    if every worker in reporters { gone.has(worker) } {
+      pigeonhole(reporters, worker => worker, gone)
+    }
+
+    prove every worker: Text {
+      after.standing_answer(id, at, worker)
+        == if gone.has(worker) { none } else { before.standing_answer(id, at, worker) }
+    }
+
+    prove after.is_answered(id, at)
+    prove not after.is_unknown(id, at)
+    prove every next: Size {
+      is_between(before, after, id, next, plies - 1, if_open, needed)
+    } by {
+      checked_wins_bound_wins(before, after, gone, id, next, plies - 1, if_open, needed)
+    }
+  }
+}
+
+pub spec fn is_graph_of(graph: Graph, state: State, id: Text, needed: Int) -> Bool {
+  every at, node in graph.nodes {
+    if state.reporters(id, at).size < needed {
+      node.kind is :unknown
+    } else {
+      describes(node, state, id, at)
+    }
+  }
 }
 
 // Solving a dispute's graph gives each position the status that its rows do.
-pub proof fn statuses_match_rows(graph: Graph, statuses: [Status], state: State, id: Text) {
-  require is_graph_of(graph, state, id), statuses.size == graph.nodes.size
+pub proof fn statuses_match_rows(
+  graph: Graph,
+  statuses: [Status],
+  state: State,
+  id: Text,
+  needed: Int,
+) {
+  require is_graph_of(graph, state, id, needed), statuses.size == graph.nodes.size
   require every at, status in statuses {
     (status is :won) == wins(graph.nodes, at, if_unknown: false)
       and (status is :not_won) == not wins(graph.nodes, at, if_unknown: true)
   }
 
-  claim every at, status in statuses { status == status_of(state, id, at) }
+  claim every at, status in statuses { status == status_if_checked(state, id, at, needed) }
 
   prove every at in 0..statuses.size {
     every plies: Int {
       every if_open: Bool {
-        wins_within(graph.nodes, at, plies, if_open) == is_won_within(state, id, at, plies, if_open)
+        wins_within(graph.nodes, at, plies, if_open)
+          == is_won_within(state, id, at, plies, if_open, needed)
       }
     }
   } by {
-    wins_match_rows(graph, state, id, at, plies, if_open)
+    wins_match_rows(graph, state, id, at, plies, if_open, needed)
   }
 }
 
@@ -137,17 +316,19 @@ proof fn wins_match_rows(
   at: Size,
   plies: Int,
   if_open: Bool,
+  needed: Int,
 ) {
-  require is_graph_of(graph, state, id), at < graph.nodes.size
-  claim wins_within(graph.nodes, at, plies, if_open) == is_won_within(state, id, at, plies, if_open)
+  require is_graph_of(graph, state, id, needed), at < graph.nodes.size
+  claim wins_within(graph.nodes, at, plies, if_open)
+    == is_won_within(state, id, at, plies, if_open, needed)
   decreases max(plies + 1, 0)
 
   if plies >= 0 {
     prove every next in graph.nodes[at].moves {
       wins_within(graph.nodes, next, plies - 1, if_open)
-        == is_won_within(state, id, next, plies - 1, if_open)
+        == is_won_within(state, id, next, plies - 1, if_open, needed)
     } by {
-      wins_match_rows(graph, state, id, next, plies - 1, if_open)
+      wins_match_rows(graph, state, id, next, plies - 1, if_open, needed)
     }
   }
 }

@@ -1,38 +1,98 @@
 // Decides whether a result rests on enough workers. A position is unchecked if it has fewer
 // witnesses than are `needed`, and a result is confirmed if it stands without any such position.
+import ./conclusions { is_confirmed_at, is_graph_of, status_if_checked, status_of }
 import ./graph { Graph, Node, root }
 import ./outcomes
 import ./proof_tree { Analysis, Step }
-import ./state { Witnesses }
+import ./state { State, Witnesses }
+
+// The functions below take a dispute's rows just so that their claims can refer to them.
+pub spec fn match_rows(analysis: Analysis, report_counts: [Size], state: State, id: Text) -> Bool {
+  is_graph_of(analysis.graph, state, id, needed: 0)
+    and report_counts.size == analysis.graph.nodes.size
+    and (every at, count in report_counts { count == state.reporters(id, at).size })
+    and every at, status in analysis.outcomes.statuses { status == status_of(state, id, at) }
+}
 
 // The same graph, with each unchecked position unanswered.
 fn checked_part(graph: Graph, report_counts: [Size], needed: Witnesses) -> Graph {
+  claim result.nodes.size == graph.nodes.size and every at, node in result.nodes {
+    if report_counts[at] < needed { node.kind is :unknown } else { node == graph.nodes[at] }
+  }
+
   Graph(List.filled_by(graph.nodes.size, at => {
     if report_counts[at] < needed { Node { kind: :unknown } } else { graph.nodes[at] }
   }))
 }
 
-// Leaving answers out can reopen a result, but never reverse it. At 1, none is left out.
-pub fn is_confirmed(analysis: Analysis, report_counts: [Size], needed: Witnesses) -> Bool {
+pub fn is_confirmed(
+  state: State,
+  id: Str,
+  analysis: Analysis,
+  report_counts: [Size],
+  needed: Witnesses,
+) -> Bool {
+  proved require match_rows(analysis, report_counts, state, id)
+  claim result == is_confirmed_at(state, id, root, needed)
+
   if analysis.outcomes.statuses[root] is :open { return false }
-  needed == 1
-    or outcomes.solve(checked_part(analysis.graph, report_counts, needed)).statuses[root]
-      is not :open
+  if needed == 1 {
+    proof conclusions.one_witness_is_enough(state, id, root)
+    return true
+  }
+
+  checked = checked_part(analysis.graph, report_counts, needed)
+  statuses = outcomes.solve(checked).statuses
+  proof conclusions.statuses_match_rows(checked, statuses, state, id, needed)
+  statuses[root] == analysis.outcomes.statuses[root]
 }
 
 // The usual proof of a confirmed position may have unchecked steps, so it's shown by another.
 pub fn shown_proof(
+  state: State,
+  id: Str,
   analysis: Analysis,
   report_counts: [Size],
   needed: Witnesses,
   start: Size,
 ) -> List<Step> {
-  if needed > 1 and analysis.outcomes.statuses[start] is not :open {
-    checked = Analysis(checked_part(analysis.graph, report_counts, needed))
-    if checked.outcomes.statuses[start] is not :open { return checked.proof_from(start) }
+  proved require match_rows(analysis, report_counts, state, id)
+  claim result.first()?.at == start and result.all_distinct(step => step.at)
+  claim any ranks: List<Size?> {
+    every step in result { analysis.is_sound_by(ranks, step) }
   }
 
-  analysis.proof_from(start)
+  claim every step in result {
+    every next in step.moves {
+      any other in result { other.at == next }
+    }
+  }
+
+  claim if is_confirmed_at(state, id, start, needed) {
+    every step in result { not state.is_unchecked(id, step.at, needed) }
+  }
+
+  if needed > 1 and analysis.outcomes.statuses[start] is not :open {
+    checked = Analysis(checked_part(analysis.graph, report_counts, needed))
+    proof conclusions.statuses_match_rows(
+      checked.graph, checked.outcomes.statuses, state, id, needed,
+    )
+    if checked.outcomes.statuses[start] is not :open {
+      prove every at, status in checked.outcomes.statuses {
+        status is :open or status == analysis.outcomes.statuses[at]
+      } by {
+        conclusions.confirmed_results_outlast_withdrawals(state, state, [], id, at, needed)
+      }
+
+      steps = checked.proof_from(start)
+      prove every step in steps { analysis.is_sound_by(checked.outcomes.ranks, step) }
+      return steps
+    }
+  }
+
+  steps = analysis.proof_from(start)
+  prove every step in steps { analysis.is_sound_by(analysis.outcomes.ranks, step) }
+  steps
 }
 
 // The unchecked steps of the proof that's shown for a dispute that's settled but not confirmed.

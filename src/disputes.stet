@@ -4,7 +4,7 @@ import json { Json }
 import server/http { Created, Reply, Request, Response, SignedIn }
 import server/verbs { Verbs }
 import ./access { Analyst }
-import ./conclusions { status_of }
+import ./conclusions { is_confirmed_at, status_of }
 import ./confirmation
 import ./game { Board, Position, Side }
 import ./graph { root }
@@ -57,13 +57,24 @@ fn view_with(state: State, id: Str, witnesses: Witnesses) -> DisputeView {
     every at: Size { result.contested.has(at) == state.is_contested(id, at) }
   }
 
+  claim if succeeds {
+    result.witnesses == witnesses
+      and result.is_confirmed == is_confirmed_at(state, id, root, witnesses)
+  }
+
   dispute = error.found(state.disputes.get(id))
   position = state.position(id, root)
   survey = survey_of(state, id)
   analysis = Analysis(survey.graph)
-  proof conclusions.statuses_match_rows(analysis.graph, analysis.outcomes.statuses, state, id)
+  proof conclusions.statuses_match_rows(
+    analysis.graph,
+    analysis.outcomes.statuses,
+    state,
+    id,
+    needed: 0,
+  )
   status = analysis.outcomes.statuses[root]
-  is_confirmed = confirmation.is_confirmed(analysis, survey.report_counts, witnesses)
+  is_confirmed = confirmation.is_confirmed(state, id, analysis, survey.report_counts, witnesses)
   unchecked: Int? = match (status, is_confirmed) {
     (:open, _) => none
     (_, true) => 0

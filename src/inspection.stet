@@ -4,7 +4,7 @@ import json { Json }
 import server/http { Request }
 import server/verbs { Verbs }
 import ./access { Analyst }
-import ./conclusions { is_graph_of, status_of }
+import ./conclusions { is_confirmed_at, is_graph_of, status_of }
 import ./confirmation
 import ./evidence { Answer }
 import ./game { Side, Verdict }
@@ -97,7 +97,8 @@ fn step_view(
   step: Step,
   withdrawn: Set<Text>,
 ) -> StepView {
-  proved require is_graph_of(analysis.graph, state, id) and analysis.is_sound(step)
+  proved require is_graph_of(analysis.graph, state, id, needed: 0)
+  proved require any ranks: List<Size?> { analysis.is_sound_by(ranks, step) }
   proved require every at, status in analysis.outcomes.statuses {
     status == status_of(state, id, at)
   }
@@ -177,6 +178,12 @@ fn proof_page(state: State, id: Str, wanted: ProofWanted) -> Proof {
     result.positions.first()?.position == wanted.position
   }
 
+  claim if succeeds and is_confirmed_at(state, id, wanted.position, state.standard(id).witnesses) {
+    every view in result.positions {
+      not state.is_unchecked(id, view.position, state.standard(id).witnesses)
+    }
+  }
+
   // A page never goes on once it's full, and isn't empty.
   claim if succeeds {
     0 < result.positions.size <= wanted.limit
@@ -186,10 +193,17 @@ fn proof_page(state: State, id: Str, wanted: ProofWanted) -> Proof {
   if not state.positions.has((id, wanted.position)) { fail error.not_found() }
   survey = survey_of(state, id)
   analysis = Analysis(survey.graph)
-  proof conclusions.statuses_match_rows(analysis.graph, analysis.outcomes.statuses, state, id)
+  proof conclusions.statuses_match_rows(
+    analysis.graph,
+    analysis.outcomes.statuses,
+    state,
+    id,
+    needed: 0,
+  )
   standard = state.standard(id)
-  steps =
-    confirmation.shown_proof(analysis, survey.report_counts, standard.witnesses, wanted.position)
+  steps = confirmation.shown_proof(
+    state, id, analysis, survey.report_counts, standard.witnesses, wanted.position,
+  )
   withdrawn = state.withdrawn()
 
   // Each of these counts only ever grows, so their sum changes whenever the proof may.
@@ -260,7 +274,13 @@ fn position_view(state: State, id: Str, at: Size, now: Moment) -> PositionView {
   position = error.found(state.positions.get((id, at)))
   survey = survey_of(state, id)
   analysis = Analysis(survey.graph)
-  proof conclusions.statuses_match_rows(analysis.graph, analysis.outcomes.statuses, state, id)
+  proof conclusions.statuses_match_rows(
+    analysis.graph,
+    analysis.outcomes.statuses,
+    state,
+    id,
+    needed: 0,
+  )
   withdrawn = state.withdrawn()
   reports = state.reports.all()
     .under((id, at))

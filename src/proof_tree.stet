@@ -26,11 +26,23 @@ pub spec fn Analysis.is_sound(self, step: Step) -> Bool {
     or @outcomes.is_justified(@graph.nodes, step.at, step.moves)
 }
 
+// The same, for a step that was picked by other ranks.
+pub spec fn Analysis.is_sound_by(self, ranks: List<Size?>, step: Step) -> Bool {
+  opaque
+
+  @outcomes.statuses.get(step.at) is some(:open)
+    or Outcomes { ..@outcomes, ranks }.is_justified(@graph.nodes, step.at, step.moves)
+}
+
 // Lists each position of the proof once, nearest first. Written out as a tree, a proof could double
 // in size at each transposition, and a refutation by repetition would never end.
 pub fn Analysis.proof_from(self, start: Size) -> List<Step> {
   claim result.first()?.at == start and result.all_distinct(step => step.at)
   claim every step in result { @is_sound(step) }
+  claim if @outcomes.statuses[start] is not :open {
+    every step in result { @outcomes.statuses.get(step.at) == @outcomes.statuses[start] }
+  }
+
   claim every step in result {
     every next in step.moves {
       any other in result { other.at == next }
@@ -43,6 +55,8 @@ pub fn Analysis.proof_from(self, start: Size) -> List<Step> {
   while order.get(steps.size) is some(at) {
     invariant order.first() == start and steps.size <= order.size and marks(is_listed, order)
     invariant every i, step in steps { step.at == order[i] and @is_sound(step) }
+    invariant @outcomes.statuses[start] is :open
+      or every each in order { @outcomes.statuses.get(each) == @outcomes.statuses[start] }
     invariant every step in steps {
       every next in step.moves { is_listed.get(next) == true }
     }
@@ -76,6 +90,8 @@ pub fn Analysis.open_needed(self, start: Size) -> Int? {
 // The side whose case is being made plays one move, and has to answer all of the other side's.
 fn Analysis.moves_to_follow(self, at: Size) -> List<Size> {
   claim @is_sound(Step { at, moves: result })
+  claim @outcomes.statuses[at] is :open
+    or every next in result { @outcomes.statuses.get(next) == @outcomes.statuses[at] }
 
   node = @graph.nodes[at]
   chosen: Size? = match (node.kind, @outcomes.statuses[at]) {
@@ -87,6 +103,7 @@ fn Analysis.moves_to_follow(self, at: Size) -> List<Size> {
     (:defender_to_move, :not_won) => {
       node.moves.first_where(next => @outcomes.statuses[next] is :not_won)
     }
+    (:judged_win | :judged_no_win, _) => return []
     else => return node.moves
   }
 

@@ -128,6 +128,8 @@ pub fn State.position(self, id: Str, at: Size) -> Position {
 }
 
 pub fn State.standard(self, id: Str) -> Standard {
+  claim result.witnesses == (@standards.row(id)?.witnesses else 1)
+
   @standards.get(id) else Standard { witnesses: 1, changes: 0 }
 }
 
@@ -156,6 +158,27 @@ pub spec fn State.is_answered(self, id: Text, at: Size) -> Bool {
   any worker: Text { @standing_answer(id, at, worker) is not none }
 }
 
+// The workers whose reports on a position count.
+pub spec fn State.reporters(self, id: Text, at: Size) -> [Text] {
+  opaque
+
+  claim result.all_distinct(worker => worker)
+  claim every worker: Text {
+    result.has(worker) == (@standing_answer(id, at, worker) is not none)
+  }
+
+  @workers_with_reports(id, at).filter(worker => not @is_withdrawn(worker))
+}
+
+spec fn State.workers_with_reports(self, id: Text, at: Size) -> [Text] {
+  claim result.all_distinct(worker => worker)
+  claim every worker: Text {
+    result.has(worker) == (@reports.row((id, at, worker)) is not none)
+  }
+
+  @reports.contents().keys().filter(key => key.0 == id and key.1 == at).map(key => key.2)
+}
+
 pub spec fn State.is_contested(self, id: Text, at: Size) -> Bool {
   any one: Text {
     any other: Text {
@@ -176,14 +199,33 @@ pub spec fn State.is_unknown(self, id: Text, at: Size) -> Bool {
   not @is_answered(id, at) or (@is_contested(id, at) and not all_deny)
 }
 
-// Whether these are all of a position's reports, and no others.
+// Whether a position has fewer witnesses than `needed`, which is at least 1.
+pub spec fn State.is_unchecked(self, id: Text, at: Size, needed: Int) -> Bool {
+  @is_unknown(id, at) or @reporters(id, at).size < needed
+}
+
+// Whether these are all of a position's reports, once each, and no others.
 pub spec fn State.has_testimonies(self, id: Text, at: Size, testimonies: [Testimony]) -> Bool {
-  (every each in testimonies { @reports.row((id, at, each.worker))?.answer == each.answer })
+  testimonies.all_distinct(each => each.worker)
+    and (every each in testimonies { @reports.row((id, at, each.worker))?.answer == each.answer })
     and every worker: Text {
       if @reports.row((id, at, worker)) is not none {
         any each in testimonies { each.worker == worker }
       }
     }
+}
+
+pub proof fn counts_reporters(state: State, id: Text, at: Size, standing: [Testimony]) {
+  require standing.all_distinct(each => each.worker)
+  require every worker: Text {
+    (state.standing_answer(id, at, worker) is not none)
+      == any each in standing { each.worker == worker }
+  }
+
+  claim standing.size == state.reporters(id, at).size
+
+  pigeonhole(standing, each => each.worker, state.reporters(id, at))
+  pigeonhole(state.reporters(id, at), worker => worker, standing.map(each => each.worker))
 }
 
 // All that has been said of a position, even by workers who have since been withdrawn.
@@ -192,8 +234,10 @@ pub fn State.testimonies(self, id: Str, at: Size) -> List<Testimony> {
 
   var testimonies = List<Testimony>()
   for row in @reports.all().under((id, at)) {
+    invariant testimonies.all_distinct(each => each.worker)
     invariant every each in testimonies {
       @reports.row((id, at, each.worker))?.answer == each.answer
+        and not _rest.rows_left().has((id, at, each.worker))
     }
 
     invariant every worker: Text {
@@ -223,11 +267,23 @@ pub fn State.form_wanted(self, id: Str, at: Size) -> Form? {
 // What one more report on a position would be for. Any but a first answer is a check.
 pub type Purpose = first_answer | witness | third_opinion
 
+pub spec fn State.wants(self, id: Text, at: Size, purpose: Purpose) -> Bool {
+  needed = @standards.row(id)?.witnesses else 1
+  match purpose {
+    :first_answer => not @is_answered(id, at)
+    :witness => not @is_unknown(id, at) and @reporters(id, at).size < needed
+    :third_opinion => needed > 1 and @is_unknown(id, at) and @reporters(id, at).size == 2
+  }
+}
+
 // Goes by the position's own reports. Whether its dispute has any use for it is decided elsewhere.
 pub fn State.report_wanted(self, id: Str, at: Size) -> Purpose? {
+  claim every purpose: Purpose { (result == purpose) == @wants(id, at, purpose) }
+
   standing = @testimonies(id, at).filter(each => @workers.get(each.worker)?.withdrawal is none)
+  proof counts_reporters(self, id, at, standing)
   if standing.is_empty() { return :first_answer }
-  dispute = try @disputes.get(id)
+  dispute = @disputes.get(id) else panic("a report is in a dispute")
   needed = @standard(id).witnesses
   is_left_open = evidence.weigh(standing, Set()) is :contested
     and not evidence.all_deny(standing, Set(), dispute.winner)

@@ -4,7 +4,7 @@ import error
 import ./evidence { Answer, Testimony, lists_exactly }
 import ./game { Side }
 import ./graph { Graph, Node }
-import ./state { State, WorkKey }
+import ./state { State, WorkKey, counts_reporters }
 
 pub data Survey {
   graph: Graph,
@@ -51,6 +51,11 @@ pub fn survey_of(state: State, id: Str) -> Survey {
     every at: Size { result.contested.has(at) == state.is_contested(id, at) }
   }
 
+  claim if succeeds {
+    result.report_counts.size == result.graph.nodes.size
+      and every at, count in result.report_counts { count == state.reporters(id, at).size }
+  }
+
   size = state.positions.count_under(id)
   var draft = Draft {
     winner: error.found(state.disputes.get(id)).winner,
@@ -66,8 +71,10 @@ pub fn survey_of(state: State, id: Str) -> Survey {
       if _rest.rows_left().has(key) { key.0 == id and current <= key.1 }
     }
 
+    invariant testimonies.all_distinct(each => each.worker)
     invariant every each in testimonies {
       state.reports.row((id, current, each.worker))?.answer == each.answer
+        and not _rest.rows_left().has((id, current, each.worker))
     }
 
     invariant every later: Size {
@@ -116,6 +123,10 @@ spec fn Draft.is_done_below(self, end: Int, state: State, id: Text) -> Bool {
     and (every at: Size {
       @contested.has(at) == (at < end and state.is_contested(id, at))
     })
+    and @report_counts.size == @nodes.size
+    and (every at, count in @report_counts {
+      count == if at < end { state.reporters(id, at).size } else { 0 }
+    })
     and every at, node in @nodes {
       if at < end { describes(node, state, id, at) } else { node.kind is :unknown }
     }
@@ -134,6 +145,8 @@ fn Draft.record(edit self, state: State, id: Str, at: Size, testimonies: [Testim
   }
 
   @nodes[at] = finding.into_node(state.position(id, at).to_move, @winner)
+  prove describes(@nodes[at], state, id, at)
+  proof counts_reporters(state, id, at, testimonies.filter(each => not @withdrawn.has(each.worker)))
   @report_counts[at] = testimonies.count(each => not @withdrawn.has(each.worker))
 }
 
