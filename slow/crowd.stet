@@ -45,6 +45,11 @@ fn main() {
       2 => ask(analyst, "/disputes/{id}/proof", get)
       3 => ask(analyst, "/disputes/{id}/queue", get)
       4 => ask(analyst, "/disputes/{id}/positions/0", get)
+      5 => ask(analyst, "/disputes/{id}/workers", get)
+      6 => ask(analyst, "/disputes/{id}/witnesses", web.Request {
+        method: "PUT",
+        body: :json(`{"witnesses":2}`),
+      })
       else => ask(workers[i], "/disputes", get)
     }
   })

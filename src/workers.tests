@@ -48,7 +48,7 @@ test "a key is shown once, and neither it nor its hash is in any other reply or 
 
     for client in [analyst(), ami, bamba, anonymous()] {
       for path in ["/workers", "/disputes"] { replies.push(client.get(path)) }
-      for path in ["", "/proof", "/queue", "/positions/0", "/positions/1"] {
+      for path in ["", "/proof", "/queue", "/workers", "/positions/0", "/positions/1"] {
         replies.push(client.get("{dispute}{path}"))
       }
     }
