@@ -33,17 +33,26 @@ pub fn add_routes(edit router: http.Router<Text>) {
 
 data Job { at: Size, purpose: Purpose, proof_number: Int? = none }
 
+spec fn is_waiting(state: State, id: Text, job: Job, now: Moment) -> Bool {
+  state.wants(id, job.at, job.purpose)
+    and every worker: Text { not state.holds((id, job.at, worker), now) }
+}
+
 spec fn is_on_offer(state: State, id: Text, job: Job, worker: Text, now: Moment) -> Bool {
   key = (id, job.at, worker)
-  state.wants(id, job.at, job.purpose)
-    and (every anyone: Text { not state.holds((id, job.at, anyone), now) })
+  is_waiting(state, id, job, now)
     and (job.purpose is :first_answer
       or (state.reports.row(key) is none and state.refusals.row(key) is none))
 }
 
 // Whether a job still needs doing, and can go to this worker. The queue is for no worker.
 fn is_free(state: State, id: Str, job: Job, worker: Str?, now: Moment) -> Bool {
-  claim if worker is some(name) { result == is_on_offer(state, id, job, name, now) }
+  claim result
+    == if worker is some(name) {
+      is_on_offer(state, id, job, name, now)
+    } else {
+      is_waiting(state, id, job, now)
+    }
 
   if job.purpose is not :first_answer and worker is some(name) {
     key: WorkKey = (id, job.at, name)

@@ -6,7 +6,8 @@ import ./outcomes
 import ./proof_tree { Analysis, Step }
 import ./state { State, Witnesses }
 
-// The functions below take a dispute's rows just so that their claims can refer to them.
+// Whether these were worked out from a dispute's rows. The functions below take those rows just so
+// that their claims can refer to them.
 pub spec fn match_rows(analysis: Analysis, report_counts: [Size], state: State, id: Text) -> Bool {
   is_graph_of(analysis.graph, state, id, needed: 0)
     and report_counts.size == analysis.graph.nodes.size

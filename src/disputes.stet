@@ -44,10 +44,8 @@ data DisputeView {
 
 DisputeView is Json { writes_null = true }
 
-fn view(state: State, id: Str) -> DisputeView { view_with(state, id, state.standard(id).witnesses) }
-
-// How a dispute stands if each step needs this many witnesses.
-fn view_with(state: State, id: Str, witnesses: Witnesses) -> DisputeView {
+// With `new_witnesses`, it shows how the dispute will stand once they're set.
+fn view(state: State, id: Str, new_witnesses: Witnesses? = none) -> DisputeView {
   claim succeeds == (state.disputes.row(id) is not none)
   claim if succeeds {
     result.status == status_of(state, id, root) and state.disputes.row(id)?.winner == result.winner
@@ -58,12 +56,13 @@ fn view_with(state: State, id: Str, witnesses: Witnesses) -> DisputeView {
   }
 
   claim if succeeds {
-    result.witnesses == witnesses
-      and result.is_confirmed == is_confirmed_at(state, id, root, witnesses)
+    result.witnesses == (new_witnesses else state.standard(id).witnesses)
+      and result.is_confirmed == is_confirmed_at(state, id, root, result.witnesses)
   }
 
   dispute = error.found(state.disputes.get(id))
   position = state.position(id, root)
+  witnesses = new_witnesses else state.standard(id).witnesses
   survey = survey_of(state, id)
   analysis = Analysis(survey.graph)
   proof conclusions.statuses_match_rows(
@@ -127,7 +126,7 @@ data NewStandard is Json { witnesses: Witnesses }
 // Working out a large dispute is too slow for a change, so the reply comes first. A request that
 // gets 404 or 503 there has changed nothing.
 fn set_witnesses(analyst: Analyst, request: Request, id: Str, new: NewStandard) -> Response {
-  shown = turns.read(request, [id], state => view_with(state, id, new.witnesses))
+  shown = turns.read(request, [id], state => view(state, id, new.witnesses))
   database.write(request, analyst, (state, _) => {
     was = state.standard(id)
     if was.witnesses != new.witnesses {

@@ -199,7 +199,7 @@ pub spec fn State.is_unknown(self, id: Text, at: Size) -> Bool {
   not @is_answered(id, at) or (@is_contested(id, at) and not all_deny)
 }
 
-// Whether a position has fewer witnesses than `needed`, which is at least 1.
+// Whether a position has fewer witnesses than `needed`. An unknown one is always unchecked.
 pub spec fn State.is_unchecked(self, id: Text, at: Size, needed: Int) -> Bool {
   @is_unknown(id, at) or @reporters(id, at).size < needed
 }
