@@ -2,8 +2,9 @@
 
 An HTTP service that settles whether a disputed position is a win. An **analyst** opens a dispute.
 Members' programs, called **workers**, claim positions and answer with a verdict or the legal
-successors. The service merges transpositions, hands out the most promising positions first, and
-shows analysts the proof. It knows no rule of the game, except that the sides take turns.
+successors. The service merges transpositions, hands out the most promising positions first, has
+other workers check the result, and shows analysts the proof. It knows no rule of the game, except that
+the sides take turns.
 
 ## Running it
 
@@ -41,14 +42,16 @@ call $awa /disputes/$id          # "status":"open" again
 | `DELETE /workers/:name/key` | analyst | Shuts a worker out. Its reports still count |
 | `POST /workers/:name/withdrawal` | analyst | Takes `{reason}`. Shuts it out, and its reports no longer count |
 | `POST /disputes` | analyst | Opens `{title, board, to_move, winner}` |
-| `GET /disputes`, `GET /disputes/:id` | either | `status`, `proof_number`, `open_needed` and the `contested` positions |
-| `POST /disputes/:id/claims?count=1` | worker | Claims the best free positions for 30 minutes. There may be none |
+| `GET /disputes`, `GET /disputes/:id` | either | `status`, `proof_number`, `open_needed`, the `contested` positions, `witnesses`, `is_confirmed` and `unchecked` |
+| `PUT /disputes/:id/witnesses` | analyst | Takes `{witnesses}`, from 1 to 5, and shows the dispute |
+| `POST /disputes/:id/claims?count=1` | worker | Claims the best free positions or checks for 30 minutes. There may be none |
 | `PUT /disputes/:id/positions/:n/claim` | worker | Renews a claim, or claims that position, as for a second opinion |
 | `DELETE /disputes/:id/positions/:n/claim` | worker | Gives a position back |
 | `POST /disputes/:id/positions/:n/report` | worker | Takes `{verdict}` or `{successors: [{move, board}]}` |
 | `GET /disputes/:id/proof?position=0` | analyst | The proof, the refutation, or the cheapest proof that's left to try |
 | `GET /disputes/:id/positions/:n` | analyst | One position, with every report on it, even withdrawn ones |
-| `GET /disputes/:id/queue?limit=20` | analyst | What would be handed out next |
+| `GET /disputes/:id/queue?limit=20` | analyst | What would be handed out next, each with `is_check` |
+| `GET /disputes/:id/workers` | analyst | Each worker's reports there, counted as `alone`, `agreed` or `contested` |
 | `GET /healthz` | anyone | Whether the server is ready |
 
 - A **board** is up to 256 ASCII characters with no spaces, and is compared exactly. So a dispute's
@@ -66,6 +69,26 @@ call $awa /disputes/$id          # "status":"open" again
   A proof's page also ends once it lists 20,000 moves and workers, so go on until `next` is null.
 - To retry a write safely, send an `idempotency-key` header. Errors are `{error, message}`.
 
+## Checking a result
+
+A dispute starts with `witnesses` at 1. To announce a result on more than one program's word, raise that,
+and wait for `is_confirmed`.
+
+- A position's **witnesses** are the workers whose reports on it count. It has none if their disagreement
+  leaves it open, but a draw and a loss are two against the win. With too few, it's **unchecked**.
+- A won or not won position is **confirmed** if it would keep that status with every unchecked position
+  unanswered, and it's then shown by a proof that has no unchecked step. A dispute is confirmed if position 0
+  is. `unchecked` counts the unchecked steps of its shown proof or refutation, and is null while it's open.
+- A dispute that's settled but not confirmed hands out those steps as **checks**, fewest witnesses first and
+  then by number. They're ordinary claims, with `answer_with`. In the queue, a check's `proof_number` is null.
+- With `witnesses` above 1, an open dispute first hands out each position that just two reports leave open
+  by disagreeing, lowest number first. That third opinion is for analysts to read, and outvotes nobody.
+- A worker isn't handed a check of a position that it has reported on, or gave back while it had an answer.
+- **A verdict can only be checked by a program that can reach one.** A list in its place gets 409
+  `other_form`. So a program that can't should give the position back, which leaves it to the others.
+- `/disputes/:id/workers` lists, by name, those who have reported there and aren't withdrawn. A report is
+  `contested` if its position is, `alone` if no other there counts, and otherwise `agreed`.
+
 ## What's proved, and what isn't
 
 **Proved,** for any stored data, assuming that the library's store works as it says:
@@ -76,6 +99,10 @@ call $awa /disputes/$id          # "status":"open" again
   not won if it has reports that count and all are such verdicts, even if they differ.
 - **Withdrawals.** A report counts unless its worker is withdrawn, and what a withdrawn worker said makes
   no difference to any status. A position is contested exactly when two reports that count disagree.
+- **Confirmation.** A dispute is shown as confirmed exactly when it's settled, and would keep its status with
+  every unchecked position unanswered. Withdrawing fewer workers than its `witnesses` can't then change that
+  status. The proof that's shown for a confirmed position has no unchecked step. What `witnesses` is set to
+  makes no difference to any status.
 - **Proofs.** The proof that's picked for a win has one of the winner's moves and all of the defender's at
   each turn, and never goes round in a circle. A refutation has all of the winner's and one of the
   defender's. Each lists every position that it reaches, once. A step shows only a verdict or moves from a
@@ -84,13 +111,14 @@ call $awa /disputes/$id          # "status":"open" again
   at the position that was asked for, and no page is empty or goes on once it's full.
 - **Merging.** Each move of a report is given the position that has its board, and a position that the
   dispute already has is never added again.
-- **Claims.** A worker who asks for the best positions gets only those that nobody holds and that have no
-  answer that counts, however stale the ranking is. It gets fewer than it asked for only if none of those
-  ranked is left free. A worker who is given a position is then its only holder, and is sent its board
-  and side to move.
+- **Claims.** A worker who asks for the best positions gets only those that nobody holds, however stale the
+  ranking is. Each has no answer that counts, or is short of witnesses, or is due a third opinion. It's never
+  handed a check of its own report, or one that's on record as given back by it, and with `witnesses` at 1
+  it's handed no check at all. It gets fewer than it asked for only if none of those ranked is left free for
+  it. A worker who is given a position is then its only holder, and is sent its board and side to move.
 - **The record.** No route changes or removes a report, a position, a dispute or a withdrawal. A report is
-  stored under the worker who sent it, who had claimed the position. Only analysts add disputes or change
-  workers.
+  stored under the worker who sent it, who had claimed the position. Only analysts add disputes, set their
+  `witnesses` or change workers. Only a worker with a claim is recorded as giving it back, and that's final.
 - **Keys.** A worker's entry in a reply doesn't depend on which key they have.
 
 **Where the proofs stop.** Only those about the record cover every route. The rest are about the functions
@@ -100,24 +128,28 @@ sent, such as the winner, the verdict and the side to move, and accepts a valid 
 **Checked on every write,** whichever route makes it: a position is stored once in a dispute, a worker
 claims only for themselves and can't remove another's claim, and two workers never hold the same position.
 
-**Only tested:** proof numbers and `open_needed`, the order of work, that workers who ask at once get what
-they would in turn, the proof that's left to try for an open position, that a proof's pages add up to all of
-it, the reports listed on a position, the limits on claims and on a dispute's size, the memory that a crowd
-takes, sign-in and who may read what, that keys stay out of other replies, the log and the disk, and that
-accepted writes survive crashes. The tests compare the server with a plain model that plays out every line,
-for either winner. The whole order of work is compared with a model on trees alone. Where lines meet or
-repeat, the tests ask that the cheapest proofs' positions come first, and that no other is ranked worse than
-the model says, though it may be ranked better (NOTES.md). 503 `busy`, and that one caller can't hold all the
-turns, are tested on a simulated clock, with requests that sleep through their turns in place of large
-disputes. Nothing can check that a worker tells the truth, except another worker.
+**Only tested:** proof numbers and `open_needed`, and that `witnesses` doesn't change them, the `unchecked`
+count, which positions are picked as checks, when giving one back is recorded, the counts of who disagrees,
+when a cursor ends, the order of work, that workers who ask at once get what they would in turn, the proof
+that's left to try for an open position, that a proof's pages add up to all of it, the reports listed on a
+position, the limits on claims and on a dispute's size, the memory that a crowd takes, sign-in and who may
+read what, that keys stay out of other replies, the log and the disk, and that accepted writes survive
+crashes. The tests compare the server with a plain model that plays out every line, for either winner. The
+whole order of work is compared with a model on trees alone. Where lines meet or repeat, the tests ask that
+the cheapest proofs' positions come first, and that no other is ranked worse than the model says, though it
+may be ranked better (NOTES.md). 503 `busy`, and that one caller can't hold all the turns, are tested on a
+simulated clock, with requests that sleep through their turns in place of large disputes. Nothing can check
+that a worker tells the truth, except another worker.
 
 ## Size
 
-No conclusion is stored, so each claim and view works its dispute out afresh. That took 10 ms at 50,000
-moves, and 0.1 to 0.3 s at the limit of 500,000. Requests on large disputes take turns, about four at once,
-so a full dispute serves 12 to 25 a second on four cores, and a worker should ask for a batch. All data is in
-memory. Allow 400 MB for the requests, and up to 250 MB for each 500,000 moves, withdrawn ones included, and
-keep that under half of `STET_MEMORY`.
+No conclusion is stored, so each claim and view works its dispute out afresh. That took 10 ms at 50,000 moves,
+and 0.1 to 0.3 s at the limit of 500,000. Requests on large disputes take turns, about four at once, so a full
+dispute serves 12 to 25 a second on four cores, and a worker should ask for a batch. With `witnesses` above 1,
+a request on a proof of 500,000 steps took 0.3 to 0.5 s. Checks' moves count toward a dispute's size, so once
+five workers had been over that proof, its requests went one at a time. All data is in memory. Allow 450 MB
+for the requests, and up to 250 MB for each 500,000 moves, checks and withdrawn ones included, and keep that
+under half of `STET_MEMORY`.
 
 slow/crowd.stet tests that an overloaded server answers only 200 or 503 `busy`. It takes over a minute, so
 the gate leaves it out. After `stet build`, run:
@@ -126,3 +158,5 @@ the gate leaves it out. After `stet build`, run:
 
 A dispute holds 1,000,000 positions. Withdrawn workers' positions are kept, and count toward that limit. If
 they use it up, open a new dispute.
+
+Data from before there were witnesses opens as it is, but an earlier release can't open what this one saves.
