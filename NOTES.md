@@ -15,7 +15,8 @@
    the open positions could make it a win.
 3. Nothing rests on a withdrawn worker's word, and whatever has other support stays settled.
 4. A position is stored once in a dispute, whichever move order reaches it.
-5. Two workers never hold the same position at once, and the most promising free one goes first.
+5. Two workers never hold the same position at once, and after any checks, the most promising free one
+   goes first.
 6. A report that was accepted is never lost, changed or credited to someone else.
 7. Only analysts open disputes, set their `witnesses`, enrol workers and withdraw them.
 8. A position is never called won while a verdict on it that counts says otherwise.

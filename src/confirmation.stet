@@ -1,6 +1,6 @@
 // Decides whether a result rests on enough workers. A position is unchecked if it has fewer
 // witnesses than are `needed`, and a result is confirmed if it stands without any such position.
-import ./conclusions { is_confirmed_at, is_graph_of, status_if_checked, status_of }
+import ./conclusions { is_confirmed_at, is_graph_of, status_of }
 import ./graph { Graph, Node, root }
 import ./outcomes
 import ./proof_tree { Analysis, Step }
