@@ -1,12 +1,13 @@
 // Has every step of a full dispute checked on the built server.
 import exec
 import json { Json }
+import tasks
 import web
 import ./built {
   Successor, analyst_token, answer, client, confirm, enrol, max_moves, start, widest,
 }
 
-const turns = max_moves / (widest + 1)
+const steps = max_moves / widest  // This is odd, so the last position can lead back to position 1.
 
 data Shown is Json { status: Text, is_confirmed: Bool, unchecked: Int? }
 data Given is Json { position: Int }
@@ -18,11 +19,8 @@ fn list_of(count: Int, take board: Text) -> Text {
   json.object().put("successors", List.filled(count, Successor { move: "x", board })).finish()
 }
 
-// A refutation by one long repetition. White's moves all reach one position, from which Black has a
-// single way on.
-fn true_list(at: Int) -> Text {
-  if at % 2 == 0 { list_of(widest, "{at}") } else { list_of(1, "{(at + 1) % (2 * turns)}") }
-}
+// A refutation by one long repetition, in which each position's moves all reach the next.
+fn true_list(at: Int) -> Text { list_of(widest, "{at % (steps - 1) + 1}") }
 
 fn set_witnesses(analyst: web.Client, id: Str, witnesses: Int) {
   body = json.object().put("witnesses", witnesses).finish()
@@ -33,10 +31,9 @@ fn do_all_checks(worker: web.Client, id: Str) {
   loop {
     work = worker.post_json<Work>("/disputes/{id}/claims?count=64", `{}`)
     if work.claims.is_empty() { return }
-    for given in work.claims {
-      status = answer(worker, id, given.position, true_list(given.position))
-      confirm(status == 201, "a full dispute has room for a check")
-    }
+    statuses =
+      tasks.map(work.claims, given => answer(worker, id, given.position, true_list(given.position)))
+    confirm(statuses.all(status => status == 201), "a full dispute has room for a check")
   }
 }
 
@@ -46,7 +43,6 @@ fn main() {
   (ami, bamba, coumba) = (enrol(analyst, "ami"), enrol(analyst, "bamba"), enrol(analyst, "coumba"))
   dispute = `{"title":"Checked","board":"0","to_move":"white","winner":"white"}`
   id = analyst.post_json<json.Tree>("/disputes", dispute).at("id").text()
-  steps = 2 * turns
   for at in 0..steps {
     confirm(answer(ami, id, at, true_list(at)) == 201, "there's room")
   }
