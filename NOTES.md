@@ -1,12 +1,14 @@
 # Notes
 
 ## Open questions
-1. Checks have to work on a full dispute, but a check's list counts toward its 500,000 moves like any
-   other. So checks are let past that limit (see "Other rules"). Should they also leave room for first
-   answers? Today they don't: if a check overturns a result after 500,000 moves, checks included, the
-   reopened positions take only verdicts until a withdrawal makes room.
-2. Should a check also pass the limit of 1,000,000 positions? Today it doesn't, so at that limit a check
-   that finds a new position gets 409 `dispute_full`, while one that agrees is accepted.
+1. Is it right that outvoted lists count against confirmation? By the ticket's words alone, two lists against
+   one are two witnesses, which confirms a step when `witnesses` is 2. But withdrawing either would then
+   reopen a confirmed result, against rule 11. So the rule is kept: a step is unchecked until its witnesses
+   outnumber its outvoted lists by `witnesses`, and is handed out as a check until then. With `witnesses` at
+   2, two against one settles a position, and three against one confirms it.
+2. Should a position with no majority among three or more lists be handed out again? Today it isn't, so
+   three different lists, or a check that makes it two against two, can still leave a dispute open with no
+   work. A worker can claim the position by number.
 
 ## Rules that must always hold
 1. A position is called won only if workers judged it so, one of the winner's moves wins, or every
@@ -26,6 +28,9 @@
     every step, so withdrawing fewer workers than that never changes its status.
 12. No worker is ever handed a check of its own report.
 13. Changing `witnesses` never changes a status or a proof number.
+14. One worker alone never outvotes another.
+15. A withdrawn worker has no vote.
+16. No step names a worker whose list was outvoted there.
 
 ## Other rules
 - Disputes share nothing, even where they reach the same position. A dispute can't be deleted.
@@ -41,8 +46,13 @@
   against a loss is contested too.
 - A position with a draw against a loss for the `winner`, and no win, is not won, though it's still shown
   as contested. Its step in a refutation says `draw`, and names just the workers who count and said that.
+- Where a position's lists that count differ, and more than half of them agree, it takes that list, whatever
+  `witnesses` is. Their workers are its witnesses, and its step shows their moves and names just them. An
+  outvoted list still counts as a report, so the position is still shown as contested. Verdicts aren't voted on.
 - Any other contested position counts as open, and has no witnesses. It's handed out only for a third
-  opinion, even if no proof could use it, and that opinion outvotes nobody.
+  opinion, even if no proof could use it.
+- Each outvoted list makes its position need one more witness (rule 11). Checks still go by fewest witnesses
+  first, whatever was outvoted.
 - A position that isn't confirmed is shown with its usual proof, even where a part of that has another
   proof that's confirmed. So the steps of that part are still checked.
 - A worker who gives back a position that has a report that counts is never again handed it as a check.
@@ -67,6 +77,9 @@
 - A dispute holds 500,000 moves that still count, and 1,000,000 positions in all. A list that would pass
   either gets 409 `dispute_full`, but verdicts are still accepted. A list for a position that's short of
   witnesses, or is due a third opinion, has 500,000 more moves of room for each of the dispute's `witnesses`.
+- Checks' moves use up the room for first lists too. So if a check overturns a result after 500,000 moves, the
+  reopened positions take only verdicts until a withdrawal makes room. At 1,000,000 positions, a check that
+  finds a new position gets 409 `dispute_full`, while one that agrees is accepted.
 - A proof's cursor gets 409 `proof_changed` after a report in that dispute, any withdrawal, or a change to
   its `witnesses`, even one that was undone. Setting the number that it already has isn't a change. A cursor
   from another position's or another dispute's proof gets the same, as does one from a release whose rules
