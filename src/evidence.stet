@@ -136,6 +136,38 @@ pub fn all_deny(testimonies: [Testimony], withdrawn: Set<Text>, winner: Side) ->
   })
 }
 
+// Where the list that most workers sent leads, and how many sent another.
+pub data Majority { reached: List<Size>, outvoted: Size }
+
+// The list that more than half of the workers who count agree on. A verdict is never outvoted, so
+// there's none if any of them gave one.
+pub fn majority(testimonies: [Testimony], withdrawn: Set<Text>) -> Majority? {
+  votes = testimonies.filter_map(each => {
+    if withdrawn.has(each.worker) { none } else { some(each.answer.finding()) }
+  })
+
+  if votes.any(vote => vote is not :listed(_)) { return none }
+  leader = only_contender(votes)
+  outvoted = votes.count(vote => vote != leader)
+  if 2 * outvoted < votes.size and leader is :listed(reached) {
+    Majority { reached, outvoted }
+  } else {
+    none
+  }
+}
+
+// No other finding can have more than half of the votes. This is Boyer and Moore's algorithm, in
+// which votes that differ cancel in pairs, so it takes one pass however many workers disagree.
+fn only_contender(votes: [Finding]) -> Finding {
+  var leader = Finding.unanswered, uncancelled = 0
+  for vote in votes {
+    if uncancelled == 0 { leader = vote }
+    uncancelled += if vote == leader { 1 } else { -1 }
+  }
+
+  leader
+}
+
 // What a finding means in a dispute about whether `winner` wins.
 pub fn Finding.into_node(take self, to_move: Side, winner: Side) -> Node {
   claim (result.kind is :judged_win)

@@ -27,6 +27,37 @@ test "lists agree if they reach the same positions" {
   expect weigh([lists("ami", [1, 2]), lists("bamba", [1])], without([])) == :contested
 }
 
+test "a majority is more than half of the lists that count, and not just the most" {
+  split = [lists("ami", [1]), lists("bamba", [2, 1]), lists("coumba", [1, 2, 1])]
+  expect majority(split, without([])) == Majority { reached: [1, 2], outvoted: 1 }
+  expect majority(split, without(["coumba"])) is none
+  expect majority(split, without(["ami", "bamba", "coumba"])) is none
+
+  four = split[..] + [lists("demba", [3])]
+  expect majority(four, without([])) is none
+  expect majority(four, without(["demba"])) == Majority { reached: [1, 2], outvoted: 1 }
+}
+
+test "verdicts neither win a vote nor lose one" {
+  draws = [judges("ami", :draw), judges("bamba", :draw), judges("coumba", :white_wins)]
+  expect majority(draws, without([])) is none
+
+  mixed = [judges("ami", :draw), lists("bamba", [1]), lists("coumba", [1])]
+  expect majority(mixed, without([])) is none
+  expect majority(mixed, without(["ami"])) == Majority { reached: [1], outvoted: 0 }
+}
+
+test "the majority is found in whatever order three different lists come" {
+  for size in 1..=7 {
+    for number in 0..3.pow(size) {
+      sent = List.filled_by(size, i => Size(number / 3.pow(i) % 3))
+      most = sent.first_where(to => 2 * sent.count(other => other == to) > size)
+      expect majority(List.filled_by(size, i => lists("w{i}", [sent[i]])), without([]))
+        == most.map(to => Majority { reached: [to], outvoted: sent.count(other => other != to) })
+    }
+  }
+}
+
 test "only the winner's own victory is a win" {
   expect Finding.judged(:black_wins).into_node(:white, winner: :black).kind == :judged_win
   expect Finding.judged(:white_wins).into_node(:white, winner: :black).kind == :judged_no_win
