@@ -98,7 +98,7 @@ test "a draw against a loss is checked only if two witnesses are too few" {
   })
 }
 
-test "a check that disagrees reopens the dispute, and a third opinion outvotes nobody" {
+test "a check that disagrees reopens the dispute, and a third opinion that agrees outvotes the first" {
   with_server(() => {
     (ami, bamba, coumba) = (enrolled("ami"), enrolled("bamba"), enrolled("coumba"))
     dispute = small_proof(ami)
@@ -112,7 +112,7 @@ test "a check that disagrees reopens the dispute, and a third opinion outvotes n
 
     expect ask(coumba, dispute) == [0]
     report(coumba, dispute, 0, successors(["a", "b", "missed"]))
-    expect support(dispute) == ("open", false, "null") and queued(dispute).is_empty()
+    expect support(dispute) == ("open", false, "null") and queued(dispute) == [3]
 
     _ = withdraw_worker("ami")
     expect queued(dispute) == [1, 2, 3]

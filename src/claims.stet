@@ -98,8 +98,10 @@ fn first_free(
 // All of a settled dispute's checks, in order.
 fn steps_to_check(state: State, id: Str, take survey: Survey, needed: Witnesses) -> List<Job> {
   proved require conclusions.is_graph_of(survey.graph, state, id, needed: 0)
-  proved require survey.report_counts.size == survey.graph.nodes.size
-  proved require every at, count in survey.report_counts { count == state.reporters(id, at).size }
+  proved require survey.turnouts.size == survey.graph.nodes.size
+  proved require every at, turnout in survey.turnouts {
+    turnout.reports == state.reporters(id, at).size
+  }
 
   analysis = Analysis(survey.graph)
   proof conclusions.statuses_match_rows(
@@ -109,9 +111,9 @@ fn steps_to_check(state: State, id: Str, take survey: Survey, needed: Witnesses)
     id,
     needed: 0,
   )
-  if confirmation.is_confirmed(state, id, analysis, survey.report_counts, needed) { return [] }
-  confirmation.unchecked_steps(analysis, survey.report_counts, needed)
-    .sorted_by(at => (survey.report_counts[at], at))
+  if confirmation.is_confirmed(state, id, analysis, survey.turnouts, needed) { return [] }
+  confirmation.unchecked_steps(analysis, survey.turnouts, needed)
+    .sorted_by(at => (survey.turnouts[at].witnesses(), at))
     .map(at => Job { at, purpose: :witness })
 }
 
@@ -119,7 +121,7 @@ fn steps_to_check(state: State, id: Str, take survey: Survey, needed: Witnesses)
 fn third_opinions(survey: Survey, needed: Witnesses) -> List<Job> {
   if needed == 1 { return [] }
   survey.contested
-    .filter(at => survey.graph.nodes[at].kind is :unknown and survey.report_counts[at] == 2)
+    .filter(at => survey.graph.nodes[at].kind is :unknown and survey.turnouts[at].reports == 2)
     .map(at => Job { at, purpose: :third_opinion })
 }
 

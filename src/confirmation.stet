@@ -1,6 +1,8 @@
-// Decides whether a result rests on enough workers. A position is unchecked if it has fewer
-// witnesses than are `needed`, and a result is confirmed if it stands without any such position.
+// Decides whether a result rests on enough workers. A position is unchecked if its witnesses lead
+// its outvoted lists by fewer than are `needed`, and a result is confirmed if it stands without any
+// such position.
 import ./conclusions { is_confirmed_at, is_graph_of, status_of }
+import ./evidence { Turnout }
 import ./graph { Graph, Node, root }
 import ./outcomes
 import ./proof_tree { Analysis, Step }
@@ -8,21 +10,21 @@ import ./state { State, Witnesses }
 
 // Whether these were worked out from a dispute's rows. The functions below take those rows just so
 // that their claims can refer to them.
-pub spec fn match_rows(analysis: Analysis, report_counts: [Size], state: State, id: Text) -> Bool {
+pub spec fn match_rows(analysis: Analysis, turnouts: [Turnout], state: State, id: Text) -> Bool {
   is_graph_of(analysis.graph, state, id, needed: 0)
-    and report_counts.size == analysis.graph.nodes.size
-    and (every at, count in report_counts { count == state.reporters(id, at).size })
+    and turnouts.size == analysis.graph.nodes.size
+    and (every at, turnout in turnouts { turnout.reports == state.reporters(id, at).size })
     and every at, status in analysis.outcomes.statuses { status == status_of(state, id, at) }
 }
 
 // The same graph, with each unchecked position unanswered.
-fn checked_part(graph: Graph, report_counts: [Size], needed: Witnesses) -> Graph {
+fn checked_part(graph: Graph, turnouts: [Turnout], needed: Witnesses) -> Graph {
   claim result.nodes.size == graph.nodes.size and every at, node in result.nodes {
-    if report_counts[at] < needed { node.kind is :unknown } else { node == graph.nodes[at] }
+    if turnouts[at].lead() < needed { node.kind is :unknown } else { node == graph.nodes[at] }
   }
 
   Graph(List.filled_by(graph.nodes.size, at => {
-    if report_counts[at] < needed { Node { kind: :unknown } } else { graph.nodes[at] }
+    if turnouts[at].lead() < needed { Node { kind: :unknown } } else { graph.nodes[at] }
   }))
 }
 
@@ -30,10 +32,10 @@ pub fn is_confirmed(
   state: State,
   id: Str,
   analysis: Analysis,
-  report_counts: [Size],
+  turnouts: [Turnout],
   needed: Witnesses,
 ) -> Bool {
-  proved require match_rows(analysis, report_counts, state, id)
+  proved require match_rows(analysis, turnouts, state, id)
   claim result == is_confirmed_at(state, id, root, needed)
 
   if analysis.outcomes.statuses[root] is :open { return false }
@@ -42,7 +44,7 @@ pub fn is_confirmed(
     return true
   }
 
-  checked = checked_part(analysis.graph, report_counts, needed)
+  checked = checked_part(analysis.graph, turnouts, needed)
   statuses = outcomes.solve(checked).statuses
   proof conclusions.statuses_match_rows(checked, statuses, state, id, needed)
   statuses[root] == analysis.outcomes.statuses[root]
@@ -53,11 +55,11 @@ pub fn shown_proof(
   state: State,
   id: Str,
   analysis: Analysis,
-  report_counts: [Size],
+  turnouts: [Turnout],
   needed: Witnesses,
   start: Size,
 ) -> List<Step> {
-  proved require match_rows(analysis, report_counts, state, id)
+  proved require match_rows(analysis, turnouts, state, id)
   claim result.first()?.at == start and result.all_distinct(step => step.at)
   claim any ranks: List<Size?> {
     every step in result { analysis.is_sound_by(ranks, step) }
@@ -74,7 +76,7 @@ pub fn shown_proof(
   }
 
   if needed > 1 and analysis.outcomes.statuses[start] is not :open {
-    checked = Analysis(checked_part(analysis.graph, report_counts, needed))
+    checked = Analysis(checked_part(analysis.graph, turnouts, needed))
     proof conclusions.statuses_match_rows(
       checked.graph, checked.outcomes.statuses, state, id, needed,
     )
@@ -97,6 +99,6 @@ pub fn shown_proof(
 }
 
 // The unchecked steps of the proof that's shown for a dispute that's settled but not confirmed.
-pub fn unchecked_steps(analysis: Analysis, report_counts: [Size], needed: Witnesses) -> List<Size> {
-  analysis.proof_from(root).map(step => step.at).filter(at => report_counts[at] < needed)
+pub fn unchecked_steps(analysis: Analysis, turnouts: [Turnout], needed: Witnesses) -> List<Size> {
+  analysis.proof_from(root).map(step => step.at).filter(at => turnouts[at].lead() < needed)
 }

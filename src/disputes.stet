@@ -73,11 +73,11 @@ fn view(state: State, id: Str, new_witnesses: Witnesses? = none) -> DisputeView 
     needed: 0,
   )
   status = analysis.outcomes.statuses[root]
-  is_confirmed = confirmation.is_confirmed(state, id, analysis, survey.report_counts, witnesses)
+  is_confirmed = confirmation.is_confirmed(state, id, analysis, survey.turnouts, witnesses)
   unchecked: Int? = match (status, is_confirmed) {
     (:open, _) => none
     (_, true) => 0
-    (_, false) => confirmation.unchecked_steps(analysis, survey.report_counts, witnesses).size
+    (_, false) => confirmation.unchecked_steps(analysis, survey.turnouts, witnesses).size
   }
 
   DisputeView {

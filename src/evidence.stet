@@ -85,6 +85,11 @@ pub spec fn lists_exactly(answer: Answer, reached: [Size]) -> Bool {
     }
 }
 
+// Whether an answer is a list that leads somewhere other than its position's moves do.
+pub fn Answer.departs_from(self, node: Node) -> Bool {
+  @finding() is :listed(reached) and reached != node.moves
+}
+
 // Two lists agree if they reach the same positions, in whatever order and by whatever names.
 fn Answer.finding(self) -> Finding {
   claim says(self, result) and is_in_order(result)
@@ -167,6 +172,16 @@ fn only_contender(votes: [Finding]) -> Finding {
 
   leader
 }
+
+// How many of a position's reports count, and how many of those are outvoted.
+pub data Turnout { reports: Size, outvoted: Size = 0 }
+
+// A position that's left open has none, whatever this says.
+pub fn Turnout.witnesses(self) -> Int { @reports - @outvoted }
+
+// How many workers would have to be withdrawn to unsettle the position. This is what a dispute's
+// `witnesses` is compared with, since two lists against one are no safer than one alone.
+pub fn Turnout.lead(self) -> Int { @witnesses() - @outvoted }
 
 // What a finding means in a dispute about whether `winner` wins.
 pub fn Finding.into_node(take self, to_move: Side, winner: Side) -> Node {

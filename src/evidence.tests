@@ -15,7 +15,7 @@ test "a verdict stands for as long as one of its workers does" {
   expect weigh(both, without(["ami", "bamba"])) == :unanswered
 }
 
-test "workers who disagree settle nothing, even two against one" {
+test "verdicts that disagree settle nothing, even two against one" {
   three = [judges("ami", :draw), judges("bamba", :white_wins), judges("coumba", :draw)]
   expect weigh(three, without([])) == :contested
   expect weigh(three, without(["bamba"])) == :judged(:draw)

@@ -125,16 +125,17 @@ fn step_view(
     status: analysis.outcomes.statuses[step.at],
   }
 
-  if analysis.graph.nodes[step.at].kind is :unknown { return view }
+  node = analysis.graph.nodes[step.at]
+  if node.kind is :unknown { return view }
 
   // These agree, apart from their names for the moves, unless it's a draw against a loss.
-  standing = state.testimonies(id, step.at).filter(each => not withdrawn.has(each.worker))
-  draws = standing.filter(each => each.answer is :verdict(:draw))
-  suppliers = if draws.is_empty() { standing } else { draws }
+  upheld = state.testimonies(id, step.at)
+    .filter(each => not withdrawn.has(each.worker) and not each.answer.departs_from(node))
+  draws = upheld.filter(each => each.answer is :verdict(:draw))
+  suppliers = if draws.is_empty() { upheld } else { draws }
   view.supplied_by = suppliers.map(each => each.worker)
   view.verdict = verdict_in(suppliers[0].answer)
   listed = moves_in(suppliers[0].answer, analysis)
-  spec node = analysis.graph.nodes[step.at]
   prove state.standing_answer(id, step.at, suppliers[0].worker) == suppliers[0].answer
   prove if node.kind is :winner_to_move | :defender_to_move {
     evidence.lists_exactly(suppliers[0].answer, node.moves)
@@ -154,7 +155,7 @@ fn step_view(
 const max_page_entries = 20_000
 
 // Raise this whenever the same reports would give another proof, so that older cursors end.
-const rules_edition = 2
+const rules_edition = 3
 
 type PageSize = Int where 1 <= it <= 10_000
 data ProofWanted is http.Query { position: Size = root, from: Text?, limit: PageSize = 1_000 }
@@ -202,7 +203,7 @@ fn proof_page(state: State, id: Str, wanted: ProofWanted) -> Proof {
   )
   standard = state.standard(id)
   steps = confirmation.shown_proof(
-    state, id, analysis, survey.report_counts, standard.witnesses, wanted.position,
+    state, id, analysis, survey.turnouts, standard.witnesses, wanted.position,
   )
   withdrawn = state.withdrawn()
 

@@ -160,6 +160,18 @@ test "a cursor from when a draw against a loss was open doesn't continue today's
   })
 }
 
+test "a cursor from when no list was outvoted doesn't continue today's proof" {
+  with_server(() => {
+    (ami, dispute) = (enrolled("ami"), opened("root", "black"))
+    for at, board in ["a", "b"] { _ = answer(ami, dispute, at, successors([board])) }
+    for name in ["bamba", "coumba"] { _ = answer(enrolled(name), dispute, 1, successors(["c"])) }
+
+    // That release's proof was of positions 0 and 1, and this was its second page.
+    cursor = "2-{analyst().get(dispute).text_at("id")}-0-4-1"
+    expect analyst().get("{dispute}/proof?from={cursor}").text_at("error") == "proof_changed"
+  })
+}
+
 test "pages of any size add up to the whole proof" {
   with_server(() => {
     dispute = won_dispute()

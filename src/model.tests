@@ -33,15 +33,21 @@ pub fn Model.is_contested(self, spot: Spot) -> Bool {
   not @standing(spot).is_empty() and @agreed(spot) is none
 }
 
+// The lists that more than half of a position's lists agree with.
+pub fn Model.majority(self, spot: Spot) -> List<Entry> {
+  lists = @standing(spot).filter(entry => entry.said is :boards(_))
+  lists.filter(entry => 2 * lists.count(other => other.said == entry.said) > lists.size)
+}
+
 // The reports that conclusions rest on. Of verdicts that differ but all deny the win, that's the
-// draws, and after any other disagreement there are none.
+// draws, of lists that differ it's the majority, and after any other disagreement there are none.
 pub fn Model.believed(self, spot: Spot) -> List<Entry> {
   entries = @standing(spot)
   if not @is_contested(spot) { return entries }
   if entries.all(entry => entry.said is :verdict(verdict) and verdict != "{@winner}_wins") {
     entries.filter(entry => entry.said == :verdict("draw"))
   } else {
-    []
+    @majority(spot)
   }
 }
 
@@ -80,10 +86,21 @@ pub fn Model.status(self, spot: Spot) -> Text {
 }
 
 pub fn Model.witnesses(self, spot: Spot) -> Int {
-  if @believed(spot).is_empty() { 0 } else { @standing(spot).size }
+  first = @believed(spot).first() else return 0
+  if first.said is :boards(_) { @believed(spot).size } else { @standing(spot).size }
 }
 
-pub fn Model.is_unchecked(self, spot: Spot) -> Bool { @witnesses(spot) < @needed }
+// Whether it would be left open without some of its witnesses, who are fewer than `needed`.
+pub fn Model.is_unchecked(self, spot: Spot) -> Bool {
+  if @witnesses(spot) < @needed { return true }
+  var without = copy self
+  for entry in @believed(spot).first_items(@needed - 1) {
+    without.withdrawn.add(entry.worker)
+    if without.believed(spot).is_empty() { return true }
+  }
+
+  false
+}
 
 pub fn Model.is_confirmed(self, spot: Spot) -> Bool {
   checked = Model { ..self, entries: @entries.filter(entry => not @is_unchecked(entry.spot)) }

@@ -2,7 +2,7 @@
 import error
 import server/saved_state { Tx }
 import server/store
-import ./evidence { Answer, Form, Testimony, agree, denies }
+import ./evidence { Answer, Form, Testimony, Turnout, agree, denies }
 import ./game { Position, Side }
 
 pub const analyst_role = 1
@@ -285,13 +285,17 @@ pub fn State.report_wanted(self, id: Str, at: Size) -> Purpose? {
   if standing.is_empty() { return :first_answer }
   dispute = @disputes.get(id) else panic("a report is in a dispute")
   needed = @standard(id).witnesses
-  is_left_open = evidence.weigh(standing, Set()) is :contested
-    and not evidence.all_deny(standing, Set(), dispute.winner)
-  if is_left_open {
-    if needed > 1 and standing.size == 2 { :third_opinion } else { none }
-  } else {
-    if standing.size < needed { :witness } else { none }
+  var turnout = Turnout { reports: standing.size }
+  if evidence.weigh(standing, Set()) is :contested
+      and not evidence.all_deny(standing, Set(), dispute.winner) {
+    majority = evidence.majority(standing, Set()) else {
+      return if needed > 1 and standing.size == 2 { :third_opinion } else { none }
+    }
+
+    turnout.outvoted = majority.outvoted
   }
+
+  if turnout.lead() < needed { :witness } else { none }
 }
 
 pub spec fn State.holds(self, key: WorkKey, now: Moment) -> Bool {

@@ -1,17 +1,12 @@
 // Builds a dispute's graph from its reports. No conclusion is ever stored, so none can outlast the
 // reports that it came from.
 import error
-import ./evidence { Answer, Testimony, lists_exactly }
+import ./evidence { Answer, Testimony, Turnout, lists_exactly }
 import ./game { Side }
 import ./graph { Graph, Node }
 import ./state { State, WorkKey, counts_reporters }
 
-pub data Survey {
-  graph: Graph,
-  contested: List<Size>,
-  // How many of each position's reports count. Those are its witnesses, unless its node is unknown.
-  report_counts: List<Size>,
-}
+pub data Survey { graph: Graph, contested: List<Size>, turnouts: List<Turnout> }
 
 // Whether `node` is what the reports that still count say of a position.
 pub spec fn describes(node: Node, state: State, id: Text, at: Size) -> Bool {
@@ -52,8 +47,8 @@ pub fn survey_of(state: State, id: Str) -> Survey {
   }
 
   claim if succeeds {
-    result.report_counts.size == result.graph.nodes.size
-      and every at, count in result.report_counts { count == state.reporters(id, at).size }
+    result.turnouts.size == result.graph.nodes.size
+      and every at, turnout in result.turnouts { turnout.reports == state.reporters(id, at).size }
   }
 
   size = state.positions.count_under(id)
@@ -61,7 +56,7 @@ pub fn survey_of(state: State, id: Str) -> Survey {
     winner: error.found(state.disputes.get(id)).winner,
     withdrawn: state.withdrawn(),
     nodes: List.filled(size, Node { kind: :unknown }),
-    report_counts: List.filled(size, 0),
+    turnouts: List.filled(size, Turnout { reports: 0 }),
   }
 
   // A position's reports are next to each other in their table.
@@ -104,7 +99,7 @@ pub fn survey_of(state: State, id: Str) -> Survey {
   Survey {
     graph: Graph(take draft.nodes),
     contested: take draft.contested,
-    report_counts: take draft.report_counts,
+    turnouts: take draft.turnouts,
   }
 }
 
@@ -112,7 +107,7 @@ data Draft {
   winner: Side,
   withdrawn: Set<Text>,
   nodes: List<Node>,
-  report_counts: List<Size>,
+  turnouts: List<Turnout>,
   contested: List<Size> = [],
 }
 
@@ -123,9 +118,9 @@ spec fn Draft.is_done_below(self, end: Int, state: State, id: Text) -> Bool {
     and (every at: Size {
       @contested.has(at) == (at < end and state.is_contested(id, at))
     })
-    and @report_counts.size == @nodes.size
-    and (every at, count in @report_counts {
-      count == if at < end { state.reporters(id, at).size } else { 0 }
+    and @turnouts.size == @nodes.size
+    and (every at, turnout in @turnouts {
+      turnout.reports == if at < end { state.reporters(id, at).size } else { 0 }
     })
     and every at, node in @nodes {
       if at < end { describes(node, state, id, at) } else { node.kind is :unknown }
@@ -137,17 +132,22 @@ fn Draft.record(edit self, state: State, id: Str, at: Size, testimonies: [Testim
   claim @is_done_below(at + 1, state, id) and @nodes.size == old @nodes.size
 
   var finding = evidence.weigh(testimonies, @withdrawn)
+  var turnout = Turnout { reports: testimonies.count(each => not @withdrawn.has(each.worker)) }
   if finding is :contested {
     @contested.push(at)
 
-    // A draw against a loss is at best a draw.
-    if evidence.all_deny(testimonies, @withdrawn, @winner) { finding = :judged(:draw) }
+    if evidence.all_deny(testimonies, @withdrawn, @winner) {
+      finding = :judged(:draw)  // A draw against a loss is at best a draw.
+    } else if evidence.majority(testimonies, @withdrawn) is some(majority) {
+      finding = :listed(majority.reached)
+      turnout.outvoted = majority.outvoted
+    }
   }
 
   @nodes[at] = finding.into_node(state.position(id, at).to_move, @winner)
   prove describes(@nodes[at], state, id, at)
   proof counts_reporters(state, id, at, testimonies.filter(each => not @withdrawn.has(each.worker)))
-  @report_counts[at] = testimonies.count(each => not @withdrawn.has(each.worker))
+  @turnouts[at] = turnout
 }
 
 proof fn skip_unreported(draft: Draft, start: Int, end: Int, state: State, id: Text) {

@@ -26,7 +26,7 @@ fn tallies_in(state: State, id: Str) -> Map<Text, Tally> {
     edit tally = tallies.get_or_insert_by(name, () => Tally { name })
     if contested.has(at) {
       tally.contested += 1
-    } else if survey.report_counts[at] == 1 {
+    } else if survey.turnouts[at].reports == 1 {
       tally.alone += 1
     } else {
       tally.agreed += 1
