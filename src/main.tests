@@ -131,6 +131,53 @@ test "the server agrees with the model while the witnesses change" {
   })
 }
 
+// Has some of the workers answer one position. Most of them agree.
+fn hold_a_vote(edit model: Model, workers: [TestClient], dispute: Str, edit rng: random.Rng) {
+  at = rng.below(model.spots.size)
+  spot = model.spots[at]
+  usual = model.standing(spot).first()?.said else random_answer(model.winner, edit rng)
+  for worker in workers[rng.below(workers.size)..] {
+    said = if rng.below(3) == 0 { random_answer(model.winner, edit rng) } else { usual }
+    if (said is :verdict(_)) != (usual is :verdict(_)) { continue }
+    if model.standing(spot).any(entry => entry.worker == worker.name) { continue }
+    expect answer(worker, dispute, at, body_of(said, worker)).status() == 201
+    expect model.record(Entry { worker: worker.name, spot, said })
+  }
+}
+
+test "the server agrees with the model while lists are outvoted" {
+  set_time_limit(5m)
+  with_server(() => {
+    var rng = random.new(3), confirmed_by_vote = 0, held_back_by_vote = 0
+    for round in 0..40 {
+      (to_move, winner) = (sides[round % 2], sides[round / 2 % 2])
+      dispute = opened("a", to_move, winner)
+      var model = Model { winner, spots: [Spot { board: "a", to_move }], needed: 1 + round % 3 }
+      expect set_witnesses(dispute, model.needed).status() == 200
+      var workers = List.filled_by(7, i => enrolled("w{round}-{i}"))
+      for _ in 0..20 {
+        if rng.below(2) == 0 {
+          hold_a_vote(edit model, workers, dispute, edit rng)
+        } else {
+          take_step(edit model, edit workers, dispute, edit rng)
+        }
+
+        expect_agreement(model, dispute, rng.below(model.spots.size))
+        root = model.spots[0]
+        if model.is_contested(root) and not model.majority(root).is_empty() and model.needed > 1 {
+          if model.is_confirmed(root) { confirmed_by_vote += 1 }
+          if model.witnesses(root) >= model.needed and model.is_unchecked(root) {
+            held_back_by_vote += 1
+          }
+        }
+      }
+    }
+
+    // The rounds reach the cases that they're for.
+    expect confirmed_by_vote > 0 and held_back_by_vote > 0
+  })
+}
+
 // Plays a game in which each side takes one to three counters, and whoever can't has lost.
 fn work_until_settled(worker: TestClient, dispute: Str) {
   while worker.get(dispute).text_at("status") == "open" {

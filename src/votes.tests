@@ -1,5 +1,6 @@
 // Positions whose lists of moves differ, and where the majority's list is taken.
-import server/scenarios { TestClient, kill, start }
+import tasks
+import server/scenarios { TestClient, kill, start, wait }
 import ./scenes {
   analyst, answer, enrolled, opened, positions_in, proof_steps, queued, set_witnesses, standing,
   successors, support, verdict, with_server, withdraw_worker,
@@ -166,5 +167,52 @@ test "two verdicts don't outvote a third" {
     for worker in [ami, bamba] { _ = answer(worker, dispute, 0, verdict(most)) }
     _ = answer(coumba, dispute, 0, verdict(odd))
     expect standing(dispute).0 == "open" and contested(dispute) == "[0]"
+  })
+}
+
+test "two lists against one don't confirm a result that one withdrawal would reopen" {
+  with_server(() => {
+    (ami, bamba, coumba) = three_workers()
+    dispute = split(ami, bamba, coumba, witnesses: 2)
+    for worker in [ami, bamba] { report_wins(worker, dispute, [1, 2, 3]) }
+    expect support(dispute) == ("won", false, "1") and jobs(dispute) == [(0, true)]
+
+    demba = enrolled("demba")
+    expect positions_in(demba.post("{dispute}/claims", ""), "claims") == [0]
+    list(demba, dispute, 0, all_defences)
+    expect support(dispute) == ("won", true, "0")
+    _ = withdraw_worker("coumba")
+    expect support(dispute) == ("won", false, "1")
+    _ = withdraw_worker("demba")
+    expect support(dispute) == ("open", false, "null")
+  })
+}
+
+test "checks go by their witnesses, and neither by their reports nor by their lead" {
+  with_server(() => {
+    (ami, bamba, coumba) = three_workers()
+    dispute = split(ami, bamba, coumba, witnesses: 3)
+    report_wins(ami, dispute, [1, 2, 3])
+    report_wins(bamba, dispute, [1, 3])
+    expect queued(dispute) == [2, 0, 1, 3]
+  })
+}
+
+test "lists that arrive together make the same majority in any order" {
+  with_server(() => {
+    (workers, dispute) = (List.filled_by(3, i => enrolled("w{i}")), opened("root", "black"))
+    for worker in workers {
+      expect worker.put("{dispute}/positions/0/claim", "").status() == 200
+      wait(30m)
+    }
+
+    simulate(only: [], () => {
+      _ = tasks.map_index(3, i => {
+        body = successors(if i == 0 { ["a", "b"] } else { all_defences })
+        expect workers[i].post("{dispute}/positions/0/report", body).status() == 201
+      })
+    })
+
+    expect standing(dispute) == ("open", "3") and first_suppliers(dispute) == `["w1","w2"]`
   })
 }
