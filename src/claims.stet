@@ -15,6 +15,7 @@ import ./ranking
 import ./state { Claim, database, lapsed, Purpose, Refusal, State, Witnesses, WorkKey }
 import ./survey { Survey, survey_of }
 import ./turns
+import ./voting
 
 const lease = 30m
 const max_held = 64
@@ -99,9 +100,7 @@ fn first_free(
 fn steps_to_check(state: State, id: Str, take survey: Survey, needed: Witnesses) -> List<Job> {
   proved require conclusions.is_graph_of(survey.graph, state, id, needed: 0)
   proved require survey.turnouts.size == survey.graph.nodes.size
-  proved require every at, turnout in survey.turnouts {
-    turnout.reports == state.reporters(id, at).size
-  }
+  proved require every at, turnout in survey.turnouts { state.has_turnout(id, at, turnout) }
 
   analysis = Analysis(survey.graph)
   proof conclusions.statuses_match_rows(
@@ -267,11 +266,20 @@ fn hand_out(
       if (old state).holds(key, now) { state.holds(key, now) }
     }
 
+    invariant every each in jobs {
+      state.wants(id, each.at, each.purpose) == (old state).wants(id, each.at, each.purpose)
+    }
+
     invariant every earlier in jobs[..done] { not is_on_offer(state, id, earlier, worker, now) }
 
     if claims.size == count { break }
     if is_free(state, id, job, worker, now) {
       claims.push(assign(edit state, (id, job.at, worker), now))
+      prove every each in jobs {
+        state.wants(id, each.at, each.purpose) == (old state).wants(id, each.at, each.purpose)
+      } by {
+        voting.only_standing_reports_vote(state, old state, id, each.at)
+      }
     }
   }
 

@@ -5,9 +5,10 @@ import ./graph { Graph }
 import ./outcomes { Status, wins, wins_within }
 import ./state { State, WorkKey }
 import ./survey { describes }
+import ./voting
 
 // Whether the reports that still count give a win in at most `plies` moves. `if_open` is what to
-// assume of a position that its own reports leave unknown, or that has fewer of them than `needed`.
+// assume of a position that its own reports leave unknown, or whose lead is less than `needed`.
 pub spec fn is_won_within(
   state: State,
   id: Text,
@@ -23,7 +24,7 @@ pub spec fn is_won_within(
   dispute = state.disputes.row(id) else return false
   position = state.positions.row((id, at)) else return false
   any worker: Text {
-    match state.standing_answer(id, at, worker) {
+    match state.upheld_answer(id, at, worker) {
       none => false
       some(:verdict(verdict)) =>
         (verdict, dispute.winner) is (:white_wins, :white) | (:black_wins, :black)
@@ -148,6 +149,7 @@ proof fn wins_follow_evidence(
       one.standing_answer(id, at, worker) == other.standing_answer(id, at, worker)
     }
 
+    voting.only_standing_reports_vote(one, other, id, at)
     prove every next: Size {
       is_won_within(one, id, next, plies - 1, if_open, needed: 0)
         == is_won_within(other, id, next, plies - 1, if_open, needed: 0)
@@ -261,23 +263,53 @@ proof fn checked_wins_bound_wins(
         == if gone.has(worker) { none } else { before.standing_answer(id, at, worker) }
     }
 
+    if reporters.first_where(worker => before.is_in_majority(id, at, worker)) is some(worker) {
+      voting.majority_outlasts_withdrawals(before, after, gone, id, at, worker)
+    } else {
+      prove not before.has_majority(id, at)
+      prove every worker: Text {
+        before.standing_answer(id, at, worker) is not some(:moves(_))
+      } by {
+        voting.agreement_outvotes_nobody(before, id, at)
+      }
+    }
+
+    prove every worker: Text {
+      after.upheld_answer(id, at, worker)
+        == if gone.has(worker) { none } else { before.upheld_answer(id, at, worker) }
+    }
+
     prove after.is_answered(id, at)
     prove not after.is_unknown(id, at)
+    voting.upheld_answers_agree(before, id, at)
+    voting.upheld_answers_agree(after, id, at)
+    prove every worker: Text {
+      every other: Text {
+        if before.upheld_answer(id, at, worker) is some(:moves(_))
+            and after.upheld_answer(id, at, other) is not none {
+          before.are_agreed(id, at, worker, other)
+        }
+      }
+    }
+
     prove every next: Size {
       is_between(before, after, id, next, plies - 1, if_open, needed)
     } by {
       checked_wins_bound_wins(before, after, gone, id, next, plies - 1, if_open, needed)
+    }
+
+    prove not after.is_unchecked(id, at, needed: 0)
+    prove every worker: Text {
+      if after.upheld_answer(id, at, worker) is not none {
+        is_between(before, after, id, at, plies, if_open, needed)
+      }
     }
   }
 }
 
 pub spec fn is_graph_of(graph: Graph, state: State, id: Text, needed: Int) -> Bool {
   every at, node in graph.nodes {
-    if state.reporters(id, at).size < needed {
-      node.kind is :unknown
-    } else {
-      describes(node, state, id, at)
-    }
+    if state.lead(id, at) < needed { node.kind is :unknown } else { describes(node, state, id, at) }
   }
 }
 
@@ -324,6 +356,7 @@ proof fn wins_match_rows(
   decreases max(plies + 1, 0)
 
   if plies >= 0 {
+    voting.upheld_answers_agree(state, id, at)
     prove every next in graph.nodes[at].moves {
       wins_within(graph.nodes, next, plies - 1, if_open)
         == is_won_within(state, id, next, plies - 1, if_open, needed)

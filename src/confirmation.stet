@@ -13,7 +13,7 @@ import ./state { State, Witnesses }
 pub spec fn match_rows(analysis: Analysis, turnouts: [Turnout], state: State, id: Text) -> Bool {
   is_graph_of(analysis.graph, state, id, needed: 0)
     and turnouts.size == analysis.graph.nodes.size
-    and (every at, turnout in turnouts { turnout.reports == state.reporters(id, at).size })
+    and (every at, turnout in turnouts { state.has_turnout(id, at, turnout) })
     and every at, status in analysis.outcomes.statuses { status == status_of(state, id, at) }
 }
 

@@ -29,6 +29,7 @@ pub fn weigh(testimonies: [Testimony], withdrawn: Set<Text>) -> Finding {
       })
   }
 
+  claim is_in_order(result)
   claim if result is :listed(reached) {
     every each in testimonies {
       withdrawn.has(each.worker) or lists_exactly(each.answer, reached)
@@ -87,6 +88,14 @@ pub spec fn lists_exactly(answer: Answer, reached: [Size]) -> Bool {
 
 // Whether an answer is a list that leads somewhere other than its position's moves do.
 pub fn Answer.departs_from(self, node: Node) -> Bool {
+  claim if is_in_order(:listed(node.moves)) {
+    result == (self is :moves(_) and not lists_exactly(self, node.moves))
+  }
+
+  proof if is_in_order(:listed(node.moves)) {
+    says_one_thing(self, :listed(node.moves), @finding())
+  }
+
   @finding() is :listed(reached) and reached != node.moves
 }
 
@@ -112,7 +121,7 @@ spec fn says(answer: Answer, finding: Finding) -> Bool {
   }
 }
 
-spec fn is_in_order(finding: Finding) -> Bool {
+pub spec fn is_in_order(finding: Finding) -> Bool {
   if finding is :listed(reached) { reached.strictly_sorted((a, b) => a < b) } else { true }
 }
 
@@ -147,13 +156,35 @@ pub data Majority { reached: List<Size>, outvoted: Size }
 // The list that more than half of the workers who count agree on. A verdict is never outvoted, so
 // there's none if any of them gave one.
 pub fn majority(testimonies: [Testimony], withdrawn: Set<Text>) -> Majority? {
+  claim is_outcome_of_vote(result, testimonies.filter(each => not withdrawn.has(each.worker)))
+
   votes = testimonies.filter_map(each => {
     if withdrawn.has(each.worker) { none } else { some(each.answer.finding()) }
   })
 
+  spec standing = testimonies.filter(each => not withdrawn.has(each.worker))
+  prove are_votes_of(votes, standing)
   if votes.any(vote => vote is not :listed(_)) { return none }
   leader = only_contender(votes)
   outvoted = votes.count(vote => vote != leader)
+  proof counts_votes(votes, standing, leader)
+  prove every i, one in standing {
+    votes.count(vote => vote == votes[i]) == standing.count(each => agree(each.answer, one.answer))
+  } by {
+    counts_votes(votes, standing, votes[i])
+    prove every each in standing {
+      says(each.answer, votes[i]) == agree(each.answer, one.answer)
+    } by {
+      agrees_if_it_says(each.answer, one.answer, votes[i])
+    }
+
+    count_same(
+      standing,
+      each => says(each.answer, votes[i]),
+      each => agree(each.answer, one.answer),
+    )
+  }
+
   if 2 * outvoted < votes.size and leader is :listed(reached) {
     Majority { reached, outvoted }
   } else {
@@ -161,11 +192,59 @@ pub fn majority(testimonies: [Testimony], withdrawn: Set<Text>) -> Majority? {
   }
 }
 
+pub spec fn is_outcome_of_vote(found: Majority?, standing: [Testimony]) -> Bool {
+  has_only_lists = every each in standing { each.answer is :moves(_) }
+  match found {
+    some(majority) => has_only_lists
+      and is_in_order(:listed(majority.reached))
+      and majority.outvoted
+        == standing.size - standing.count(each => lists_exactly(each.answer, majority.reached))
+      and 2 * majority.outvoted < standing.size
+    none => not has_only_lists or every one in standing {
+      2 * standing.count(each => agree(each.answer, one.answer)) <= standing.size
+    }
+  }
+}
+
+spec fn are_votes_of(votes: [Finding], standing: [Testimony]) -> Bool {
+  votes.size == standing.size
+    and every i, vote in votes { says(standing[i].answer, vote) and is_in_order(vote) }
+}
+
+proof fn agrees_if_it_says(answer: Answer, other: Answer, finding: Finding) {
+  require says(other, finding)
+  claim says(answer, finding) == agree(answer, other)
+}
+
+proof fn counts_votes(votes: [Finding], standing: [Testimony], finding: Finding) {
+  require are_votes_of(votes, standing), is_in_order(finding)
+  claim votes.count(vote => vote == finding) == standing.count(each => says(each.answer, finding))
+  claim votes.count(vote => vote == finding) + votes.count(vote => vote != finding) == votes.size
+  decreases votes.size
+
+  if votes.size > 0 {
+    last = votes.size - 1
+    says_one_thing(standing[last].answer, finding, votes[last])
+    counts_votes(votes[..last], standing[..last], finding)
+  }
+}
+
 // No other finding can have more than half of the votes. This is Boyer and Moore's algorithm, in
 // which votes that differ cancel in pairs, so it takes one pass however many workers disagree.
 fn only_contender(votes: [Finding]) -> Finding {
+  claim result is :unanswered or votes.has(result)
+  claim every other: Finding {
+    other == result or 2 * votes.count(vote => vote == other) <= votes.size
+  }
+
   var leader = Finding.unanswered, uncancelled = 0
-  for vote in votes {
+  for done, vote in votes {
+    invariant uncancelled >= 0 and (leader is :unanswered or votes.has(leader))
+    invariant every other: Finding {
+      2 * votes[..done].count(each => each == other)
+        <= if other == leader { done + uncancelled } else { done - uncancelled }
+    }
+
     if uncancelled == 0 { leader = vote }
     uncancelled += if vote == leader { 1 } else { -1 }
   }

@@ -14,6 +14,7 @@ import ./proof_tree { Analysis, Step }
 import ./state { State }
 import ./survey { survey_of }
 import ./turns
+import ./voting
 
 pub fn add_routes(edit router: http.Router<Text>) {
   router.with(turns.route_options, group => {
@@ -49,8 +50,8 @@ data StepView is Json {
 
 fn StepView.entries(self) -> Int { @moves.size + @supplied_by.size }
 
-// A step shows just what the workers who still count agree on, and names them all. If they only
-// agree that it's no win, it shows a draw, and names all who said that.
+// A step shows just what the workers who still count and aren't outvoted agree on, and names them
+// all. If they only agree that it's no win, it shows a draw, and names all who said that.
 spec fn is_faithful(view: StepView, state: State, id: Text) -> Bool {
   opaque
 
@@ -63,9 +64,7 @@ spec fn is_faithful(view: StepView, state: State, id: Text) -> Bool {
   }
 
   credits_all = every worker: Text {
-    answer = state.standing_answer(id, at, worker)
-    view.supplied_by.has(worker)
-      == if state.is_contested(id, at) { answer == :verdict(:draw) } else { answer is not none }
+    view.supplied_by.has(worker) == is_supplier(state, id, at, worker)
   }
 
   credits_all and any worker in view.supplied_by {
@@ -80,6 +79,14 @@ spec fn is_faithful(view: StepView, state: State, id: Text) -> Bool {
   }
 }
 
+spec fn is_supplier(state: State, id: Text, at: Size, worker: Text) -> Bool {
+  match state.upheld_answer(id, at, worker) {
+    none => false
+    some(:verdict(verdict)) => verdict is :draw or not state.is_contested(id, at)
+    some(:moves(_)) => true
+  }
+}
+
 // No worker is credited with a verdict that it didn't give.
 spec fn credits_truly(view: StepView, state: State, id: Text) -> Bool {
   opaque
@@ -87,6 +94,18 @@ spec fn credits_truly(view: StepView, state: State, id: Text) -> Bool {
   verdict = view.verdict else return true
   every worker in view.supplied_by {
     state.reports.row((id, view.position, worker))?.answer == :verdict(verdict)
+  }
+}
+
+// No step names a worker whose list was outvoted there, or lacks a move that the step shows.
+spec fn names_no_dissenter(view: StepView, state: State, id: Text) -> Bool {
+  opaque
+
+  every worker in view.supplied_by {
+    not state.is_outvoted(id, view.position, worker) and every shown in view.moves {
+      state.reports.row((id, view.position, worker))?.answer is some(:moves(moves))
+        and any move in moves { move.to == shown.to }
+    }
   }
 }
 
@@ -105,7 +124,7 @@ fn step_view(
 
   proved require every name: Text { withdrawn.has(name) == state.is_withdrawn(name) }
   claim result.position == step.at and is_faithful(result, state, id)
-  claim credits_truly(result, state, id)
+  claim credits_truly(result, state, id) and names_no_dissenter(result, state, id)
 
   // It shows just the moves that the proof follows.
   claim every shown in result.moves { step.moves.has(shown.to) }
@@ -131,9 +150,46 @@ fn step_view(
   // These agree, apart from their names for the moves, unless it's a draw against a loss.
   upheld = state.testimonies(id, step.at)
     .filter(each => not withdrawn.has(each.worker) and not each.answer.departs_from(node))
+  prove survey.describes(node, state, id, step.at)
+  proof voting.upheld_answers_agree(state, id, step.at)
+  proof if state.has_majority(id, step.at) {
+    voting.others_are_outvoted(state, id, step.at, node.moves)
+  }
+
+  proof voting.agreement_outvotes_nobody(state, id, step.at)
+  prove every worker: Text {
+    if state.standing_answer(id, step.at, worker) is some(answer) {
+      state.is_outvoted(id, step.at, worker)
+        == (answer is :moves(_) and not evidence.lists_exactly(answer, node.moves))
+    }
+  }
+
+  prove if state.has_majority(id, step.at) { evidence.is_in_order(:listed(node.moves)) }
+  prove every worker: Text {
+    (state.upheld_answer(id, step.at, worker) is not none)
+      == any each in upheld { each.worker == worker }
+  }
+
   draws = upheld.filter(each => each.answer is :verdict(:draw))
   suppliers = if draws.is_empty() { upheld } else { draws }
   view.supplied_by = suppliers.map(each => each.worker)
+  prove every each in upheld { state.upheld_answer(id, step.at, each.worker) == each.answer }
+  proof if node.kind is :winner_to_move | :defender_to_move {
+    prove every each in upheld { evidence.lists_exactly(each.answer, node.moves) }
+    prove draws.is_empty()
+  } else {
+    prove not state.has_majority(id, step.at)
+    prove every each in upheld { each.answer is :verdict(_) }
+    prove if state.is_contested(id, step.at) { not draws.is_empty() }
+    prove if not state.is_contested(id, step.at) {
+      every each in upheld { suppliers.has(each) }
+    }
+  }
+
+  prove every worker: Text {
+    view.supplied_by.has(worker) == is_supplier(state, id, step.at, worker)
+  }
+
   view.verdict = verdict_in(suppliers[0].answer)
   listed = moves_in(suppliers[0].answer, analysis)
   prove state.standing_answer(id, step.at, suppliers[0].worker) == suppliers[0].answer
@@ -148,6 +204,13 @@ fn step_view(
   }
 
   view.moves = listed.filter(move => step.moves.has(move.to))
+  prove every shown in view.moves { node.moves.has(shown.to) }
+  prove every worker in view.supplied_by {
+    view.moves.is_empty()
+      or (state.standing_answer(id, step.at, worker) is some(answer)
+        and evidence.lists_exactly(answer, node.moves))
+  }
+
   view
 }
 
@@ -171,7 +234,9 @@ fn proof_page(state: State, id: Str, wanted: ProofWanted) -> Proof {
   claim if succeeds { result.status == status_of(state, id, wanted.position) }
   claim if succeeds {
     every view in result.positions {
-      is_faithful(view, state, id) and credits_truly(view, state, id)
+      is_faithful(view, state, id)
+        and credits_truly(view, state, id)
+        and names_no_dissenter(view, state, id)
     }
   }
 

@@ -4,6 +4,7 @@ import server/saved_state { Tx }
 import server/store
 import ./evidence { Answer, Form, Testimony, Turnout, agree, denies }
 import ./game { Position, Side }
+import ./voting
 
 pub const analyst_role = 1
 
@@ -189,19 +190,84 @@ pub spec fn State.is_contested(self, id: Text, at: Size) -> Bool {
   }
 }
 
+// The workers whose reports on a position count and agree with this worker's, who is one of them.
+pub spec fn State.allies(self, id: Text, at: Size, worker: Text) -> [Text] {
+  opaque
+
+  claim result.all_distinct(ally => ally)
+  claim every other: Text { result.has(other) == @are_agreed(id, at, worker, other) }
+
+  @reporters(id, at).filter(other => @are_agreed(id, at, worker, other))
+}
+
+pub spec fn State.are_agreed(self, id: Text, at: Size, one: Text, other: Text) -> Bool {
+  @standing_answer(id, at, one) is some(a)
+    and @standing_answer(id, at, other) is some(b)
+    and agree(a, b)
+}
+
+// Whether a position's reports that count are all lists, and more than half agree with this
+// worker's.
+pub spec fn State.is_in_majority(self, id: Text, at: Size, worker: Text) -> Bool {
+  @standing_answer(id, at, worker) is not none
+    and (every other: Text { @standing_answer(id, at, other) is not some(:verdict(_)) })
+    and 2 * @allies(id, at, worker).size > @reporters(id, at).size
+}
+
+pub spec fn State.has_majority(self, id: Text, at: Size) -> Bool {
+  opaque
+
+  any worker: Text { @is_in_majority(id, at, worker) }
+}
+
+pub spec fn State.is_outvoted(self, id: Text, at: Size, worker: Text) -> Bool {
+  @standing_answer(id, at, worker) is not none
+    and @has_majority(id, at)
+    and not @is_in_majority(id, at, worker)
+}
+
+// What a worker has said of a position, if it still counts and isn't outvoted.
+pub spec fn State.upheld_answer(self, id: Text, at: Size, worker: Text) -> Answer? {
+  if @is_outvoted(id, at, worker) { none } else { @standing_answer(id, at, worker) }
+}
+
+pub spec fn State.outvoted(self, id: Text, at: Size) -> [Text] {
+  opaque
+
+  claim result.all_distinct(worker => worker)
+  claim every worker: Text { result.has(worker) == @is_outvoted(id, at, worker) }
+
+  @reporters(id, at).filter(worker => @is_outvoted(id, at, worker))
+}
+
+// By how many a position's upheld reports outnumber its outvoted ones.
+pub spec fn State.lead(self, id: Text, at: Size) -> Int {
+  opaque
+
+  claim result >= if @is_answered(id, at) { 1 } else { 0 }
+
+  proof voting.answers_have_a_lead(self, id, at)
+
+  @reporters(id, at).size - 2 * @outvoted(id, at).size
+}
+
+pub spec fn State.has_turnout(self, id: Text, at: Size, turnout: Turnout) -> Bool {
+  turnout.reports == @reporters(id, at).size and turnout.outvoted == @outvoted(id, at).size
+}
+
 // Whether a position's own reports tell nothing about the win: it has none that count, or they
-// disagree and don't all deny it.
+// disagree, have no majority and don't all deny it.
 pub spec fn State.is_unknown(self, id: Text, at: Size) -> Bool {
   all_deny = @disputes.row(id) is some(dispute) and every worker: Text {
     if @standing_answer(id, at, worker) is some(answer) { denies(answer, dispute.winner) }
   }
 
-  not @is_answered(id, at) or (@is_contested(id, at) and not all_deny)
+  not @is_answered(id, at) or (@is_contested(id, at) and not @has_majority(id, at) and not all_deny)
 }
 
-// Whether a position has fewer witnesses than `needed`. An unknown one is always unchecked.
+// Whether a position's witnesses lead by fewer than `needed`. An unknown one is always unchecked.
 pub spec fn State.is_unchecked(self, id: Text, at: Size, needed: Int) -> Bool {
-  @is_unknown(id, at) or @reporters(id, at).size < needed
+  @is_unknown(id, at) or @lead(id, at) < needed
 }
 
 // Whether these are all of a position's reports, once each, and no others.
@@ -271,7 +337,7 @@ pub spec fn State.wants(self, id: Text, at: Size, purpose: Purpose) -> Bool {
   needed = @standards.row(id)?.witnesses else 1
   match purpose {
     :first_answer => not @is_answered(id, at)
-    :witness => not @is_unknown(id, at) and @reporters(id, at).size < needed
+    :witness => not @is_unknown(id, at) and @lead(id, at) < needed
     :third_opinion => needed > 1 and @is_unknown(id, at) and @reporters(id, at).size == 2
   }
 }
@@ -282,13 +348,17 @@ pub fn State.report_wanted(self, id: Str, at: Size) -> Purpose? {
 
   standing = @testimonies(id, at).filter(each => @workers.get(each.worker)?.withdrawal is none)
   proof counts_reporters(self, id, at, standing)
+  proof voting.agreement_outvotes_nobody(self, id, at)
   if standing.is_empty() { return :first_answer }
   dispute = @disputes.get(id) else panic("a report is in a dispute")
   needed = @standard(id).witnesses
   var turnout = Turnout { reports: standing.size }
   if evidence.weigh(standing, Set()) is :contested
       and not evidence.all_deny(standing, Set(), dispute.winner) {
-    majority = evidence.majority(standing, Set()) else {
+    found = evidence.majority(standing, Set())
+    prove standing.filter(each => not Set<Text>().has(each.worker)) == standing
+    proof voting.vote_matches_rows(self, id, at, standing, found)
+    majority = found else {
       return if needed > 1 and standing.size == 2 { :third_opinion } else { none }
     }
 

@@ -1,10 +1,11 @@
 // Builds a dispute's graph from its reports. No conclusion is ever stored, so none can outlast the
 // reports that it came from.
 import error
-import ./evidence { Answer, Testimony, Turnout, lists_exactly }
+import ./evidence { Answer, Testimony, Turnout, is_in_order, lists_exactly }
 import ./game { Side }
 import ./graph { Graph, Node }
 import ./state { State, WorkKey, counts_reporters }
+import ./voting
 
 pub data Survey { graph: Graph, contested: List<Size>, turnouts: List<Turnout> }
 
@@ -16,7 +17,7 @@ pub spec fn describes(node: Node, state: State, id: Text, at: Size) -> Bool {
   dispute = state.disputes.row(id) else return false
   position = state.positions.row((id, at)) else return false
   every worker: Text {
-    if state.standing_answer(id, at, worker) is some(answer) {
+    if state.upheld_answer(id, at, worker) is some(answer) {
       means(answer, node, position.to_move, dispute.winner)
     }
   }
@@ -27,6 +28,7 @@ spec fn means(answer: Answer, node: Node, to_move: Side, winner: Side) -> Bool {
     (:verdict(:white_wins), :white) | (:verdict(:black_wins), :black) => node.kind is :judged_win
     (:verdict(_), _) => node.kind is :judged_no_win
     (:moves(_), _) => lists_exactly(answer, node.moves)
+      and is_in_order(:listed(node.moves))
       and node.kind == if to_move == winner { :winner_to_move } else { :defender_to_move }
   }
 }
@@ -48,7 +50,7 @@ pub fn survey_of(state: State, id: Str) -> Survey {
 
   claim if succeeds {
     result.turnouts.size == result.graph.nodes.size
-      and every at, turnout in result.turnouts { turnout.reports == state.reporters(id, at).size }
+      and every at, turnout in result.turnouts { state.has_turnout(id, at, turnout) }
   }
 
   size = state.positions.count_under(id)
@@ -120,7 +122,7 @@ spec fn Draft.is_done_below(self, end: Int, state: State, id: Text) -> Bool {
     })
     and @turnouts.size == @nodes.size
     and (every at, turnout in @turnouts {
-      turnout.reports == if at < end { state.reporters(id, at).size } else { 0 }
+      if at < end { state.has_turnout(id, at, turnout) } else { turnout == Turnout { reports: 0 } }
     })
     and every at, node in @nodes {
       if at < end { describes(node, state, id, at) } else { node.kind is :unknown }
@@ -131,6 +133,16 @@ fn Draft.record(edit self, state: State, id: Str, at: Size, testimonies: [Testim
   proved require @is_done_below(at, state, id) and state.has_testimonies(id, at, testimonies)
   claim @is_done_below(at + 1, state, id) and @nodes.size == old @nodes.size
 
+  spec standing = testimonies.filter(each => not @withdrawn.has(each.worker))
+  proof counts_reporters(state, id, at, standing)
+  proof voting.agreement_outvotes_nobody(state, id, at)
+  proof voting.vote_matches_rows(
+    state,
+    id,
+    at,
+    standing,
+    evidence.majority(testimonies, @withdrawn),
+  )
   var finding = evidence.weigh(testimonies, @withdrawn)
   var turnout = Turnout { reports: testimonies.count(each => not @withdrawn.has(each.worker)) }
   if finding is :contested {
@@ -146,7 +158,6 @@ fn Draft.record(edit self, state: State, id: Str, at: Size, testimonies: [Testim
 
   @nodes[at] = finding.into_node(state.position(id, at).to_move, @winner)
   prove describes(@nodes[at], state, id, at)
-  proof counts_reporters(state, id, at, testimonies.filter(each => not @withdrawn.has(each.worker)))
   @turnouts[at] = turnout
 }
 
