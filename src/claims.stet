@@ -270,6 +270,7 @@ fn hand_out(
       state.wants(id, each.at, each.purpose) == (old state).wants(id, each.at, each.purpose)
     }
 
+    // Each job so far was handed out, or wasn't free.
     invariant every earlier in jobs[..done] { not is_on_offer(state, id, earlier, worker, now) }
 
     if claims.size == count { break }

@@ -145,10 +145,6 @@ proof fn wins_follow_evidence(
   decreases max(plies + 1, 0)
 
   if plies >= 0 {
-    prove every worker: Text {
-      one.standing_answer(id, at, worker) == other.standing_answer(id, at, worker)
-    }
-
     voting.only_standing_reports_vote(one, other, id, at)
     prove every next: Size {
       is_won_within(one, id, next, plies - 1, if_open, needed: 0)
@@ -280,17 +276,8 @@ proof fn checked_wins_bound_wins(
     }
 
     prove after.is_answered(id, at)
-    prove not after.is_unknown(id, at)
     voting.upheld_answers_agree(before, id, at)
     voting.upheld_answers_agree(after, id, at)
-    prove every worker: Text {
-      every other: Text {
-        if before.upheld_answer(id, at, worker) is some(:moves(_))
-            and after.upheld_answer(id, at, other) is not none {
-          before.are_agreed(id, at, worker, other)
-        }
-      }
-    }
 
     prove every next: Size {
       is_between(before, after, id, next, plies - 1, if_open, needed)

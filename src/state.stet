@@ -359,12 +359,14 @@ pub fn State.report_wanted(self, id: Str, at: Size) -> Purpose? {
     prove standing.filter(each => not Set<Text>().has(each.worker)) == standing
     proof voting.vote_matches_rows(self, id, at, standing, found)
     majority = found else {
+      prove @is_unknown(id, at)
       return if needed > 1 and standing.size == 2 { :third_opinion } else { none }
     }
 
     turnout.outvoted = majority.outvoted
   }
 
+  prove not @is_unknown(id, at) and turnout.lead() == @lead(id, at)
   if turnout.lead() < needed { :witness } else { none }
 }
 

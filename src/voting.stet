@@ -92,14 +92,6 @@ pub proof fn others_are_outvoted(state: State, id: Text, at: Size, reached: [Siz
   }
 
   upheld_answers_agree(state, id, at)
-  prove every worker: Text {
-    every other: Text {
-      if state.is_in_majority(id, at, worker)
-          and state.standing_answer(id, at, other) is some(answer) {
-        state.are_agreed(id, at, worker, other) == lists_exactly(answer, reached)
-      }
-    }
-  }
 }
 
 // A position that has an answer has a lead, so outvoting never leaves it short of one witness.
@@ -107,7 +99,6 @@ pub proof fn answers_have_a_lead(state: State, id: Text, at: Size) {
   spec lead = state.reporters(id, at).size - 2 * state.outvoted(id, at).size
   claim lead >= if state.is_answered(id, at) { 1 } else { 0 }
 
-  agreement_outvotes_nobody(state, id, at)
   prove every worker: Text {
     if state.is_in_majority(id, at, worker) { lead >= 1 }
   } by {
@@ -137,6 +128,8 @@ pub proof fn it_takes_two_to_outvote(state: State, id: Text, at: Size, loser: Te
     if state.is_in_majority(id, at, worker) {
       majority_is_unique(state, id, at, worker)
       prove state.outvoted(id, at).has(loser)
+
+      // They outnumber the outvoted, of whom there's at least one, so there are two of them.
       prove state.allies(id, at, worker)[0] != state.allies(id, at, worker)[1]
     }
   }
@@ -261,6 +254,7 @@ pub proof fn vote_matches_rows(
     )
     majority_is_unique(state, id, at, one.worker)
   } else {
+    // A worker has as many allies in the rows as the vote counted for its list.
     prove every one in standing { not state.is_in_majority(id, at, one.worker) } by {
       counts_allies(state, id, at, standing, one)
     }
