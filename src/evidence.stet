@@ -168,23 +168,7 @@ pub fn majority(testimonies: [Testimony], withdrawn: Set<Text>) -> Majority? {
   leader = only_contender(votes)
   outvoted = votes.count(vote => vote != leader)
   proof counts_votes(votes, standing, leader)
-  prove every i, one in standing {
-    votes.count(vote => vote == votes[i]) == standing.count(each => agree(each.answer, one.answer))
-  } by {
-    counts_votes(votes, standing, votes[i])
-    prove every each in standing {
-      says(each.answer, votes[i]) == agree(each.answer, one.answer)
-    } by {
-      agrees_if_it_says(each.answer, one.answer, votes[i])
-    }
-
-    count_same(
-      standing,
-      each => says(each.answer, votes[i]),
-      each => agree(each.answer, one.answer),
-    )
-  }
-
+  proof counts_agreement(votes, standing)
   if 2 * outvoted < votes.size and leader is :listed(reached) {
     Majority { reached, outvoted }
   } else {
@@ -209,6 +193,26 @@ pub spec fn is_outcome_of_vote(found: Majority?, standing: [Testimony]) -> Bool 
 spec fn are_votes_of(votes: [Finding], standing: [Testimony]) -> Bool {
   votes.size == standing.size
     and every i, vote in votes { says(standing[i].answer, vote) and is_in_order(vote) }
+}
+
+proof fn counts_agreement(votes: [Finding], standing: [Testimony]) {
+  require are_votes_of(votes, standing)
+  claim every i, one in standing {
+    votes.count(vote => vote == votes[i]) == standing.count(each => agree(each.answer, one.answer))
+  } by {
+    counts_votes(votes, standing, votes[i])
+    prove every each in standing {
+      says(each.answer, votes[i]) == agree(each.answer, one.answer)
+    } by {
+      agrees_if_it_says(each.answer, one.answer, votes[i])
+    }
+
+    count_same(
+      standing,
+      each => says(each.answer, votes[i]),
+      each => agree(each.answer, one.answer),
+    )
+  }
 }
 
 proof fn agrees_if_it_says(answer: Answer, other: Answer, finding: Finding) {

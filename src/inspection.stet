@@ -6,13 +6,13 @@ import server/verbs { Verbs }
 import ./access { Analyst }
 import ./conclusions { is_confirmed_at, is_graph_of, status_of }
 import ./confirmation
-import ./evidence { Answer }
+import ./evidence { Answer, Testimony, is_in_order, lists_exactly }
 import ./game { Side, Verdict }
-import ./graph { root }
+import ./graph { Node, root }
 import ./outcomes { Status }
 import ./proof_tree { Analysis, Step }
 import ./state { State }
-import ./survey { survey_of }
+import ./survey { describes, survey_of }
 import ./turns
 import ./voting
 
@@ -147,45 +147,15 @@ fn step_view(
   node = analysis.graph.nodes[step.at]
   if node.kind is :unknown { return view }
 
+  proof outvoted_lists_depart(state, id, step.at, node)
+
   // These agree, apart from their names for the moves, unless it's a draw against a loss.
   upheld = state.testimonies(id, step.at)
     .filter(each => not withdrawn.has(each.worker) and not each.answer.departs_from(node))
-  prove survey.describes(node, state, id, step.at)
-  proof voting.upheld_answers_agree(state, id, step.at)
-  proof if state.has_majority(id, step.at) {
-    voting.others_are_outvoted(state, id, step.at, node.moves)
-  }
-
-  proof voting.agreement_outvotes_nobody(state, id, step.at)
-  prove every worker: Text {
-    if state.standing_answer(id, step.at, worker) is some(answer) {
-      state.is_outvoted(id, step.at, worker)
-        == (answer is :moves(_) and not evidence.lists_exactly(answer, node.moves))
-    }
-  }
-
-  prove if state.has_majority(id, step.at) { evidence.is_in_order(:listed(node.moves)) }
-  prove every worker: Text {
-    (state.upheld_answer(id, step.at, worker) is not none)
-      == any each in upheld { each.worker == worker }
-  }
-
   draws = upheld.filter(each => each.answer is :verdict(:draw))
   suppliers = if draws.is_empty() { upheld } else { draws }
   view.supplied_by = suppliers.map(each => each.worker)
-  prove every each in upheld { state.upheld_answer(id, step.at, each.worker) == each.answer }
-  proof if node.kind is :winner_to_move | :defender_to_move {
-    prove every each in upheld { evidence.lists_exactly(each.answer, node.moves) }
-    prove draws.is_empty()
-  } else {
-    prove not state.has_majority(id, step.at)
-    prove every each in upheld { each.answer is :verdict(_) }
-    prove if state.is_contested(id, step.at) { not draws.is_empty() }
-    prove if not state.is_contested(id, step.at) {
-      every each in upheld { suppliers.has(each) }
-    }
-  }
-
+  proof finds_suppliers(state, id, step.at, node, upheld, suppliers)
   prove every worker: Text {
     view.supplied_by.has(worker) == is_supplier(state, id, step.at, worker)
   }
@@ -194,7 +164,7 @@ fn step_view(
   listed = moves_in(suppliers[0].answer, analysis)
   prove state.standing_answer(id, step.at, suppliers[0].worker) == suppliers[0].answer
   prove if node.kind is :winner_to_move | :defender_to_move {
-    evidence.lists_exactly(suppliers[0].answer, node.moves)
+    lists_exactly(suppliers[0].answer, node.moves)
   }
 
   prove if node.kind is :winner_to_move | :defender_to_move {
@@ -208,10 +178,71 @@ fn step_view(
   prove every worker in view.supplied_by {
     view.moves.is_empty()
       or (state.standing_answer(id, step.at, worker) is some(answer)
-        and evidence.lists_exactly(answer, node.moves))
+        and lists_exactly(answer, node.moves))
   }
 
   view
+}
+
+// A step can tell the outvoted lists by its node alone, with no second vote.
+proof fn outvoted_lists_depart(state: State, id: Text, at: Size, node: Node) {
+  require describes(node, state, id, at), node.kind is not :unknown
+  claim every worker: Text {
+    if state.standing_answer(id, at, worker) is some(answer) {
+      state.is_outvoted(id, at, worker)
+          == (answer is :moves(_) and not lists_exactly(answer, node.moves))
+        and (answer is :verdict(_) or is_in_order(:listed(node.moves)))
+    }
+  }
+
+  voting.upheld_answers_agree(state, id, at)
+  voting.agreement_outvotes_nobody(state, id, at)
+  if state.has_majority(id, at) { voting.others_are_outvoted(state, id, at, node.moves) }
+}
+
+proof fn finds_suppliers(
+  state: State,
+  id: Text,
+  at: Size,
+  node: Node,
+  upheld: [Testimony],
+  suppliers: [Testimony],
+) {
+  require describes(node, state, id, at), node.kind is not :unknown
+  require every each in upheld { state.upheld_answer(id, at, each.worker) == each.answer }
+  require every worker: Text {
+    if state.upheld_answer(id, at, worker) is not none {
+      any each in upheld { each.worker == worker }
+    }
+  }
+
+  spec draws = upheld.filter(each => each.answer is :verdict(:draw))
+
+  require suppliers == if draws.is_empty() { upheld } else { draws }
+
+  claim every worker: Text {
+    is_supplier(state, id, at, worker) == any each in suppliers { each.worker == worker }
+  }
+
+  claim every each in suppliers { state.upheld_answer(id, at, each.worker) == each.answer }
+  claim if node.kind is :winner_to_move | :defender_to_move {
+    every each in suppliers { lists_exactly(each.answer, node.moves) }
+  } else {
+    every each in suppliers { each.answer is :verdict(_) }
+  }
+
+  voting.upheld_answers_agree(state, id, at)
+  if node.kind is :winner_to_move | :defender_to_move {
+    prove every each in upheld { lists_exactly(each.answer, node.moves) }
+    prove draws.is_empty()
+  } else {
+    prove not state.has_majority(id, at)
+    prove every each in upheld { each.answer is :verdict(_) }
+    prove if state.is_contested(id, at) { not draws.is_empty() }
+    prove if not state.is_contested(id, at) {
+      every each in upheld { suppliers.has(each) }
+    }
+  }
 }
 
 // One position can have 256 moves, so a limit on positions alone would allow a page of 200 MB.

@@ -353,6 +353,11 @@ pub fn State.report_wanted(self, id: Str, at: Size) -> Purpose? {
   dispute = @disputes.get(id) else panic("a report is in a dispute")
   needed = @standard(id).witnesses
   var turnout = Turnout { reports: standing.size }
+  prove (evidence.weigh(standing, Set()) is :contested) == @is_contested(id, at)
+  prove evidence.all_deny(standing, Set(), dispute.winner) == every worker: Text {
+    if @standing_answer(id, at, worker) is some(answer) { denies(answer, dispute.winner) }
+  }
+
   if evidence.weigh(standing, Set()) is :contested
       and not evidence.all_deny(standing, Set(), dispute.winner) {
     found = evidence.majority(standing, Set())

@@ -136,13 +136,6 @@ fn Draft.record(edit self, state: State, id: Str, at: Size, testimonies: [Testim
   spec standing = testimonies.filter(each => not @withdrawn.has(each.worker))
   proof counts_reporters(state, id, at, standing)
   proof voting.agreement_outvotes_nobody(state, id, at)
-  proof voting.vote_matches_rows(
-    state,
-    id,
-    at,
-    standing,
-    evidence.majority(testimonies, @withdrawn),
-  )
   var finding = evidence.weigh(testimonies, @withdrawn)
   var turnout = Turnout { reports: testimonies.count(each => not @withdrawn.has(each.worker)) }
   if finding is :contested {
@@ -150,9 +143,13 @@ fn Draft.record(edit self, state: State, id: Str, at: Size, testimonies: [Testim
 
     if evidence.all_deny(testimonies, @withdrawn, @winner) {
       finding = :judged(:draw)  // A draw against a loss is at best a draw.
-    } else if evidence.majority(testimonies, @withdrawn) is some(majority) {
-      finding = :listed(majority.reached)
-      turnout.outvoted = majority.outvoted
+    } else {
+      found = evidence.majority(testimonies, @withdrawn)
+      proof voting.vote_matches_rows(state, id, at, standing, found)
+      if found is some(majority) {
+        finding = :listed(majority.reached)
+        turnout.outvoted = majority.outvoted
+      }
     }
   }
 
