@@ -10,6 +10,8 @@ import ./built {
 const steps = max_moves / widest  // This is odd, so the last position can lead back to position 1.
 
 data Shown is Json { status: Text, is_confirmed: Bool, unchecked: Int? }
+data Step is Json { supplied_by: List<Text> }
+data Refutation is Json { size: Int, positions: List<Step> }
 data Given is Json { position: Int }
 data Work is Json { claims: List<Given> }
 data Tally is Json { name: Text, alone: Int, agreed: Int, contested: Int }
@@ -35,6 +37,12 @@ fn do_all_checks(worker: web.Client, id: Str) {
       tasks.map(work.claims, given => answer(worker, id, given.position, true_list(given.position)))
     confirm(statuses.all(status => status == 201), "a full dispute has room for a check")
   }
+}
+
+fn confirm_refutation(analyst: web.Client, id: Str, size: Int, second_step_by: [Text]) {
+  shown = analyst.get_json<Refutation>("/disputes/{id}/proof")
+  confirm(shown.size == size, "the refutation follows the majority's moves")
+  confirm(shown.positions[1].supplied_by == second_step_by, "a step names just the majority")
 }
 
 fn main() {
@@ -63,6 +71,7 @@ fn main() {
 
   set_witnesses(analyst, id, 3)
   confirm(answer(coumba, id, 1, list_of(1, "missed")) == 201, "a check that disagrees is accepted")
+  confirm_refutation(analyst, id, steps, ["ami", "bamba"])
   confirm(answer(coumba, id, steps, list_of(1, "0")) == 409, "a first list is still refused")
   confirm(answer(coumba, id, steps, `{"verdict":"draw"}`) == 201, "a verdict is still accepted")
   confirm(
@@ -80,5 +89,6 @@ fn main() {
     answer(enrol(analyst, "demba"), id, 1, list_of(widest, "missed")) == 201,
     "a third opinion is accepted",
   )
+  confirm_refutation(analyst, id, 3, ["coumba", "demba"])
   confirm(exec.stop(server, :term, 30s) is :exited(0), "the server stops cleanly")
 }
