@@ -49,6 +49,8 @@
 - Where a position's lists that count differ, and more than half of them agree, it takes that list, whatever
   `witnesses` is. Their workers are its witnesses, and its step shows their moves and names just them. An
   outvoted list still counts as a report, so the position is still shown as contested. Verdicts aren't voted on.
+- A further report or a withdrawal can make a majority, or end one. A list that has lost its majority isn't
+  "other support" under rule 3, though some of its workers still count.
 - Any other contested position counts as open, and has no witnesses. It's handed out only for a third
   opinion, even if no proof could use it.
 - Each outvoted list makes its position need one more witness (rule 11). Checks still go by fewest witnesses

@@ -59,7 +59,10 @@ call $awa /disputes/$id          # "status":"open" again
 - A **verdict** is `white_wins`, `black_wins` or `draw`. A **status** is `won`, `not_won` or `open`,
   always for the dispute's `winner`.
 - A position is **contested** if its reports that count disagree. It's then `open`, unless they're verdicts
-  and none is a win for the `winner`, which makes it `not_won`.
+  and none is a win for the `winner`, which makes it `not_won`, or they're lists with a majority.
+- If more than half of a position's lists that count agree, it takes that list, and the others are
+  **outvoted**. Its step shows the majority's moves and names just them. It's still contested, and still lists
+  every report. A further report or a withdrawal can make a majority, or end one. Verdicts aren't voted on.
 - `proof_number` counts the open positions that the cheapest proof needs, once for each route to
   them, and `open_needed` counts each once. Another proof may need fewer different ones. Both are null if no
   proof is possible.
@@ -74,15 +77,19 @@ call $awa /disputes/$id          # "status":"open" again
 A dispute starts with `witnesses` at 1. To announce a result on more than one program's word, raise that,
 and wait for `is_confirmed`.
 
-- A position's **witnesses** are the workers whose reports on it count. It has none if their disagreement
-  leaves it open, but a draw and a loss are two against the win. With too few, it's **unchecked**.
+- A position's **witnesses** are the workers whose reports on it count and aren't outvoted. It has none if
+  their disagreement leaves it open, but a draw and a loss are two against the win. With too few, it's
+  **unchecked**.
+- **Each outvoted list makes its position need one more witness.** With `witnesses` at 2, two lists against one
+  settle the moves but are still unchecked, since one withdrawal would reopen them. Three against one are enough.
 - A won or not won position is **confirmed** if it would keep that status with every unchecked position
   unanswered, and it's then shown by a proof that has no unchecked step. A dispute is confirmed if position 0
   is. `unchecked` counts the unchecked steps of its shown proof or refutation, and is null while it's open.
 - A dispute that's settled but not confirmed hands out those steps as **checks**, fewest witnesses first and
   then by number. They're ordinary claims, with `answer_with`. In the queue, a check's `proof_number` is null.
 - With `witnesses` above 1, an open dispute first hands out each position that just two reports leave open
-  by disagreeing, lowest number first. That third opinion is for analysts to read, and outvotes nobody.
+  by disagreeing, lowest number first. A third list that agrees with either outvotes the other. A third
+  verdict is only for analysts to read.
 - A worker isn't handed a check of a position that it has reported on, or gave back while it had an answer.
 - **A verdict can only be checked by a program that can reach one.** A list in its place gets 409
   `other_form`. So a program that can't should give the position back, which leaves it to the others.
@@ -93,10 +100,14 @@ and wait for `is_confirmed`.
 
 **Proved,** for any stored data, assuming that the library's store works as it says:
 - **Statuses** (src/conclusions.stet). A dispute, a position or a step of a proof is shown as won exactly
-  when the reports that still count let the winner force play to a verdict for them in a finite number of
-  moves, so repetition never wins. It's not won exactly when that would be impossible even if every open
-  position were a win. A position is never won while a verdict on it that counts denies the win, and it's
-  not won if it has reports that count and all are such verdicts, even if they differ.
+  when the reports that still count, less any outvoted lists, let the winner force play to a verdict for them
+  in a finite number of moves, so repetition never wins. It's not won exactly when that would be impossible
+  even if every open position were a win. A position is never won while a verdict on it that counts denies the
+  win, and it's not won if it has reports that count and all are such verdicts, even if they differ.
+- **Votes** (src/voting.stet). A position whose lists differ takes one exactly when more than half of those
+  that count agree on it. It takes at least two workers who agree, and aren't withdrawn, to outvote another,
+  and what a withdrawn worker said makes no difference to who is outvoted. No step names a worker whose list
+  was outvoted there, or one whose list lacks a position that the step's moves reach.
 - **Withdrawals.** A report counts unless its worker is withdrawn, and what a withdrawn worker said makes
   no difference to any status. A position is contested exactly when two reports that count disagree.
 - **Confirmation.** A dispute is shown as confirmed exactly when it's settled, and would keep its status with
@@ -106,9 +117,9 @@ and wait for `is_confirmed`.
 - **Proofs.** The proof that's picked for a win has one of the winner's moves and all of the defender's at
   each turn, and never goes round in a circle. A refutation has all of the winner's and one of the
   defender's. Each lists every position that it reaches, once. A step shows only a verdict or moves from a
-  worker who still counts, and credits just the workers who do, or for a draw against a loss, just those
-  of them who said `draw`. No step credits a worker with a verdict that it didn't give. The first page starts
-  at the position that was asked for, and no page is empty or goes on once it's full.
+  worker who still counts, and credits just the workers who do and aren't outvoted, or for a draw against a
+  loss, just those of them who said `draw`. No step credits a worker with a verdict that it didn't give. The
+  first page starts at the position that was asked for, and no page is empty or goes on once it's full.
 - **Merging.** Each move of a report is given the position that has its board, and a position that the
   dispute already has is never added again.
 - **Claims.** A worker who asks for the best positions gets only those that nobody holds, however stale the
@@ -147,9 +158,9 @@ No conclusion is stored, so each claim and view works its dispute out afresh. Th
 and 0.1 to 0.3 s at the limit of 500,000. Requests on large disputes take turns, about four at once, so a full
 dispute serves 12 to 25 a second on four cores, and a worker should ask for a batch. With `witnesses` above 1,
 a request on a proof of 500,000 steps took 0.3 to 0.5 s. Checks' moves count toward a dispute's size, so once
-five workers had been over that proof, its requests went one at a time. All data is in memory. Allow 450 MB
-for the requests, and up to 250 MB for each 500,000 moves, checks and withdrawn ones included, and keep that
-under half of `STET_MEMORY`.
+five workers had been over that proof, its requests went one at a time. A full dispute with three lists against
+one on every answered position took 0.1 s. All data is in memory. Allow 450 MB for the requests, and up to
+250 MB for each 500,000 moves, checks and withdrawn ones included, and keep that under half of `STET_MEMORY`.
 
 slow/crowd.stet tests that an overloaded server answers only 200 or 503 `busy`. It takes over a minute, so
 the gate leaves it out. After `stet build`, run:
@@ -159,4 +170,5 @@ the gate leaves it out. After `stet build`, run:
 A dispute holds 1,000,000 positions. Withdrawn workers' positions are kept, and count toward that limit. If
 they use it up, open a new dispute.
 
-Data from before there were witnesses opens as it is, but an earlier release can't open what this one saves.
+Data from before there were witnesses opens as it is, but a release from then can't open what this one saves.
+Votes store nothing new, so a stored dispute whose lists have a majority may change its status on upgrading.
