@@ -262,7 +262,6 @@ proof fn checked_wins_bound_wins(
     if reporters.first_where(worker => before.is_in_majority(id, at, worker)) is some(worker) {
       voting.majority_outlasts_withdrawals(before, after, gone, id, at, worker)
     } else {
-      prove not before.has_majority(id, at)
       prove every worker: Text {
         before.standing_answer(id, at, worker) is not some(:moves(_))
       } by {
@@ -275,7 +274,6 @@ proof fn checked_wins_bound_wins(
         == if gone.has(worker) { none } else { before.upheld_answer(id, at, worker) }
     }
 
-    prove after.is_answered(id, at)
     voting.upheld_answers_agree(before, id, at)
     voting.upheld_answers_agree(after, id, at)
 

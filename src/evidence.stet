@@ -203,21 +203,8 @@ proof fn counts_agreement(votes: [Finding], standing: [Testimony]) {
     counts_votes(votes, standing, votes[i])
     prove every each in standing {
       says(each.answer, votes[i]) == agree(each.answer, one.answer)
-    } by {
-      agrees_if_it_says(each.answer, one.answer, votes[i])
     }
-
-    count_same(
-      standing,
-      each => says(each.answer, votes[i]),
-      each => agree(each.answer, one.answer),
-    )
   }
-}
-
-proof fn agrees_if_it_says(answer: Answer, other: Answer, finding: Finding) {
-  require says(other, finding)
-  claim says(answer, finding) == agree(answer, other)
 }
 
 proof fn counts_votes(votes: [Finding], standing: [Testimony], finding: Finding) {

@@ -195,8 +195,6 @@ proof fn outvoted_lists_depart(state: State, id: Text, at: Size, node: Node) {
     }
   }
 
-  voting.upheld_answers_agree(state, id, at)
-  voting.agreement_outvotes_nobody(state, id, at)
   if state.has_majority(id, at) { voting.others_are_outvoted(state, id, at, node.moves) }
 }
 
@@ -231,17 +229,12 @@ proof fn finds_suppliers(
     every each in suppliers { each.answer is :verdict(_) }
   }
 
-  voting.upheld_answers_agree(state, id, at)
   if node.kind is :winner_to_move | :defender_to_move {
-    prove every each in upheld { lists_exactly(each.answer, node.moves) }
     prove draws.is_empty()
   } else {
     prove not state.has_majority(id, at)
     prove every each in upheld { each.answer is :verdict(_) }
     prove if state.is_contested(id, at) { not draws.is_empty() }
-    prove if not state.is_contested(id, at) {
-      every each in upheld { suppliers.has(each) }
-    }
   }
 }
 

@@ -371,7 +371,6 @@ pub fn State.report_wanted(self, id: Str, at: Size) -> Purpose? {
     turnout.outvoted = majority.outvoted
   }
 
-  prove not @is_unknown(id, at) and turnout.lead() == @lead(id, at)
   if turnout.lead() < needed { :witness } else { none }
 }
 

@@ -127,7 +127,6 @@ pub proof fn it_takes_two_to_outvote(state: State, id: Text, at: Size, loser: Te
   } by {
     if state.is_in_majority(id, at, worker) {
       majority_is_unique(state, id, at, worker)
-      prove state.outvoted(id, at).has(loser)
 
       // They outnumber the outvoted, of whom there's at least one, so there are two of them.
       prove state.allies(id, at, worker)[0] != state.allies(id, at, worker)[1]
@@ -254,8 +253,8 @@ pub proof fn vote_matches_rows(
     )
     majority_is_unique(state, id, at, one.worker)
   } else {
-    // A worker has as many allies in the rows as the vote counted for its list.
     prove every one in standing { not state.is_in_majority(id, at, one.worker) } by {
+      // A worker has as many allies in the rows as the vote counted for its list.
       counts_allies(state, id, at, standing, one)
     }
   }
