@@ -198,7 +198,7 @@ test "checks go by their witnesses, and neither by their reports nor by their le
   })
 }
 
-test "lists that arrive together make the same majority in any order" {
+test "three lists that arrive together make one majority" {
   with_server(() => {
     (workers, dispute) = (List.filled_by(3, i => enrolled("w{i}")), opened("root", "black"))
     for worker in workers {
@@ -214,5 +214,21 @@ test "lists that arrive together make the same majority in any order" {
     })
 
     expect standing(dispute) == ("open", "3") and first_suppliers(dispute) == `["w1","w2"]`
+  })
+}
+
+test "a list that races with its worker's withdrawal has no vote" {
+  with_server(() => {
+    ((ami, bamba, coumba), dispute) = (three_workers(), opened("root", "black"))
+    list(ami, dispute, 0, ["a", "b"])
+    list(bamba, dispute, 0, all_defences)
+    expect coumba.put("{dispute}/positions/0/claim", "").status() == 200
+    replies = simulate(only: [], () => tasks.map_index(2, i => {
+      if i == 0 { return withdraw_worker("coumba") }
+      coumba.post("{dispute}/positions/0/report", successors(all_defences))
+    }))
+
+    expect replies[0].status() == 200 and replies[1].status() is 201 | 401
+    expect standing(dispute) == ("open", "1") and first_suppliers(dispute) == "[]"
   })
 }
