@@ -98,59 +98,67 @@ and wait for `is_confirmed`.
 
 ## What's proved, and what isn't
 
-**Proved,** for any stored data, assuming that the library's store works as it says:
-- **Statuses** (src/conclusions.stet). A dispute, a position or a step of a proof is shown as won exactly
-  when the reports that still count, less any outvoted lists, let the winner force play to a verdict for them
-  in a finite number of moves, so repetition never wins. It's not won exactly when that would be impossible
-  even if every open position were a win. A position is never won while a verdict on it that counts denies the
-  win, and it's not won if it has reports that count and all are such verdicts, even if they differ.
+**Proved,** for any stored data, assuming that the library's store works as it says. A report **counts**
+unless its worker is withdrawn.
+- **Statuses** (src/conclusions.stet). A position is shown as won exactly when the winner can force play to a
+  verdict of a win in a finite number of moves, so repetition never wins. It's not won exactly when that would
+  be impossible even if every open position were a win. Both go by the reports that count, less any outvoted
+  lists. What a withdrawn worker said changes no status, and nor does `witnesses`.
+- **Disagreement.** A position is contested exactly when two reports that count disagree. It's never won while
+  a verdict on it that counts denies the win. It's not won if such verdicts are all it has, even if they differ.
 - **Votes** (src/voting.stet). A position whose lists differ takes one exactly when more than half of those
-  that count agree on it. It takes at least two workers who agree, and aren't withdrawn, to outvote another,
-  and what a withdrawn worker said makes no difference to who is outvoted. No step names a worker whose list
-  was outvoted there, or one whose list lacks a position that the step's moves reach.
-- **Withdrawals.** A report counts unless its worker is withdrawn, and what a withdrawn worker said makes
-  no difference to any status. A position is contested exactly when two reports that count disagree.
+  that count agree on it. It takes at least two workers to outvote another, and a withdrawn worker has no vote.
 - **Confirmation.** A dispute is shown as confirmed exactly when it's settled, and would keep its status with
   every unchecked position unanswered. Withdrawing fewer workers than its `witnesses` can't then change that
-  status. The proof that's shown for a confirmed position has no unchecked step. What `witnesses` is set to
-  makes no difference to any status.
+  status, though one new report that disagrees can. A confirmed position's proof shows no unchecked step.
 - **Proofs.** The proof that's picked for a win has one of the winner's moves and all of the defender's at
   each turn, and never goes round in a circle. A refutation has all of the winner's and one of the
-  defender's. Each lists every position that it reaches, once. A step shows only a verdict or moves from a
-  worker who still counts, and credits just the workers who do and aren't outvoted, or for a draw against a
-  loss, just those of them who said `draw`. No step credits a worker with a verdict that it didn't give. The
-  first page starts at the position that was asked for, and no page is empty or goes on once it's full.
-- **Merging.** Each move of a report is given the position that has its board, and a position that the
+  defender's. Each has every position that it reaches, once. That its pages show all of it is only tested.
+- **Who supplied a step.** A step names just its position's witnesses, so nobody who is withdrawn or outvoted.
+  For a draw against a loss, it names just those who said `draw`. Each worker it names gave the verdict that's
+  shown, or listed the boards that its moves reach. The moves' names may be from just one of them.
+- **Pages.** A proof's first page starts at the position that was asked for. No page is empty, or goes on once
+  it's full.
+- **Merging.** Each move of a report leads to the position that has its board, and a position that the
   dispute already has is never added again.
-- **Claims.** A worker who asks for the best positions gets only those that nobody holds, however stale the
-  ranking is. Each has no answer that counts, or is short of witnesses, or is due a third opinion. It's never
-  handed a check of its own report, or one that's on record as given back by it, and with `witnesses` at 1
-  it's handed no check at all. It gets fewer than it asked for only if none of those ranked is left free for
-  it. A worker who is given a position is then its only holder, and is sent its board and side to move.
+- **Handing out work.** A worker who asks for work gets only positions that nobody holds, and that are
+  unanswered, unchecked or due a third opinion. It becomes their only holder, and is sent each one's board and
+  side to move. It's never handed a check of its own report, or one that's on record as given back by it. With
+  `witnesses` at 1 it's handed no check at all. It gets fewer than it asked for only if none of the positions
+  that were ranked is left free for it. That the ranking finds all the useful work is only tested.
 - **The record.** No route changes or removes a report, a position, a dispute or a withdrawal. A report is
   stored under the worker who sent it, who had claimed the position. Only analysts add disputes, set their
   `witnesses` or change workers. Only a worker with a claim is recorded as giving it back, and that's final.
-- **Keys.** A worker's entry in a reply doesn't depend on which key they have.
+- **Keys.** A worker's entry in the list of workers says whether it has a key, and nothing about which.
 
-**Where the proofs stop.** Only those about the record cover every route. The rest are about the functions
-that today's handlers call, and mostly about the calls that succeed. That a handler passes on what was
-sent, such as the winner, the verdict and the side to move, and accepts a valid request, is only tested.
+**Where the proofs stop.**
+- Only those about the record cover every route. The rest are about the functions that today's handlers call,
+  and mostly about the calls that succeed. It's only tested that a handler accepts a valid request, and stores
+  what was sent, such as the winner, a verdict, the side to move or a withdrawal.
+- A worker is a name. One program that's enrolled under two names is two witnesses and has two votes, even if
+  the first name has been shut out. So withdraw the old name if a program comes back under a new one.
+- Nothing can check that a worker tells the truth, except another worker.
 
 **Checked on every write,** whichever route makes it: a position is stored once in a dispute, a worker
 claims only for themselves and can't remove another's claim, and two workers never hold the same position.
 
-**Only tested:** proof numbers and `open_needed`, and that `witnesses` doesn't change them, the `unchecked`
-count, which positions are picked as checks, when giving one back is recorded, the counts of who disagrees,
-when a cursor ends, the order of work, that workers who ask at once get what they would in turn, the proof
-that's left to try for an open position, that a proof's pages add up to all of it, the reports listed on a
-position, the limits on claims and on a dispute's size, the memory that a crowd takes, sign-in and who may
-read what, that keys stay out of other replies, the log and the disk, and that accepted writes survive
-crashes. The tests compare the server with a plain model that plays out every line, for either winner. The
-whole order of work is compared with a model on trees alone. Where lines meet or repeat, the tests ask that
-the cheapest proofs' positions come first, and that no other is ranked worse than the model says, though it
-may be ranked better (NOTES.md). 503 `busy`, and that one caller can't hold all the turns, are tested on a
-simulated clock, with requests that sleep through their turns in place of large disputes. Nothing can check
-that a worker tells the truth, except another worker.
+**Only tested:**
+- **Numbers.** Proof numbers and `open_needed`, and that `witnesses` doesn't change them, the `unchecked`
+  count, and the counts of who disagrees.
+- **Work.** Its order, which positions are picked as checks, when giving one back is recorded, and that
+  workers who ask at once get what they would in turn.
+- **Views.** The proof that's left to try for an open position, when a cursor ends, and the reports that are
+  listed on a position.
+- **Limits.** Those on claims and on a dispute's size, the memory that a crowd takes, 503 `busy`, and that one
+  caller can't hold all the turns. The last two are tested with requests that sleep on a simulated clock, in
+  place of large disputes.
+- **Safety.** Sign-in and who may read what, that a key is shown only at enrolment and stays out of the log and
+  the disk, and that accepted writes survive crashes.
+
+The tests compare the server with a plain model that plays out every line, for either winner. The whole order
+of work is compared with a model only where no lines meet or repeat. Where they do, the tests ask that the
+cheapest proofs' positions come first, and that no other is ranked worse than the model says, though it may be
+ranked better (NOTES.md).
 
 ## Size
 
