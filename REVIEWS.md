@@ -1,5 +1,71 @@
 # Reviews
 
+## 2027-01-09, a second review, at bbe0e76
+
+**Two bugs were found:** one in the order of work, and a small one in the memory that README.md says to allow.
+Neither gave a wrong status or lost data. The winner is White throughout.
+
+### Bugs
+1. **Where lines meet, work goes to the wrong defence, and the one that would settle the dispute can wait
+   indefinitely.** Black is to move, and `witnesses` is 1. Ami claims these by number, and lists:
+
+   | Position | Its successors' boards | Their numbers |
+   |-|-|-|
+   | 0 | `A`, `B`, `C` | 1, 2, 3 |
+   | 1 (`A`) | `a1`, `a2`, `a3` | 4, 5, 6 |
+   | 2 (`B`) | `b` | 7 |
+   | 3 (`C`) | `c1`, `c2` | 8, 9 |
+   | 7 (`b`) | `A` | 1 |
+
+   So `B` reaches `A` two plies later, and no position repeats.
+   - **The right answer** is a queue that starts 8, 9. NOTES.md says, with no exception, "Among equally cheap
+     proofs, work goes first to the defence that's closest to a refutation." All five open positions have
+     `proof_number` 3. Two answers would refute the win by `C`, and it takes three by `A` or by `B`.
+   - **The program** gave 4, 5, 6, 8, 9. Ami then asked for one position at a time, ready to report `draw` on
+     `c1` and `c2`, and listing three new boards on any other. After 20,000 reports and over eight minutes, it
+     had never been handed 8 or 9, and the dispute was `open`. Two draws there by number made it `not_won`.
+   - **For comparison,** with no `B`, or with `b` leading to a copy of `A` under other boards, `c1` and `c2`
+     came first, and the same worker settled the dispute in two reports.
+   - **Real games show it too.** A lone worker with the rules of international draughts played 300 random
+     endgames of 3 to 5 pieces, each for 300 reports at most, or until a line repeated. In 17 it was handed a
+     position that the textbook's proof and disproof numbers wouldn't pick, however ties were broken. One is
+     `W21,25:BK33` with White to move, at the 69th claim. I didn't measure what that cost in those games.
+
+   This isn't the last review's gap 7, which is about proof numbers, or NOTES.md's line that only leads back.
+2. **A dispute can take much more memory than README.md says.** List 500,000 moves, each to a new board of 256
+   characters. README.md allows "up to 250 MB for each 500,000 moves". The idle server held about 365 MB after
+   a restart, and a second such dispute added 335 MB. With four moves to a list and names of 64 bytes, one took
+   400 MB. Boards of 100 characters took 210 MB, and README.md's margin of half was enough for one of the
+   largest, so this only misleads someone who sizes a server for many disputes with very long boards.
+
+### For the owner to decide
+Each of these was seen, and could hurt a user, but breaks no written rule. The worst are first.
+
+1. **Once memory is full, results that were already reached can't be read.** Workers have no quota, and nothing
+   can be deleted. With `STET_MEMORY=1400M`, one worker filled it during a third dispute like those above. Then
+   the first dispute and `GET /disputes` got 503 `unavailable`, a request for work there got 500 `unsure`, and
+   `/healthz` still said `ok`. The first dispute still got 503 after that worker's withdrawal and a restart. A
+   higher `STET_MEMORY` brought it back. Should the service refuse lists while there's still room to read?
+2. **A late report can void the work of the worker who holds the position.** Ami's claim expires, and bamba is
+   handed the position, with no `answer_with`. Ami's list then comes in, and bamba's `white_wins`, which is on
+   time, gets 409 `other_form` and isn't kept. The position stays open, and can now only be settled move by
+   move. NOTES.md allows this. Should the holder's answer come first?
+3. **A worker who gives back an unanswered position is handed it again at once.** Ami asked for one and gave it
+   back five times, and got position 1 each time, though 2 and 3 were free and as good. So a program that can
+   only give verdicts gets past a hard position only by holding it, which keeps it from the others.
+
+### What else was tried
+All on the built server, where the last review didn't look, and all as it should be:
+- Claims that ran their real 30 minutes, through kills: renewal, takeover, late reports and giving back.
+- Idempotency keys: 16 twins at once, two workers with one key, a worker named like an analyst, and a repeat
+  after a withdrawal. 150 workers asked for 64 at once, got 9,600 different positions, and got the same again
+  after a kill.
+- Odd numbers and ids in paths, malformed JSON, 3,000 workers in pages, and 1,200 lists on one position.
+- A journal that couldn't grow and then could, five SIGTERMs while busy, data reached through a link, and the
+  data folder replaced while in use. Writes that couldn't be saved were refused, and no accepted one was lost.
+- A confirmed proof of 459,265 steps, among 959,233 positions of which half were a withdrawn worker's. Its 69
+  pages had each step once. It stood a crowd, and 200 callers who hung up. Views took about 1 s on a busy machine.
+
 ## 2027-01-09, at d101597
 
 **No bug was found.** All of this was tried on the built server:
