@@ -2,15 +2,11 @@
 import tasks
 import server/scenarios { TestClient, kill, set_disk_fault, start, wait }
 import ./scenes {
-  analyst, answer, enrolled, opened, positions_in, queued, set_witnesses, small_proof, successors,
-  support, verdict, with_server, withdraw_worker,
+  analyst, answer, ask, enrolled, opened, positions_in, queued, set_witnesses, small_proof,
+  successors, support, verdict, with_server, withdraw_worker,
 }
 
 with scenarios
-
-fn ask(worker: TestClient, dispute: Str, count: Int = 1) -> List<Int> {
-  positions_in(worker.post("{dispute}/claims?count={count}", ""), "claims")
-}
 
 fn report(worker: TestClient, dispute: Str, at: Int, body: Str) {
   expect worker.post("{dispute}/positions/{at}/report", body).status() == 201

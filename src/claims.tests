@@ -1,7 +1,9 @@
 import json
 import tasks
 import server/scenarios { TestClient, checkpoint, kill, move_clock, set_disk_fault, start, wait }
-import ./scenes { analyst, answer, enrolled, opened, successors, verdict, with_server }
+import ./scenes {
+  analyst, answer, ask, enrolled, opened, queued, standing, successors, verdict, with_server,
+}
 
 with scenarios
 
@@ -44,6 +46,41 @@ test "the queue shows what's handed out next, and each claim says when it ends" 
     expect [0, 1].map(i => given.int_at("claims.{i}.position")) == [2, 3]
     expires_at = json.decode<Moment>(given.json_at("claims.0.expires_at"))
     expect asked_at <= expires_at - 30m <= Moment.from_ms(checkpoint().at)
+  })
+}
+
+test "where one defence leads into another, the closest to a refutation is still handed out first" {
+  with_server(() => {
+    (ami, dispute) = (enrolled("ami"), opened("root", "black"))
+    _ = answer(ami, dispute, 0, successors(["A", "B", "C"]))
+    _ = answer(ami, dispute, 1, successors(["a1", "a2", "a3"]))
+    _ = answer(ami, dispute, 2, successors(["b"]))
+    _ = answer(ami, dispute, 3, successors(["c1", "c2"]))
+    _ = answer(ami, dispute, 7, successors(["A"]))
+    expect queued(dispute) == [8, 9, 4, 5, 6]
+    queue = analyst().get("{dispute}/queue")
+    for i in 0..5 { expect queue.int_at("queue.{i}.proof_number") == 3 }
+
+    for at in [8, 9] {
+      expect ask(ami, dispute) == [at]
+      expect ami.post("{dispute}/positions/{at}/report", verdict("draw")).status() == 201
+    }
+
+    expect standing(dispute).0 == "not_won"
+  })
+}
+
+test "a repetition in one defence doesn't upset the order of the others" {
+  with_server(() => {
+    (ami, dispute) = (enrolled("ami"), opened("root", "black"))
+    _ = answer(ami, dispute, 0, successors(["A", "B", "C", "D"]))
+    _ = answer(ami, dispute, 1, successors(["a1", "a2", "a3"]))
+    _ = answer(ami, dispute, 2, successors(["b"]))
+    _ = answer(ami, dispute, 3, successors(["c1", "c2"]))
+    _ = answer(ami, dispute, 8, successors(["A"]))
+    _ = answer(ami, dispute, 4, successors(["d1", "d2", "d3", "d4", "d5"]))
+    _ = answer(ami, dispute, 11, successors(["D"]))
+    expect queued(dispute).filter(at => at <= 10) == [9, 10, 5, 6, 7]
   })
 }
 

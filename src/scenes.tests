@@ -84,6 +84,11 @@ pub fn positions_in(reply: Reply, list: Str) -> List<Int> {
   List.filled_by(reply.int_at("{list}.size"), i => reply.int_at("{list}.{i}.position"))
 }
 
+// Asks for work, and returns the positions that are handed out.
+pub fn ask(worker: TestClient, dispute: Str, count: Int = 1) -> List<Int> {
+  positions_in(worker.post("{dispute}/claims?count={count}", ""), "claims")
+}
+
 pub fn queued(dispute: Str) -> List<Int> { positions_in(analyst().get("{dispute}/queue"), "queue") }
 
 pub fn proof_steps(dispute: Str, start: Int = 0) -> List<Int> {
