@@ -130,3 +130,133 @@ test "on a tree, the whole order is the one that the textbook's numbers give" (s
   expect order(nodes).map(((at, needs)) => (at, Int(needs)))
     == leaves_by_play(nodes, root, 0, 0).sorted().map(((needs, _, at)) => (at, needs))
 }
+
+// Positions in which the sides take turns, and lines of any lengths meet but never repeat. They're
+// numbered at random, and a few have verdicts.
+fn random_meeting_lines(edit rng: random.Rng) -> List<Node> {
+  var numbers = List.filled_by(40, at => Size(at))
+  rng.shuffle(edit numbers[1..])
+  var nodes = List.filled(numbers.size, unknown)
+  winner_starts = rng.below(2) == 0
+  for depth, at in numbers {
+    if rng.below(numbers.size) < depth {
+      if rng.below(10) == 0 {
+        nodes[at] = if rng.below(2) == 0 { win } else { no_win }
+      }
+
+      continue
+    }
+
+    var moves = List<Size>()
+    for _ in 0..=rng.below(4) {
+      if numbers.get(depth + 1 + 2 * rng.below(8)) is some(next) { moves.push_unique(next) }
+    }
+
+    if moves.is_empty() { continue }
+    nodes[at] = if (depth % 2 == 0) == winner_starts { winner(moves) } else { defender(moves) }
+  }
+
+  nodes
+}
+
+// How many open positions have to fail to refute this one, counting each once for each route. It's
+// none if the position is won. No line from it may repeat.
+fn failures_by_play(nodes: [Node], at: Size) -> Int? {
+  counts = nodes[at].moves.filter_map(next => failures_by_play(nodes, next))
+  match nodes[at].kind {
+    :unknown => 1
+    :judged_win => none
+    :judged_no_win => 0
+    :winner_to_move => if counts.size == nodes[at].moves.size { counts.sum() } else { none }
+    :defender_to_move => counts.min()
+  }
+}
+
+fn is_open_by_play(nodes: [Node], at: Size) -> Bool {
+  needs_by_play(nodes, at, []) is some(needs) and needs > 0
+}
+
+// Like `leaves_by_play`, but with an entry for each route, and none below a settled position.
+fn routes_by_play(nodes: [Node], at: Size, others: Int, detour: Int) -> List<(Int, Int, Size)> {
+  if not is_open_by_play(nodes, at) { return [] }
+  if nodes[at].kind is :unknown { return [(others + 1, detour, at)] }
+  nodes[at].moves.flat_map(next => {
+    if nodes[at].kind is :winner_to_move { return routes_by_play(nodes, next, others, detour) }
+    (some(needs), some(next_needs)) =
+      (needs_by_play(nodes, at, []), needs_by_play(nodes, next, [])) else return []
+    (some(failures), some(next_failures)) =
+      (failures_by_play(nodes, at), failures_by_play(nodes, next)) else return []
+    routes_by_play(nodes, next, others + needs - next_needs, detour + next_failures - failures)
+  })
+}
+
+fn expect_order_by_play(nodes: List<Node>) {
+  var best_routes = Map<Size, (Int, Int)>()
+  for (needs, detour, at) in routes_by_play(nodes, root, 0, 0).sorted() {
+    _ = best_routes.get_or_insert(at, (needs, detour))
+  }
+
+  ranked = order(nodes)
+  expect Map.of(ranked, ((at, needs)) => (at, Int(needs)))
+    == Map.of_pairs(best_routes.map((at, route) => (at, route.0)))
+  expect ranked.filter_map(each => best_routes.get(each.0).map(route => copy route)).is_sorted()
+}
+
+test "where lines meet, work goes by the cheapest proof and then the weakest defence" (seed: u32) {
+  var rng = random.new(seed)
+
+  // A wrong count changes the order in only about one graph in a hundred.
+  for _ in 0..20 { expect_order_by_play(random_meeting_lines(edit rng)) }
+}
+
+// The positions that are some moves after this one, by way of positions that `is_passable` accepts.
+fn below(nodes: [Node], start: Size, is_passable: fn(Size) -> Bool) -> List<Size> {
+  var found = nodes[start].moves.filter(is_passable), done = 0
+  while found.get(done) is some(at) {
+    done += 1
+    for next in nodes[at].moves.filter(is_passable) { found.push_unique(next) }
+  }
+
+  found
+}
+
+test "a position's count is exact if no line repeats below it, whatever repeats elsewhere" (
+  seed: u32,
+) {
+  var rng = random.new(seed)
+  var nodes = random_meeting_lines(edit rng)
+  for _ in 0..=rng.below(3) {
+    (from, to) = (rng.below(nodes.size), rng.below(nodes.size))
+    if not nodes[from].moves.is_empty() { nodes[from].moves.push_unique(to) }
+  }
+
+  graph = Graph(nodes)
+  statuses = outcomes.solve(graph).statuses
+  if statuses[root] is not :open { return }
+  disproofs = disproof_numbers(graph, numbers.proof_numbers(graph).needs)
+  repeating = List.filled_by(nodes.size, at => below(nodes, at, _ => true).has(at))
+  for at in below(nodes, root, next => statuses[next] is :open) {
+    if not below(nodes, at, _ => true).any(next => repeating[next]) {
+      expect failures_by_play(nodes, at) == Int(disproofs[at])
+    }
+  }
+}
+
+test "lines that repeat on the way to a defence don't put it ahead of a weaker one" (seed: u32) {
+  var rng = random.new(seed)
+
+  // Position 1 takes three answers to refute, and 2 takes two. From 8 on, moves go anywhere but to
+  // the root or an open position.
+  var nodes: List<Node> = [defender([1, 2, 8, 9]), winner([3, 4, 5]), winner([6, 7])]
+  nodes.grow_by(5, unknown)
+  for _ in 0..50 {
+    nodes.truncate(8)
+    for _ in 0..6 {
+      var moves = List<Size>()
+      for _ in 0..=rng.below(3) { moves.push_unique([1, 8, 9, 10, 11, 12, 13][rng.below(7)]) }
+      nodes.push(if rng.below(2) == 0 { winner(moves) } else { defender(moves) })
+    }
+
+    if is_open_by_play(nodes, root) { expect order(nodes).map(each => each.0) == [6, 7, 3, 4, 5] }
+  }
+}
