@@ -31,6 +31,7 @@
 14. One worker alone never outvotes another.
 15. A withdrawn worker has no vote.
 16. No step names a worker whose list was outvoted there.
+17. Where no line repeats, work goes first to a cheapest proof's defence that's closest to a refutation.
 
 ## Other rules
 - Disputes share nothing, even where they reach the same position. A dispute can't be deleted.
@@ -64,8 +65,7 @@
   position that three defences all reach goes after a proof that needs two different ones.
 - The cheapest proofs never repeat a position, and their positions go first. After those, a line that only
   leads back may be ranked ahead of more useful work. That changes no status.
-- Among equally cheap proofs, work goes first to the defence that's closest to a refutation.
-- Proof numbers stop at 10^15.
+- Proof numbers stop at 10^15, and so do the counts of what has to fail to refute a defence.
 - A request for work gets fewer positions than it asked for only if no more were free when it ranked them,
   or others have taken the rest since. So an empty reply doesn't mean that the dispute is settled.
 - A request that has waited 20 s for its turn at a dispute gets 503 `busy`, and can be sent again.

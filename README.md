@@ -66,6 +66,11 @@ call $awa /disputes/$id          # "status":"open" again
 - `proof_number` counts the open positions that the cheapest proof needs, once for each route to
   them, and `open_needed` counts each once. Another proof may need fewer different ones. Both are null if no
   proof is possible.
+- Among equally cheap proofs, work goes first to the defence that's **closest to a refutation**: the one where
+  the fewest open positions have to fail, counting each once for each route. That count is exact, up to 10^15,
+  for any defence below which no line repeats. Where one does, the move that closes the circle counts as one
+  open position, by whichever line the circle is reached. So work may go to such a defence too early or too
+  late, which changes no status.
 - A **proof** lists each position once, and its moves point to others by number. A refutation may
   point back, which is a repetition.
 - The proof and the lists of workers and disputes come in pages: pass `limit`, and `next` as `from`.
@@ -155,10 +160,10 @@ claims only for themselves and can't remove another's claim, and two workers nev
 - **Safety.** Sign-in and who may read what, that a key is shown only at enrolment and stays out of the log and
   the disk, and that accepted writes survive crashes.
 
-The tests compare the server with a plain model that plays out every line, for either winner. The whole order
-of work is compared with a model only where no lines meet or repeat. Where they do, the tests ask that the
-cheapest proofs' positions come first, and that no other is ranked worse than the model says, though it may be
-ranked better (NOTES.md).
+The tests compare the server with a plain model that plays out every line, for either winner. The order of
+work is compared with a model wherever no line repeats. Where one does, the tests ask that the cheapest proofs'
+positions come first, that no other has a worse proof number than the model says, though it may have a better
+one (NOTES.md), and that the defences with no repetition below them are counted exactly.
 
 ## Size
 

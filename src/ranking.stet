@@ -33,14 +33,14 @@ pub fn most_promising(graph: Graph, limit: Size, is_wanted: fn(Size) -> Bool) ->
 
     moves = open_moves(graph, needs, at)
     cheapest = moves.filter_map(next => needs[next]).min() else continue
-    weakest = moves.map(next => disproofs[next]).min() else continue
     for next in moves {
       next_needs = needs[next] else panic("an open position has a proof number")
-      if node.kind is :winner_to_move {
-        routes.push((add_counts(total, next_needs - cheapest), detour, next), is_better)
-      } else {
-        routes.push((total, add_counts(detour, disproofs[next] - weakest), next), is_better)
-      }
+      dearer = if node.kind is :winner_to_move { next_needs - cheapest } else { 0 }
+
+      // A move of the winner's never makes a refutation harder, unless it closed a cycle and so was
+      // counted as 1. That's made up for here, or the cycle would be a short cut to other defences.
+      harder = max(disproofs[next] - disproofs[at], 0)
+      routes.push((add_counts(total, dearer), add_counts(detour, harder), next), is_better)
     }
   }
 
@@ -56,21 +56,12 @@ fn open_moves(graph: Graph, needs: [Count?], at: Size) -> List<Size> {
   graph.nodes[at].moves.filter(next => open_count(needs[next]) is not none)
 }
 
-// Estimates how many open positions have to fail for each open position to be refuted. Around a
-// cycle that count would grow without end, so this works upward from the positions that are
-// farthest from the root, and counts a move to one that it hasn't got to yet as 1.
+// Counts the open positions that have to fail for each open position to be refuted, once for each
+// route. That's exact unless a line repeats below it. Around a cycle the count would grow without
+// end, so the move that closes one counts as 1.
 fn disproof_numbers(graph: Graph, needs: [Count?]) -> List<Count> {
-  var nearest_first: List<Size> = [root], is_listed = List.filled(needs.size, false), done = 0
-  is_listed[root] = true
-  while nearest_first.get(done) is some(at) {
-    done += 1
-    for next in open_moves(graph, needs, at) {
-      if not replace(edit is_listed[next], true) { nearest_first.push(next) }
-    }
-  }
-
   var disproofs = List<Count>.filled(needs.size, 1)
-  for at in reverse nearest_first {
+  for at in successors_first(graph, needs) {
     counts = open_moves(graph, needs, at).map(next => disproofs[next])
     fewest = counts.min() else continue
     var all: Count = 0
@@ -79,4 +70,25 @@ fn disproof_numbers(graph: Graph, needs: [Count?]) -> List<Count> {
   }
 
   disproofs
+}
+
+// The open positions, each after all that its moves reach, except where a move closes a cycle. A
+// line can be too long for recursion, so `line` has its positions and the moves tried from each.
+fn successors_first(graph: Graph, needs: [Count?]) -> List<Size> {
+  var order = List<Size>(), line: List<(Size, Size)> = [(root, 0)]
+  var is_met = List.filled(needs.size, false)
+  is_met[root] = true
+  while line.pop() is some((at, tried)) {
+    next = graph.nodes[at].moves.get(tried) else {
+      order.push(at)
+      continue
+    }
+
+    line.push((at, tried + 1))
+    if open_count(needs[next]) is not none and not replace(edit is_met[next], true) {
+      line.push((next, 0))
+    }
+  }
+
+  order
 }

@@ -260,3 +260,12 @@ test "lines that repeat on the way to a defence don't put it ahead of a weaker o
     if is_open_by_play(nodes, root) { expect order(nodes).map(each => each.0) == [6, 7, 3, 4, 5] }
   }
 }
+
+test "a line of half a million positions is ranked" {
+  var nodes = List.filled_by(500_000, at => {
+    if at % 2 == 0 { winner([at + 1]) } else { defender([at + 1]) }
+  })
+
+  nodes.push(unknown)
+  expect order(nodes) == [(500_000, 1)]
+}
