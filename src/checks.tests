@@ -2,8 +2,8 @@
 import tasks
 import server/scenarios { TestClient, kill, set_disk_fault, start, wait }
 import ./scenes {
-  analyst, answer, ask, enrolled, opened, positions_in, queued, set_witnesses, small_proof,
-  successors, support, verdict, with_server, withdraw_worker,
+  analyst, answer, ask, enrolled, give_back, opened, positions_in, queued, set_witnesses,
+  small_proof, successors, support, verdict, with_server, withdraw_worker,
 }
 
 with scenarios
@@ -148,10 +148,6 @@ test "a worker gets the checks that come after more than a shortlist of its own 
     expect ask(bamba, dispute, 64) == List.filled_by(64, at => Int(at))
     expect bamba.post("{dispute}/claims", "").text_at("error") == "too_many_claims"
   })
-}
-
-fn give_back(worker: TestClient, dispute: Str, at: Int) {
-  expect worker.delete("{dispute}/positions/{at}/claim").status() == 204
 }
 
 test "a check that's given back isn't handed to that worker again, but one that expires is" {

@@ -20,6 +20,15 @@ pub fn enrolled(name: Str) -> TestClient {
   as_user(name).with_login(reply, token_at: "key")
 }
 
+pub fn replace_key(name: Str) -> Reply { analyst().post("/workers/{name}/key", "") }
+
+// Gives a worker a new key, and signs in with it.
+pub fn rekeyed(name: Str) -> TestClient {
+  reply = replace_key(name)
+  expect reply.status() == 201
+  as_user(name).with_login(reply, token_at: "key")
+}
+
 // The body that asks whether `winner` wins from this board.
 pub fn new_dispute(board: Str, to_move: Str = "white", winner: Str = "white") -> Text {
   json.object()
@@ -87,6 +96,10 @@ pub fn positions_in(reply: Reply, list: Str) -> List<Int> {
 // Asks for work, and returns the positions that are handed out.
 pub fn ask(worker: TestClient, dispute: Str, count: Int = 1) -> List<Int> {
   positions_in(worker.post("{dispute}/claims?count={count}", ""), "claims")
+}
+
+pub fn give_back(worker: TestClient, dispute: Str, at: Int) {
+  expect worker.delete("{dispute}/positions/{at}/claim").status() == 204
 }
 
 pub fn queued(dispute: Str) -> List<Int> { positions_in(analyst().get("{dispute}/queue"), "queue") }

@@ -3,8 +3,8 @@ import sha256
 import tasks
 import server/scenarios { anonymous, as_user, checkpoint, count_writes_containing, kill, start }
 import ./scenes {
-  analyst, answer, enrolled, new_dispute, opened, standing, successors, verdict, with_server,
-  withdraw_worker,
+  analyst, answer, ask, enrolled, new_dispute, opened, rekeyed, replace_key, set_witnesses,
+  standing, successors, support, verdict, with_server, withdraw_worker,
 }
 
 with scenarios
@@ -174,5 +174,34 @@ test "a report that races with its worker's withdrawal never counts" {
     expect replies[0].status() == 200 and replies[1].status() is 201 | 401
     expect standing(dispute) == ("open", "1")
     expect analyst().get("{dispute}/queue").int_at("queue.size") == 1
+  })
+}
+
+test "a worker with a new key is still one witness" {
+  with_server(() => {
+    (lost, bamba) = (enrolled("ami"), enrolled("bamba"))
+    (dispute, other) = (opened("root"), opened("other"))
+    _ = set_witnesses(dispute, 2)
+    _ = answer(lost, dispute, 0, verdict("white_wins"))
+    expect ask(lost, other) == [0]
+
+    expect bamba.post("/workers/ami/key", "").status() == 403
+    ami = rekeyed("ami")
+    expect lost.get(dispute).status() == 401
+    expect analyst().get("{other}/positions/0").json_at("held_by") == "null"
+    expect ami.post("{other}/positions/0/report", verdict("draw")).text_at("error") == "not_claimed"
+    expect ask(ami, dispute).is_empty() and support(dispute) == ("won", false, "1")
+
+    expect analyst().delete("/workers/ami/key").status() == 204
+    back = rekeyed("ami")
+    expect back.get(dispute).status() == 200
+    kill()
+    start([])
+    expect [lost, ami, back].map(worker => worker.get(dispute).status()) == [401, 401, 200]
+
+    _ = withdraw_worker("ami")
+    refused = replace_key("ami")
+    expect refused.status() == 409 and refused.text_at("error") == "already_withdrawn"
+    expect replace_key("nobody").status() == 404
   })
 }
