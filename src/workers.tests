@@ -1,10 +1,12 @@
 import codec
 import sha256
 import tasks
-import server/scenarios { anonymous, as_user, checkpoint, count_writes_containing, kill, start }
+import server/scenarios {
+  TestClient, anonymous, as_user, checkpoint, count_writes_containing, kill, start,
+}
 import ./scenes {
-  analyst, answer, ask, enrolled, new_dispute, opened, rekeyed, replace_key, set_witnesses,
-  standing, successors, support, verdict, with_server, withdraw_worker,
+  analyst, answer, ask, enrolled, give_back, new_dispute, opened, rekeyed, replace_key,
+  set_witnesses, standing, successors, support, verdict, with_server, withdraw_worker,
 }
 
 with scenarios
@@ -203,5 +205,75 @@ test "a worker with a new key is still one witness" {
     refused = replace_key("ami")
     expect refused.status() == 409 and refused.text_at("error") == "already_withdrawn"
     expect replace_key("nobody").status() == 404
+  })
+}
+
+type Event = new_key | shut_out | withdrawal | restart | claim | give_back | report
+
+// What should be so of one program, whatever has become of its keys.
+data Program {
+  client: TestClient,
+  lost_keys: List<TestClient> = [],
+  has_key: Bool = true,
+  is_withdrawn: Bool = false,
+  holds: Bool = false,
+  gave_back: Bool = false,
+  has_reported: Bool = false,
+}
+
+// The dispute's only position has another worker's verdict, and needs three witnesses.
+fn Program.undergo(edit self, event: Event, dispute: Str) {
+  match event {
+    :new_key if @is_withdrawn => expect replace_key("ami").text_at("error") == "already_withdrawn"
+    :new_key => {
+      @lost_keys.push(replace(edit @client, rekeyed("ami")))
+      (@has_key, @holds) = (true, false)
+    }
+    :shut_out => {
+      expect analyst().delete("/workers/ami/key").status() == 204
+      (@has_key, @holds) = (false, false)
+    }
+    :withdrawal => {
+      expect withdraw_worker("ami").status() == if @is_withdrawn { 409 } else { 200 }
+      (@has_key, @holds, @is_withdrawn) = (false, false, true)
+    }
+    :restart => {
+      kill()
+      start([])
+    }
+    :claim => if @has_key and not @holds {
+      @holds = not @gave_back and not @has_reported
+      expect ask(@client, dispute) == if @holds { [0] } else { [] }
+    }
+    :give_back => if @holds {
+      give_back(@client, dispute, 0)
+      (@holds, @gave_back) = (false, true)
+    }
+    :report => if @has_key and not @has_reported {
+      expect answer(@client, dispute, 0, verdict("draw")).status() == 201
+      (@holds, @has_reported) = (false, true)
+    }
+  }
+}
+
+test "whatever becomes of its keys, a program is one worker, with one key at most" (
+  events: [Event; 10],
+) {
+  set_time_limit(5m)
+  with_server(() => {
+    dispute = opened("root")
+    _ = set_witnesses(dispute, 3)
+    _ = answer(enrolled("bamba"), dispute, 0, verdict("draw"))
+    var ami = Program { client: enrolled("ami") }
+    for event in events {
+      ami.undergo(event, dispute)
+      expect ami.client.get(dispute).status() == if ami.has_key { 200 } else { 401 }
+      for lost in ami.lost_keys { expect lost.get(dispute).status() == 401 }
+      expect analyst().get("{dispute}/positions/0").json_at("held_by")
+        == if ami.holds { `"ami"` } else { "null" }
+      expect analyst().get("{dispute}/proof").json_at("positions.0.supplied_by")
+        == if ami.has_reported and not ami.is_withdrawn { `["ami","bamba"]` } else { `["bamba"]` }
+      expect support(dispute) == ("not_won", false, "1")
+    }
   })
 }
