@@ -32,6 +32,7 @@
 15. A withdrawn worker has no vote.
 16. No step names a worker whose list was outvoted there.
 17. Where no line repeats, work goes first to a cheapest proof's defence that's closest to a refutation.
+18. A withdrawn worker never gets a key, and only analysts give keys.
 
 ## Other rules
 - Disputes share nothing, even where they reach the same position. A dispute can't be deleted.
@@ -74,8 +75,10 @@
   that was made while the clock was fast lasts that much longer, unless its worker renews it or is shut out.
 - A withdrawal covers lists of moves as well as verdicts. It's final, so a mended program gets a new name.
 - A withdrawn worker's data is kept, and workers have no quota.
-- A worker who is shut out loses its claims, and neither its key nor its name can be used again.
-- A repeated enrolment doesn't show the key again, so if the first reply was lost, enrol a new name.
+- A worker who is shut out or given a new key loses its claims, even expired ones, and that isn't giving them
+  back. Its old key never works again, and its name is never enrolled again.
+- A repeated request for an enrolment or a key doesn't show the key again, so if the first reply was lost, give
+  the worker a new key.
 - A dispute holds 500,000 moves that still count, and 1,000,000 positions in all. A list that would pass
   either gets 409 `dispute_full`, but verdicts are still accepted. A list for a position that's short of
   witnesses, or is due a third opinion, has 500,000 more moves of room for each of the dispute's `witnesses`.

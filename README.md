@@ -39,6 +39,7 @@ call $awa /disputes/$id          # "status":"open" again
 |-|-|-|
 | `POST /workers` | analyst | Enrols `{name}`, and shows its `key` once |
 | `GET /workers` | analyst | Lists the workers |
+| `POST /workers/:name/key` | analyst | Shows a new `key` once, even for a worker who was shut out. The old one stops, and its claims end. A withdrawn worker gets 409 `already_withdrawn` |
 | `DELETE /workers/:name/key` | analyst | Shuts a worker out. Its reports still count |
 | `POST /workers/:name/withdrawal` | analyst | Takes `{reason}`. Shuts it out, and its reports no longer count |
 | `POST /disputes` | analyst | Opens `{title, board, to_move, winner}` |
@@ -141,11 +142,12 @@ unless its worker is withdrawn.
   and mostly about the calls that succeed. It's only tested that a handler accepts a valid request, and stores
   what was sent, such as the winner, a verdict, the side to move or a withdrawal.
 - A worker is a name. One program that's enrolled under two names is two witnesses and has two votes, even if
-  the first name has been shut out. So withdraw the old name if a program comes back under a new one.
+  the first name has been shut out. So give a program that has lost its key a new key, and not a new name.
 - Nothing can check that a worker tells the truth, except another worker.
 
-**Checked on every write,** whichever route makes it: a position is stored once in a dispute, a worker
-claims only for themselves and can't remove another's claim, and two workers never hold the same position.
+**Checked on every write,** whichever route makes it: a position is stored once in a dispute, a withdrawn
+worker has no key, a worker claims only for themselves and can't remove another's claim, and two workers never
+hold the same position.
 
 **Only tested:**
 - **Numbers.** Proof numbers and `open_needed`, and that `witnesses` doesn't change them, the `unchecked`
@@ -157,8 +159,8 @@ claims only for themselves and can't remove another's claim, and two workers nev
 - **Limits.** Those on claims and on a dispute's size, the memory that a crowd takes, 503 `busy`, and that one
   caller can't hold all the turns. The last two are tested with requests that sleep on a simulated clock, in
   place of large disputes.
-- **Safety.** Sign-in and who may read what, that a key is shown only at enrolment and stays out of the log and
-  the disk, and that accepted writes survive crashes.
+- **Safety.** Sign-in and who may read what, that a key is shown only once and stays out of the log and the
+  disk, that a new key ends the old one and its claims, and that accepted writes survive crashes.
 
 The tests compare the server with a plain model that plays out every line, for either winner. The order of
 work is compared with a model wherever no line repeats. Where one does, the tests ask that the cheapest proofs'

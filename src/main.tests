@@ -258,6 +258,8 @@ fn set_up_worker(name: Str) -> Customer {
   _ = answer(worker, dispute, 0, successors(["a", "b", "c"]))
   _ = answer(worker, dispute, 1, verdict("draw"))
   _ = worker.post("{dispute}/claims?count=2", "")
+  cursor = analyst().get("{dispute}/proof?limit=1").text_at("next")
+  _ = analyst().get("{dispute}/proof?from={cursor}")
   Customer {
     people: [worker],
     staff: [analyst()],

@@ -65,6 +65,12 @@ test "only analysts change workers, and none is forgotten" {
   expect not analyst_may(state => state.workers.remove("ami"))
 }
 
+test "a worker can't give itself a key" {
+  rekeyed = Worker { ..worker("ami"), key_hash: "another" }
+  expect analyst_may(state => state.workers.put("ami", rekeyed))
+  expect not worker_may("ami", state => state.workers.put("ami", rekeyed))
+}
+
 test "a withdrawal is final" {
   expect not analyst_may(state => state.workers.put("faulty", worker("faulty")))
 }

@@ -12,6 +12,7 @@ import ./state { database, Reason, State, Withdrawal, Worker, WorkerName }
 pub fn add_routes(edit router: http.Router<Text>) {
   router.write("POST /workers", enrol)
   router.read("GET /workers", list)
+  router.write("POST /workers/:name/key", give_key)
   router.write("DELETE /workers/:name/key", revoke_key)
   router.write("POST /workers/:name/withdrawal", withdraw)
 }
@@ -66,7 +67,19 @@ fn list(_: Analyst, request: Request, wanted: PageWanted) -> Workers {
   })
 }
 
-// For a member who has left, or lost their key. What they've reported still counts.
+// For a member who has lost their key. Under a new name, they would be their own second witness.
+fn give_key(analyst: Analyst, request: Request, name: WorkerName) -> Response {
+  database.write(request, analyst, (state, _) => {
+    var worker = not_withdrawn(state, name)
+    shut_out(edit state, name)
+    key = auth.new_token()
+    worker.key_hash = codec.hex(key.hash)
+    state.workers.put(name, worker)
+    http.json_of(201, view(name, worker)).with_token("key", key)
+  })
+}
+
+// For a member who has left. What they've reported still counts.
 fn revoke_key(analyst: Analyst, request: Request, name: WorkerName) -> Response {
   database.write(request, analyst, (state, _) => {
     shut_out(edit state, name)
@@ -81,15 +94,20 @@ data NewWithdrawal is Json { reason: Reason }
 fn withdraw(analyst: Analyst, request: Request, name: WorkerName, new: NewWithdrawal) -> Response {
   database.write(request, analyst, (state, tx) => {
     shut_out(edit state, name)
-    var worker = error.found(state.workers.get(name))
-    if worker.withdrawal is not none {
-      fail error.conflict("that worker is already withdrawn", code: "already_withdrawn")
-    }
-
+    var worker = not_withdrawn(state, name)
     worker.withdrawal = Withdrawal { reason: new.reason, by: tx.user_id, at: tx.now }
     state.workers.put(name, worker)
     http.json_of(200, view(name, worker))
   })
+}
+
+fn not_withdrawn(state: State, name: Str) -> Worker {
+  worker = error.found(state.workers.get(name))
+  if worker.withdrawal is not none {
+    fail error.conflict("that worker is already withdrawn", code: "already_withdrawn")
+  }
+
+  worker
 }
 
 fn shut_out(edit state: State, name: Str) {

@@ -208,6 +208,50 @@ test "a worker with a new key is still one witness" {
   })
 }
 
+test "a new key is shown once, and a repeat of the request leaves it working" {
+  with_server(() => {
+    (_, since) = (enrolled("ami"), checkpoint())
+    retrying = analyst().with_header("idempotency-key", "k")
+    reply = retrying.post("/workers/ami/key", "")
+    expect reply.text_at("name") == "ami" and reply.json_at("has_key") == "true"
+    key = reply.text_at("key")
+    others = [retrying.post("/workers/ami/key", ""), analyst().get("/workers")]
+    expect as_user("ami").with_login(reply, token_at: "key").get("/disputes").status() == 200
+    for secret in [key, codec.hex(sha256.sha256(key))] {
+      expect not others.any(other => other.contains(secret))
+      expect since.places_reached(secret).is_empty()
+    }
+
+    expect count_writes_containing(key) == 0
+  })
+}
+
+test "a claim that races with a new key is never left standing" {
+  with_server(() => {
+    (lost, dispute) = (enrolled("ami"), opened("root"))
+    replies = simulate(only: [], () => tasks.map_index(2, i => {
+      if i == 0 { replace_key("ami") } else { lost.post("{dispute}/claims", "") }
+    }))
+
+    expect replies[0].status() == 201 and replies[1].status() is 200 | 401
+    expect analyst().get("{dispute}/positions/0").json_at("held_by") == "null"
+  })
+}
+
+test "a new key that races with its worker's withdrawal never works" {
+  with_server(() => {
+    _ = enrolled("ami")
+    replies = simulate(only: [], () => tasks.map_index(2, i => {
+      if i == 0 { withdraw_worker("ami") } else { replace_key("ami") }
+    }))
+
+    expect replies[0].status() == 200 and replies[1].status() is 201 | 409
+    if replies[1].status() == 201 {
+      expect as_user("ami").with_login(replies[1], token_at: "key").get("/disputes").status() == 401
+    }
+  })
+}
+
 type Event = new_key | shut_out | withdrawal | restart | claim | give_back | report
 
 // What should be so of one program, whatever has become of its keys.
