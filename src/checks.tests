@@ -137,6 +137,30 @@ test "a third opinion goes ahead of the most promising position, unless one witn
   })
 }
 
+test "a check that makes it two lists against two is followed by another" {
+  with_server(() => {
+    (ami, bamba, dispute) = (enrolled("ami"), enrolled("bamba"), opened("root"))
+    (coumba, demba, fatou) = (enrolled("coumba"), enrolled("demba"), enrolled("fatou"))
+    (both, just_x) = (successors(["x", "y"]), successors(["x"]))
+    _ = set_witnesses(dispute, 2)
+    _ = answer(ami, dispute, 0, both)
+    for worker in [ami, bamba] { _ = answer(worker, dispute, 1, verdict("white_wins")) }
+    for (worker, list) in [(bamba, just_x), (coumba, both), (demba, just_x)] {
+      expect ask(worker, dispute) == [0]
+      report(worker, dispute, 0, list)
+    }
+
+    expect support(dispute).0 == "open" and queued(dispute) == [0]
+    expect analyst().get("{dispute}/queue").json_at("queue.0.is_check") == "true"
+    for worker in [ami, bamba, coumba, demba] { expect ask(worker, dispute).is_empty() }
+    given = fatou.post("{dispute}/claims", "")
+    expect positions_in(given, "claims") == [0]
+    expect given.text_at("claims.0.answer_with") == "successors"
+    report(fatou, dispute, 0, both)
+    expect support(dispute) == ("won", false, "1")
+  })
+}
+
 test "a worker gets the checks that come after more than a shortlist of its own reports" {
   set_time_limit(2m)
   with_server(() => {
