@@ -166,6 +166,13 @@ fn expect_queue(model: Model, dispute: Str) {
   if not model.spots.any(spot => model.is_contested(spot) and model.believed(spot).is_empty()) {
     expect (others.size > 0) == (model.status(model.spots[0]) == "open")
   }
+
+  // If it asks for checks, only verdicts can keep it waiting.
+  has_contested_verdict =
+    model.entries.any(entry => entry.said is :verdict(_) and model.is_contested(entry.spot))
+  if model.needed > 1 and model.status(model.spots[0]) == "open" and not has_contested_verdict {
+    expect not queue.is_empty()
+  }
 }
 
 data ShownTally is Json { name: Text, alone: Int, agreed: Int, contested: Int }

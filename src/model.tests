@@ -107,11 +107,17 @@ pub fn Model.is_confirmed(self, spot: Spot) -> Bool {
   @status(spot) != "open" and checked.status(spot) == @status(spot)
 }
 
+// Whether it's left open by two verdicts, or by any number of lists.
+fn Model.is_due_an_opinion(self, spot: Spot) -> Bool {
+  entries = @standing(spot)
+  @believed(spot).is_empty() and (entries.size == 2 or entries.any(each => each.said is :boards(_)))
+}
+
 // The checks to hand out, in order, if these are the steps of the proof that's shown.
 pub fn Model.checks(self, steps: [Int]) -> List<Int> {
   if @status(@spots[0]) == "open" {
-    pairs = @spots.filter(spot => @standing(spot).size == 2 and @believed(spot).is_empty())
-    return if @needed > 1 { pairs.map(spot => @number(spot)) } else { [] }
+    due = @spots.filter(spot => @is_due_an_opinion(spot))
+    return if @needed > 1 { due.map(spot => @number(spot)) } else { [] }
   }
 
   if @is_confirmed(@spots[0]) { return [] }

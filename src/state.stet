@@ -220,6 +220,13 @@ pub spec fn State.has_majority(self, id: Text, at: Size) -> Bool {
   any worker: Text { @is_in_majority(id, at, worker) }
 }
 
+// Whether a position's reports that count are lists, and none has a majority.
+pub spec fn State.has_split_lists(self, id: Text, at: Size) -> Bool {
+  @is_answered(id, at)
+    and (every worker: Text { @standing_answer(id, at, worker) is not some(:verdict(_)) })
+    and not @has_majority(id, at)
+}
+
 pub spec fn State.is_outvoted(self, id: Text, at: Size, worker: Text) -> Bool {
   @standing_answer(id, at, worker) is not none
     and @has_majority(id, at)
@@ -345,6 +352,9 @@ pub spec fn State.wants(self, id: Text, at: Size, purpose: Purpose) -> Bool {
 // Goes by the position's own reports. Whether its dispute has any use for it is decided elsewhere.
 pub fn State.report_wanted(self, id: Str, at: Size) -> Purpose? {
   claim every purpose: Purpose { (result == purpose) == @wants(id, at, purpose) }
+
+  // Lists are never a dead end. Until they have a majority, another counts as a check.
+  claim if @has_split_lists(id, at) { result is some(purpose) and purpose is not :first_answer }
 
   standing = @testimonies(id, at).filter(each => @workers.get(each.worker)?.withdrawal is none)
   proof counts_reporters(self, id, at, standing)
