@@ -1,14 +1,7 @@
 # Notes
 
 ## Open questions
-1. Is it right that outvoted lists count against confirmation? By the ticket's words alone, two lists against
-   one are two witnesses, which confirms a step when `witnesses` is 2. But withdrawing either would then
-   reopen a confirmed result, against rule 11. So the rule is kept: a step is unchecked until its witnesses
-   outnumber its outvoted lists by `witnesses`, and is handed out as a check until then. With `witnesses` at
-   2, two against one settles a position, and three against one confirms it.
-2. Should a position with no majority among three or more lists be handed out again? Today it isn't, so
-   three different lists, or a check that makes it two against two, can still leave a dispute open with no
-   work. A worker can claim the position by number.
+None.
 
 ## Rules that must always hold
 1. A position is called won only if workers judged it so, one of the winner's moves wins, or every
@@ -54,9 +47,10 @@
 - A further report or a withdrawal can make a majority, or end one. A list that has lost its majority isn't
   "other support" under rule 3, though some of its workers still count.
 - Any other contested position counts as open, and has no witnesses. It's handed out only for a third
-  opinion, even if no proof could use it.
-- Each outvoted list makes its position need one more witness (rule 11). Checks still go by fewest witnesses
-  first, whatever was outvoted.
+  opinion, even if no proof could use it. Lists are due one for as long as they have no majority, and verdicts
+  only while there are just two.
+- Each outvoted list makes its position need one more witness, as rule 11 requires and the owner has agreed.
+  Checks still go by fewest witnesses first, whatever was outvoted.
 - A position that isn't confirmed is shown with its usual proof, even where a part of that has another
   proof that's confirmed. So the steps of that part are still checked.
 - A worker who gives back a position that has a report that counts is never again handed it as a check.
@@ -81,7 +75,8 @@
   the worker a new key.
 - A dispute holds 500,000 moves that still count, and 1,000,000 positions in all. A list that would pass
   either gets 409 `dispute_full`, but verdicts are still accepted. A list for a position that's short of
-  witnesses, or is due a third opinion, has 500,000 more moves of room for each of the dispute's `witnesses`.
+  witnesses, or whose lists have no majority, has 500,000 more moves of room for each of the dispute's
+  `witnesses`, even if that's 1, and however it was claimed. So lowering `witnesses` takes room away.
 - Checks' moves use up the room for first lists too. So if a check overturns a result after 500,000 moves, the
   reopened positions take only verdicts until a withdrawal makes room. At 1,000,000 positions, a check that
   finds a new position gets 409 `dispute_full`, while one that agrees is accepted.

@@ -93,9 +93,9 @@ and wait for `is_confirmed`.
   is. `unchecked` counts the unchecked steps of its shown proof or refutation, and is null while it's open.
 - A dispute that's settled but not confirmed hands out those steps as **checks**, fewest witnesses first and
   then by number. They're ordinary claims, with `answer_with`. In the queue, a check's `proof_number` is null.
-- With `witnesses` above 1, an open dispute first hands out each position that just two reports leave open
-  by disagreeing, lowest number first. A third list that agrees with either outvotes the other. A third
-  verdict is only for analysts to read.
+- With `witnesses` above 1, an open dispute first hands out a **third opinion** on each position whose lists
+  have no majority, however many they are, or that just two verdicts leave open, lowest number first. A list
+  can make a majority, and has a check's room in a full dispute. A third verdict is only for analysts to read.
 - A worker isn't handed a check of a position that it has reported on, or gave back while it had an answer.
 - **A verdict can only be checked by a program that can reach one.** A list in its place gets 409
   `other_form`. So a program that can't should give the position back, which leaves it to the others.

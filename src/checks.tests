@@ -161,6 +161,27 @@ test "a check that makes it two lists against two is followed by another" {
   })
 }
 
+test "three lists that all differ are handed out again, but three verdicts aren't" {
+  with_server(() => {
+    dispute = opened("root")
+    _ = answer(enrolled("lister"), dispute, 0, successors(["a", "b", "c"]))
+    for (name, said) in [("ami", "white_wins"), ("bamba", "draw"), ("coumba", "draw")] {
+      worker = enrolled(name)
+      _ = answer(worker, dispute, 1, verdict(said))
+      _ = answer(worker, dispute, 3, successors([name]))
+    }
+
+    expect queued(dispute) == [2]
+    _ = set_witnesses(dispute, 2)
+    expect queued(dispute) == [3, 2]
+
+    demba = enrolled("demba")
+    expect ask(demba, dispute) == [3]
+    give_back(demba, dispute, 3)
+    expect ask(demba, dispute, 2) == [2]
+  })
+}
+
 test "a worker gets the checks that come after more than a shortlist of its own reports" {
   set_time_limit(2m)
   with_server(() => {

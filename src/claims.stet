@@ -36,6 +36,7 @@ data Job { at: Size, purpose: Purpose, proof_number: Int? = none }
 
 spec fn is_waiting(state: State, id: Text, job: Job, now: Moment) -> Bool {
   state.wants(id, job.at, job.purpose)
+    and (job.purpose is :first_answer or (state.standards.row(id)?.witnesses else 1) > 1)
     and every worker: Text { not state.holds((id, job.at, worker), now) }
 }
 
@@ -55,6 +56,7 @@ fn is_free(state: State, id: Str, job: Job, worker: Str?, now: Moment) -> Bool {
       is_waiting(state, id, job, now)
     }
 
+  if job.purpose is not :first_answer and state.standard(id).witnesses == 1 { return false }
   if job.purpose is not :first_answer and worker is some(name) {
     key: WorkKey = (id, job.at, name)
     if state.reports.has(key) or state.refusals.has(key) { return false }
@@ -116,11 +118,11 @@ fn steps_to_check(state: State, id: Str, take survey: Survey, needed: Witnesses)
     .map(at => Job { at, purpose: :witness })
 }
 
-// All of an open dispute's checks, in order.
+// The positions that an open dispute may want checked, in order. `is_free` says which are due.
 fn third_opinions(survey: Survey, needed: Witnesses) -> List<Job> {
   if needed == 1 { return [] }
   survey.contested
-    .filter(at => survey.graph.nodes[at].kind is :unknown and survey.turnouts[at].reports == 2)
+    .filter(at => survey.graph.nodes[at].kind is :unknown)
     .map(at => Job { at, purpose: :third_opinion })
 }
 

@@ -78,6 +78,7 @@ fn max_moves_after(purpose: Purpose?, witnesses: Witnesses) -> Int {
 }
 
 expect max_moves_after(:witness, 5) == 3_000_000 and max_moves_after(:first_answer, 5) == 500_000
+expect max_moves_after(:third_opinion, 1) == 1_000_000
 
 fn is_overfull(state: State, id: Str, max_moves: Int) -> Bool {
   state.moves_in_use(id) > max_moves or state.positions.count_under(id) > max_positions_per_dispute

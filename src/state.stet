@@ -337,7 +337,8 @@ pub fn State.form_wanted(self, id: Str, at: Size) -> Form? {
     .form()
 }
 
-// What one more report on a position would be for. Any but a first answer is a check.
+// What one more report on a position would be for. Any but a first answer is a check. A third
+// opinion is any that follows a disagreement: of two verdicts, or of however many lists.
 pub type Purpose = first_answer | witness | third_opinion
 
 pub spec fn State.wants(self, id: Text, at: Size, purpose: Purpose) -> Bool {
@@ -345,7 +346,8 @@ pub spec fn State.wants(self, id: Text, at: Size, purpose: Purpose) -> Bool {
   match purpose {
     :first_answer => not @is_answered(id, at)
     :witness => not @is_unknown(id, at) and @lead(id, at) < needed
-    :third_opinion => needed > 1 and @is_unknown(id, at) and @reporters(id, at).size == 2
+    :third_opinion =>
+      @is_unknown(id, at) and (@reporters(id, at).size == 2 or @has_split_lists(id, at))
   }
 }
 
@@ -375,7 +377,8 @@ pub fn State.report_wanted(self, id: Str, at: Size) -> Purpose? {
     proof voting.vote_matches_rows(self, id, at, standing, found)
     majority = found else {
       prove @is_unknown(id, at)
-      return if needed > 1 and standing.size == 2 { :third_opinion } else { none }
+      has_only_lists = standing.all(each => each.answer is :moves(_))
+      return if has_only_lists or standing.size == 2 { :third_opinion } else { none }
     }
 
     turnout.outvoted = majority.outvoted
