@@ -218,13 +218,16 @@ test "a check that's given back isn't handed to that worker again, but one that 
 }
 
 test "giving back a position that has no answer doesn't rule out checking it" {
+  said = each("draw", "white_wins")
   with_server(() => {
     (bamba, dispute) = (enrolled("bamba"), opened("root"))
     _ = set_witnesses(dispute, 2)
     expect ask(bamba, dispute) == [0]
     give_back(bamba, dispute, 0)
-    _ = answer(enrolled("ami"), dispute, 0, verdict("draw"))
-    expect ask(bamba, dispute) == [0]
+    _ = answer(enrolled("ami"), dispute, 0, verdict(said))
+    given = bamba.post("{dispute}/claims", "")
+    expect positions_in(given, "claims") == [0]
+    expect given.text_at("claims.0.answer_with") == "verdict"
   })
 }
 

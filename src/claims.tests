@@ -2,7 +2,8 @@ import json
 import tasks
 import server/scenarios { TestClient, checkpoint, kill, move_clock, set_disk_fault, start, wait }
 import ./scenes {
-  analyst, answer, ask, enrolled, opened, queued, standing, successors, verdict, with_server,
+  analyst, answer, ask, enrolled, give_back, opened, queued, standing, successors, verdict,
+  with_server,
 }
 
 with scenarios
@@ -239,5 +240,27 @@ test "a claim needs a worker, and a position that exists" {
     expect ami.post("/disputes/nothing/claims", "").status() == 404
     expect ami.put("{dispute}/positions/1/claim", "").status() == 404
     expect ami.put("{dispute}/positions/-1/claim", "").status() == 404
+  })
+}
+
+test "a worker isn't handed what it gave back for half an hour, even across a restart" {
+  with_server(() => {
+    (ami, bamba, dispute) = (enrolled("ami"), enrolled("bamba"), opened("root"))
+    _ = answer(ami, dispute, 0, successors(["x", "y", "z"]))
+    for at in 1..=3 {
+      expect ask(ami, dispute) == [at]
+      give_back(ami, dispute, at)
+    }
+
+    expect ask(ami, dispute).is_empty()
+    kill()
+    start([])
+    expect ask(ami, dispute).is_empty() and queued(dispute) == [1, 2, 3]
+    expect ask(bamba, dispute) == [1]
+    give_back(bamba, dispute, 1)
+    wait(29m)
+    expect ask(ami, dispute).is_empty()
+    wait(1m)
+    expect ask(ami, dispute) == [1]
   })
 }
