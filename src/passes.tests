@@ -1,0 +1,59 @@
+// Workers who give back positions that have no answer, and so pass on them for a while.
+import tasks
+import server/scenarios { kill, set_disk_fault, start, wait }
+import ./scenes {
+  answer, ask, enrolled, give_back, opened, queued, rekeyed, successors, with_server,
+}
+
+with scenarios
+
+type Spot = Int where 1 <= it <= 3
+type Who = Int where 0 <= it <= 1
+type Minutes = Int where 1 <= it <= 40
+
+type Event = asks(Who) | tries(Who, Spot) | gets_new_key(Who) | time_passes(Minutes) | restart
+
+// Whatever a worker is handed or tries by number, it gives back at once.
+test "a worker is handed all that's free, but for what it gave back in the last half hour" (
+  events: [Event; 16],
+) {
+  set_time_limit(5m)
+  with_server(() => {
+    var workers = [enrolled("ami"), enrolled("bamba")]
+    dispute = opened("root")
+    _ = answer(workers[0], dispute, 0, successors(["x", "y", "z"]))
+    var minute = 0, given_back_at = Map<(Int, Int), Int>()
+    for event in events {
+      match event {
+        :asks(who) => {
+          due = [1, 2, 3].filter(at => {
+            not (given_back_at.get((who, at)) is some(then) and minute - then < 30)
+          })
+
+          given = ask(workers[who], dispute, 2)
+          expect given == due.first_items(2)
+          for at in given {
+            give_back(workers[who], dispute, at)
+            given_back_at[(who, at)] = minute
+          }
+        }
+        :tries(who, at) => {
+          expect workers[who].put("{dispute}/positions/{at}/claim", "").status() == 200
+          give_back(workers[who], dispute, at)
+          given_back_at[(who, at)] = minute
+        }
+        :gets_new_key(who) => workers[who] = rekeyed(workers[who].name)
+        :time_passes(minutes) => {
+          wait(1m * minutes)
+          minute += minutes
+        }
+        :restart => {
+          kill()
+          start([])
+        }
+      }
+
+      expect queued(dispute) == [1, 2, 3]
+    }
+  })
+}
