@@ -11,7 +11,7 @@ None.
 3. Nothing rests on a withdrawn worker's word, and whatever has other support stays settled.
 4. A position is stored once in a dispute, whichever move order reaches it.
 5. Two workers never hold the same position at once, and after any checks, the most promising free one
-   goes first.
+   goes first, unless the worker has just given it back.
 6. A report that was accepted is never lost, changed or credited to someone else.
 7. Only analysts open disputes, set their `witnesses`, enrol workers and withdraw them.
 8. A position is never called won while a verdict on it that counts says otherwise.
@@ -56,13 +56,17 @@ None.
 - A worker who gives back a position that has a report that counts is never again handed it as a check.
   That holds whatever `witnesses` was then, and even if the claim had already expired. It may still claim it
   by number, and be handed it if it's unanswered again. Just letting a claim expire isn't giving it back.
+- The 30 minutes for which a worker isn't handed a position run from when it last gave that back unanswered, even
+  if its claim had expired. Giving it back as a check neither starts nor ends them. If the server's clock is set
+  back, they last that much longer.
 - A proof number counts a position once for each route to it, and work is ranked by that number. So one
   position that three defences all reach goes after a proof that needs two different ones.
 - The cheapest proofs never repeat a position, and their positions go first. After those, a line that only
   leads back may be ranked ahead of more useful work. That changes no status.
 - Proof numbers stop at 10^15, and so do the counts of what has to fail to refute a defence.
 - A request for work gets fewer positions than it asked for only if no more were free when it ranked them,
-  or others have taken the rest since. So an empty reply doesn't mean that the dispute is settled.
+  or others have taken the rest since. What it has just given back isn't free for it. So an empty reply
+  doesn't mean that the dispute is settled.
 - A request that has waited 20 s for its turn at a dispute gets 503 `busy`, and can be sent again.
 - A worker holds at most 64 unexpired claims. A request that would pass that gets none of its positions.
 - A claim that another worker has taken over stays expired, even if the server's clock is set back. One

@@ -47,7 +47,7 @@ call $awa /disputes/$id          # "status":"open" again
 | `PUT /disputes/:id/witnesses` | analyst | Takes `{witnesses}`, from 1 to 5, and shows the dispute |
 | `POST /disputes/:id/claims?count=1` | worker | Claims the best free positions or checks for 30 minutes. There may be none |
 | `PUT /disputes/:id/positions/:n/claim` | worker | Renews a claim, or claims that position, as for a second opinion |
-| `DELETE /disputes/:id/positions/:n/claim` | worker | Gives a position back |
+| `DELETE /disputes/:id/positions/:n/claim` | worker | Gives a position back. If it's unanswered, that worker isn't handed it for a first answer for 30 minutes, but may claim it by number |
 | `POST /disputes/:id/positions/:n/report` | worker | Takes `{verdict}` or `{successors: [{move, board}]}` |
 | `GET /disputes/:id/proof?position=0` | analyst | The proof, the refutation, or the cheapest proof that's left to try |
 | `GET /disputes/:id/positions/:n` | analyst | One position, with every report on it, even withdrawn ones |
@@ -130,11 +130,13 @@ unless its worker is withdrawn.
 - **Handing out work.** A worker who asks for work gets only positions that nobody holds, and that are
   unanswered, unchecked or due a third opinion. It becomes their only holder, and is sent each one's board and
   side to move. It's never handed a check of its own report, or one that's on record as given back by it. With
-  `witnesses` at 1 it's handed no check at all. It gets fewer than it asked for only if none of the positions
+  `witnesses` at 1 it's handed no check at all. Nor is it handed an unanswered position that it's on record as
+  giving back unanswered in the last 30 minutes. It gets fewer than it asked for only if none of the positions
   that were ranked is left free for it. That the ranking finds all the useful work is only tested.
 - **The record.** No route changes or removes a report, a position, a dispute or a withdrawal. A report is
   stored under the worker who sent it, who had claimed the position. Only analysts add disputes, set their
-  `witnesses` or change workers. Only a worker with a claim is recorded as giving it back, and that's final.
+  `witnesses` or change workers. Only a worker with a claim is recorded as giving it back, and that record
+  is never removed.
 - **Keys.** A worker's entry in the list of workers says whether it has a key, and nothing about which.
 
 **Where the proofs stop.**
@@ -185,5 +187,5 @@ the gate leaves it out. After `stet build`, run:
 A dispute holds 1,000,000 positions. Withdrawn workers' positions are kept, and count toward that limit. If
 they use it up, open a new dispute.
 
-Data from before there were witnesses opens as it is, but a release from then can't open what this one saves.
+Data from any earlier release opens as it is, but those releases can't open what this one saves.
 Votes store nothing new, so a stored dispute whose lists have a majority may change its status on upgrading.

@@ -12,13 +12,16 @@ import ./graph { root }
 import ./outcomes
 import ./proof_tree { Analysis }
 import ./ranking
-import ./state { Claim, database, lapsed, Purpose, Refusal, State, Witnesses, WorkKey }
+import ./state { Claim, database, lapsed, Pass, Purpose, Refusal, State, Witnesses, WorkKey }
 import ./survey { Survey, survey_of }
 import ./turns
 import ./voting
 
 const lease = 30m
 const max_held = 64
+
+// How long a worker who gives back an unanswered position isn't handed it for a first answer.
+const respite = 30m
 
 // How many positions a request ranks at first, so that some are left if others get there first.
 const shortlist_size = 1_000
@@ -43,8 +46,15 @@ spec fn is_waiting(state: State, id: Text, job: Job, now: Moment) -> Bool {
 spec fn is_on_offer(state: State, id: Text, job: Job, worker: Text, now: Moment) -> Bool {
   key = (id, job.at, worker)
   is_waiting(state, id, job, now)
-    and (job.purpose is :first_answer
-      or (state.reports.row(key) is none and state.refusals.row(key) is none))
+    and if job.purpose is :first_answer {
+      not is_spared(state, key, now)
+    } else {
+      state.reports.row(key) is none and state.refusals.row(key) is none
+    }
+}
+
+spec fn is_spared(state: State, key: WorkKey, now: Moment) -> Bool {
+  state.passes.row(key) is some(pass) and now - pass.given_back_at < respite
 }
 
 // Whether a job still needs doing, and can go to this worker. The queue is for no worker.
@@ -56,10 +66,17 @@ fn is_free(state: State, id: Str, job: Job, worker: Str?, now: Moment) -> Bool {
       is_waiting(state, id, job, now)
     }
 
-  if job.purpose is not :first_answer and state.standard(id).witnesses == 1 { return false }
-  if job.purpose is not :first_answer and worker is some(name) {
+  is_check = job.purpose is not :first_answer
+  if is_check and state.standard(id).witnesses == 1 { return false }
+  if worker is some(name) {
     key: WorkKey = (id, job.at, name)
-    if state.reports.has(key) or state.refusals.has(key) { return false }
+    is_excused = if is_check {
+      state.reports.has(key) or state.refusals.has(key)
+    } else {
+      state.passes.get(key) is some(pass) and now - pass.given_back_at < respite
+    }
+
+    if is_excused { return false }
   }
 
   state.holders(id, job.at, now).is_empty() and state.report_wanted(id, job.at) == job.purpose
@@ -257,6 +274,14 @@ fn hand_out(
     }
   }
 
+  // What a worker has just passed on comes back to it only as a check.
+  claim if succeeds {
+    every given in result {
+      state.is_answered(id, given.position)
+        or not is_spared(state, (id, given.position, worker), now)
+    }
+  }
+
   // It gives fewer only if no job is left free.
   claim if succeeds and result.size < count {
     every job in jobs { not is_on_offer(state, id, job, worker, now) }
@@ -306,7 +331,9 @@ fn release(caller: WorkerCaller, request: Request, id: Str, at: Size) -> Respons
     key = (id, at, worker_name(tx))
     if not state.claims.has(key) { fail error.not_found() }
     state.claims.remove(key)
-    if state.form_wanted(id, at) is not none and not state.refusals.has(key) {
+    if state.form_wanted(id, at) is none {
+      state.passes.put(key, Pass { given_back_at: tx.now })
+    } else if not state.refusals.has(key) {
       state.refusals.insert(key, Refusal { given_back_at: tx.now })
     }
 

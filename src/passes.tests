@@ -57,3 +57,40 @@ test "a worker is handed all that's free, but for what it gave back in the last 
     }
   })
 }
+
+test "giving a position back again starts the half hour afresh, even after the claim has expired" {
+  with_server(() => {
+    (ami, dispute) = (enrolled("ami"), opened("root"))
+    expect ask(ami, dispute) == [0]
+    give_back(ami, dispute, 0)
+    expect ask(ami, opened("root")) == [0]
+    expect ami.put("{dispute}/positions/0/claim", "").status() == 200
+    wait(1h)
+    give_back(ami, dispute, 0)
+    wait(29m)
+    expect ask(ami, dispute).is_empty()
+    wait(1m)
+    expect ask(ami, dispute) == [0]
+  })
+}
+
+test "a position that's given back while a claim is being ranked is passed over for the next" {
+  with_server(() => {
+    (ami, dispute) = (enrolled("ami"), opened("root"))
+    _ = answer(ami, dispute, 0, successors(["x", "y"]))
+    expect ask(ami, dispute) == [1]
+    wait(30m)
+
+    // The ranking finds position 1 free, since it can't see a change until that's saved.
+    set_disk_fault(:slow(2s))
+    (_, given) = tasks.all(
+      () => give_back(ami, dispute, 1),
+      () => {
+        wait(1s)
+        ask(ami, dispute)
+      },
+    )
+
+    expect given == [2]
+  })
+}

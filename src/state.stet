@@ -89,6 +89,9 @@ ClaimIndexes is store.Indexes<WorkKey, Claim> {
 // That a worker gave back a position which had an answer, perhaps as it couldn't check that answer.
 pub data Refusal { given_back_at: Moment }
 
+// When a worker last gave back a position which had no answer, perhaps as it was too hard.
+pub data Pass { given_back_at: Moment }
+
 pub type State {
   pub disputes: store.Table<Text, Dispute> = store.Table(),                               // by id
   pub workers: store.Table<Text, Worker, store.InMemory, WorkerIndexes> = store.Table(),  // by name
@@ -100,6 +103,7 @@ pub type State {
   // By dispute, for those whose standard has been changed.
   pub standards: store.Table<Text, Standard> = store.Table(),
   pub refusals: store.Table<WorkKey, Refusal> = store.Table(),
+  pub passes: store.Table<WorkKey, Pass> = store.Table(),
 }
 
 pub State is store.Tables
@@ -419,7 +423,7 @@ pub State is saved_state.Stored {
 
   fn rules(before: State, after: State, edit tx: Tx) {
     // A new table won't compile until it's listed here.
-    State { disputes, workers, positions, reports, claims, standards, refusals } = after
+    State { disputes, workers, positions, reports, claims, standards, refusals, passes } = after
     is_analyst = tx.role >= analyst_role
 
     only_opened = disputes.all_changes(before.disputes, (_, was, _) => was is none and is_analyst)
@@ -462,6 +466,13 @@ pub State is saved_state.Stored {
 
     refusals_kept = tx.keeps_rule("a worker gives back only its own claim, for good", own_refusal)
     proved require refusals_kept
+
+    own_pass = passes.all_changes(before.passes, (key, _, now) => {
+      now is not none and worker_id(key.2) == tx.user_id and before.claims.has(key)
+    })
+
+    passes_kept = tx.keeps_rule("a worker passes only on its own claim", own_pass)
+    proved require passes_kept
 
     given_up = claims.all_changes(before.claims, ((_, _, worker), _, now) => {
       now is not none or worker_id(worker) == tx.user_id or is_analyst

@@ -17,6 +17,8 @@ const held = Claim { expires_at: Moment.epoch() + 1m }
 
 const refusal = Refusal { given_back_at: Moment.epoch() }
 
+const pass = Pass { given_back_at: Moment.epoch() }
+
 fn starting_state() -> State {
   var state = State {}
   state.disputes.insert("d", dispute(:white))
@@ -28,6 +30,7 @@ fn starting_state() -> State {
   state.claims.insert(("d", 0, "bamba"), held)
   state.standards.insert("d", Standard { witnesses: 2, changes: 1 })
   state.refusals.insert(("d", 1, "bamba"), refusal)
+  state.passes.insert(("d", 0, "bamba"), pass)
   state
 }
 
@@ -122,4 +125,12 @@ test "a worker gives back only its own claim, for good" {
   expect not worker_may("ami", state => state.refusals.put(("d", 0, "bamba"), refusal))
   expect not worker_may("ami", state => state.refusals.put(("d", 0, "ami"), refusal))
   expect not worker_may("bamba", state => state.refusals.remove(("d", 1, "bamba")))
+}
+
+test "a worker passes only on its own claim" {
+  again = Pass { given_back_at: Moment.epoch() + 1m }
+  expect worker_may("bamba", state => state.passes.put(("d", 0, "bamba"), again))
+  expect not worker_may("ami", state => state.passes.put(("d", 0, "bamba"), again))
+  expect not worker_may("ami", state => state.passes.put(("d", 0, "ami"), pass))
+  expect not worker_may("bamba", state => state.passes.remove(("d", 0, "bamba")))
 }
