@@ -26,6 +26,7 @@ None.
 16. No step names a worker whose list was outvoted there.
 17. Where no line repeats, work goes first to a cheapest proof's defence that's closest to a refutation.
 18. A withdrawn worker never gets a key, and only analysts give keys.
+19. A step shows only names that its witnesses gave for those moves.
 
 ## Other rules
 - Disputes share nothing, even where they reach the same position. A dispute can't be deleted.
@@ -44,6 +45,8 @@ None.
 - Where a position's lists that count differ, and more than half of them agree, it takes that list, whatever
   `witnesses` is. Their workers are its witnesses, and its step shows their moves and names just them. An
   outvoted list still counts as a report, so the position is still shown as contested. Verdicts aren't voted on.
+- A list's names for the moves to one board are one vote, in whatever order and however often it gives each. A
+  step has the deciding witness's moves to that board, in the place where its first witness has that board.
 - A further report or a withdrawal can make a majority, or end one. A list that has lost its majority isn't
   "other support" under rule 3, though some of its workers still count.
 - Any other contested position counts as open, and has no witnesses. It's handed out only for a third

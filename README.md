@@ -74,6 +74,9 @@ call $awa /disputes/$id          # "status":"open" again
   late, which changes no status.
 - A **proof** lists each position once, and its moves point to others by number. A refutation may
   point back, which is a repetition.
+- For each board that a step's moves reach, it shows the **name** that its witnesses gave most often. If a list
+  reaches a board by several moves, those names together are its vote. Of tied witnesses, the first in the
+  alphabet decides. Different names don't make a position contested.
 - The proof and the lists of workers and disputes come in pages: pass `limit`, and `next` as `from`.
   A proof's page also ends once it lists 20,000 moves and workers, so go on until `next` is null.
 - To retry a write safely, send an `idempotency-key` header. Errors are `{error, message}`.
@@ -114,6 +117,7 @@ unless its worker is withdrawn.
   a verdict on it that counts denies the win. It's not won if such verdicts are all it has, even if they differ.
 - **Votes** (src/voting.stet). A position whose lists differ takes one exactly when more than half of those
   that count agree on it. It takes at least two workers to outvote another, and a withdrawn worker has no vote.
+  Until lists have a majority, one more counts as a check. That it's handed out, and has room, is only tested.
 - **Confirmation.** A dispute is shown as confirmed exactly when it's settled, and would keep its status with
   every unchecked position unanswered. Withdrawing fewer workers than its `witnesses` can't then change that
   status, though one new report that disagrees can. A confirmed position's proof shows no unchecked step.
@@ -122,7 +126,10 @@ unless its worker is withdrawn.
   defender's. Each has every position that it reaches, once. That its pages show all of it is only tested.
 - **Who supplied a step.** A step names just its position's witnesses, so nobody who is withdrawn or outvoted.
   For a draw against a loss, it names just those who said `draw`. Each worker it names gave the verdict that's
-  shown, or listed the boards that its moves reach. The moves' names may be from just one of them.
+  shown, or listed the boards that its moves reach.
+- **Moves' names** (src/naming.stet). A step shows only names that its witnesses gave for those moves. For each
+  board, they're the names that most of them gave, and in a tie, those of the first that the step lists. That it
+  lists them in the order of the alphabet is only tested.
 - **Pages.** A proof's first page starts at the position that was asked for. No page is empty, or goes on once
   it's full.
 - **Merging.** Each move of a report leads to the position that has its board, and a position that the
@@ -176,7 +183,8 @@ and 0.1 to 0.3 s at the limit of 500,000. Requests on large disputes take turns,
 dispute serves 12 to 25 a second on four cores, and a worker should ask for a batch. With `witnesses` above 1,
 a request on a proof of 500,000 steps took 0.3 to 0.5 s. Checks' moves count toward a dispute's size, so once
 five workers had been over that proof, its requests went one at a time. A full dispute with three lists against
-one on every answered position took 0.1 s. All data is in memory. Allow 450 MB for the requests, and up to
+one on every answered position took 0.1 s, and a step with 1,950 witnesses and 256 moves took 1.2 s to show.
+All data is in memory. Allow 450 MB for the requests, and up to
 250 MB for each 500,000 moves, checks and withdrawn ones included, and keep that under half of `STET_MEMORY`.
 
 slow/crowd.stet tests that an overloaded server answers only 200 or 503 `busy`. It takes over a minute, so

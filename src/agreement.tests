@@ -1,5 +1,6 @@
 // Compares all that analysts are shown of a dispute with what the model says. A move's name has to
-// be its worker's and its board, so that a reply shows whose list it came from.
+// be its worker's and its board, so that a reply shows whose list it came from. Names therefore
+// always tie, and the first witness decides them. names.tests has the model for other votes.
 import json { Json }
 import ./model { Entry, Model, Spot }
 import ./scenes { analyst, proof_steps }

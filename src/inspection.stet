@@ -6,9 +6,10 @@ import server/verbs { Verbs }
 import ./access { Analyst }
 import ./conclusions { is_confirmed_at, is_graph_of, status_of }
 import ./confirmation
-import ./evidence { Answer, Testimony, is_in_order, lists_exactly }
+import ./evidence { Answer, Move, Testimony, is_in_order, lists_exactly }
 import ./game { Side, Verdict }
 import ./graph { Node, root }
+import ./naming
 import ./outcomes { Status }
 import ./proof_tree { Analysis, Step }
 import ./state { State }
@@ -25,13 +26,16 @@ pub fn add_routes(edit router: http.Router<Text>) {
 
 data MoveView is Json { move: Text, to: Size, status: Status }
 
-fn moves_in(answer: Answer, analysis: Analysis) -> List<MoveView> {
-  :moves(moves) = answer else return []
+fn move_views(moves: [Move], analysis: Analysis) -> List<MoveView> {
   moves.map(move => MoveView {
     move: move.name,
     to: move.to,
     status: analysis.outcomes.statuses[move.to],
   })
+}
+
+fn moves_in(answer: Answer) -> List<Move> {
+  if answer is :moves(moves) { moves } else { [] }
 }
 
 fn verdict_in(answer: Answer) -> Verdict? {
@@ -71,9 +75,11 @@ spec fn is_faithful(view: StepView, state: State, id: Text) -> Bool {
     match state.standing_answer(id, at, worker) {
       none => false
       some(:verdict(verdict)) => view.verdict == verdict and view.moves.is_empty()
-      some(:moves(moves)) => view.verdict is none and every shown in view.moves {
-        shown.status == status_of(state, id, shown.to)
-          and any move in moves { move.name == shown.move and move.to == shown.to }
+      some(:moves(_)) => view.verdict is none and every shown in view.moves {
+        shown.status == status_of(state, id, shown.to) and any witness in view.supplied_by {
+          state.standing_answer(id, at, witness) is some(:moves(moves))
+            and moves.has(Move { name: shown.move, to: shown.to })
+        }
       }
     }
   }
@@ -109,6 +115,20 @@ spec fn names_no_dissenter(view: StepView, state: State, id: Text) -> Bool {
   }
 }
 
+// Each board that a step's moves reach has the names that most of the step's workers gave it.
+spec fn follows_most_names(view: StepView, state: State, id: Text) -> Bool {
+  opaque
+
+  naming.are_named_by_most(
+    view.moves.map(shown => Move { name: shown.move, to: shown.to }),
+    view.supplied_by.map(worker => listed_by(state, id, view.position, worker)),
+  )
+}
+
+spec fn listed_by(state: State, id: Text, at: Size, worker: Text) -> List<Move> {
+  if state.reports.row((id, at, worker))?.answer is some(:moves(moves)) { moves } else { [] }
+}
+
 fn step_view(
   state: State,
   id: Str,
@@ -125,6 +145,7 @@ fn step_view(
   proved require every name: Text { withdrawn.has(name) == state.is_withdrawn(name) }
   claim result.position == step.at and is_faithful(result, state, id)
   claim credits_truly(result, state, id) and names_no_dissenter(result, state, id)
+  claim follows_most_names(result, state, id)
 
   // It shows just the moves that the proof follows.
   claim every shown in result.moves { step.moves.has(shown.to) }
@@ -160,28 +181,57 @@ fn step_view(
     view.supplied_by.has(worker) == is_supplier(state, id, step.at, worker)
   }
 
+  prove every each in suppliers {
+    state.standing_answer(id, step.at, each.worker) == each.answer
+  }
+
   view.verdict = verdict_in(suppliers[0].answer)
-  listed = moves_in(suppliers[0].answer, analysis)
-  prove state.standing_answer(id, step.at, suppliers[0].worker) == suppliers[0].answer
-  prove if node.kind is :winner_to_move | :defender_to_move {
-    lists_exactly(suppliers[0].answer, node.moves)
-  }
+  if view.verdict is not none { return view }
 
-  prove if node.kind is :winner_to_move | :defender_to_move {
-    every next in node.moves {
-      any move in listed { move.to == next }
-    }
-  }
-
-  view.moves = listed.filter(move => step.moves.has(move.to))
+  view.moves = named_moves(suppliers, node, step, analysis)
+  prove view.supplied_by.map(worker => listed_by(state, id, step.at, worker))
+    == suppliers.map(each => moves_in(each.answer))
   prove every shown in view.moves { node.moves.has(shown.to) }
   prove every worker in view.supplied_by {
-    view.moves.is_empty()
-      or (state.standing_answer(id, step.at, worker) is some(answer)
-        and lists_exactly(answer, node.moves))
+    state.standing_answer(id, step.at, worker) is some(answer) and lists_exactly(answer, node.moves)
   }
 
   view
+}
+
+fn named_moves(
+  witnesses: [Testimony],
+  node: Node,
+  step: Step,
+  analysis: Analysis,
+) -> List<MoveView> {
+  proved require not witnesses.is_empty()
+  proved require every each in witnesses { lists_exactly(each.answer, node.moves) }
+  claim naming.are_named_by_most(
+    result.map(shown => Move { name: shown.move, to: shown.to }),
+    witnesses.map(each => moves_in(each.answer)),
+  )
+
+  claim every shown in result {
+    step.moves.has(shown.to)
+      and analysis.outcomes.statuses.get(shown.to) == shown.status
+      and any each in witnesses {
+        each.answer is :moves(moves) and moves.has(Move { name: shown.move, to: shown.to })
+      }
+  }
+
+  claim every next in node.moves {
+    if step.moves.has(next) {
+      any shown in result { shown.to == next }
+    }
+  }
+
+  lists = witnesses.map(each => moves_in(each.answer))
+  prove every list in lists { lists_exactly(:moves(list), node.moves) }
+  moves = naming.shown_moves(lists, step.moves)
+  views = move_views(moves, analysis)
+  prove views.map(shown => Move { name: shown.move, to: shown.to }) == moves
+  views
 }
 
 // A step can tell the outvoted lists by its node alone, with no second vote.
@@ -242,7 +292,7 @@ proof fn finds_suppliers(
 const max_page_entries = 20_000
 
 // Raise this whenever the same reports would give another proof, so that older cursors end.
-const rules_edition = 3
+const rules_edition = 4
 
 type PageSize = Int where 1 <= it <= 10_000
 data ProofWanted is http.Query { position: Size = root, from: Text?, limit: PageSize = 1_000 }
@@ -261,6 +311,7 @@ fn proof_page(state: State, id: Str, wanted: ProofWanted) -> Proof {
       is_faithful(view, state, id)
         and credits_truly(view, state, id)
         and names_no_dissenter(view, state, id)
+        and follows_most_names(view, state, id)
     }
   }
 
@@ -380,7 +431,7 @@ fn position_view(state: State, id: Str, at: Size, now: Moment) -> PositionView {
       reported_at: report.reported_at,
       is_withdrawn: withdrawn.has(worker),
       verdict: verdict_in(report.answer),
-      moves: moves_in(report.answer, analysis),
+      moves: move_views(moves_in(report.answer), analysis),
     })
 
   PositionView {

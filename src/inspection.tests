@@ -172,6 +172,14 @@ test "a cursor from when no list was outvoted doesn't continue today's proof" {
   })
 }
 
+test "a cursor from when the first witness named every move doesn't continue today's proof" {
+  with_server(() => {
+    dispute = won_dispute()
+    cursor = "3-{analyst().get(dispute).text_at("id")}-0-5-1"
+    expect analyst().get("{dispute}/proof?from={cursor}").text_at("error") == "proof_changed"
+  })
+}
+
 test "pages of any size add up to the whole proof" {
   with_server(() => {
     dispute = won_dispute()

@@ -98,3 +98,16 @@ test "each board has the names that most witnesses gave it, and other workers ha
     }
   })
 }
+
+test "a list's names for one board are one vote, in whatever order and however often" {
+  with_server(() => {
+    dispute = opened("root", "black")
+    list("ami", dispute, [("a", "x"), ("y", "y"), ("b", "x")])
+    list("bamba", dispute, [("y", "y"), ("c", "x"), ("a", "x")])
+    expect shown_names(dispute) == ["a", "y", "b"]
+
+    // All three gave "a", but that's only part of each vote.
+    list("coumba", dispute, [("a", "x"), ("c", "x"), ("c", "x"), ("y", "y")])
+    expect shown_names(dispute) == ["c", "a", "y"]
+  })
+}
