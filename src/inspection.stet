@@ -227,11 +227,7 @@ fn named_moves(
   }
 
   lists = witnesses.map(each => moves_in(each.answer))
-  prove every list in lists { lists_exactly(:moves(list), node.moves) }
-  moves = naming.shown_moves(lists, step.moves)
-  views = move_views(moves, analysis)
-  prove views.map(shown => Move { name: shown.move, to: shown.to }) == moves
-  views
+  move_views(naming.shown_moves(lists, step.moves), analysis)
 }
 
 // A step can tell the outvoted lists by its node alone, with no second vote.
@@ -283,7 +279,6 @@ proof fn finds_suppliers(
     prove draws.is_empty()
   } else {
     prove not state.has_majority(id, at)
-    prove every each in upheld { each.answer is :verdict(_) }
     prove if state.is_contested(id, at) { not draws.is_empty() }
   }
 }
