@@ -59,9 +59,9 @@ None.
 - A worker who gives back a position that has a report that counts is never again handed it as a check.
   That holds whatever `witnesses` was then, and even if the claim had already expired. It may still claim it
   by number, and be handed it if it's unanswered again. Just letting a claim expire isn't giving it back.
-- The 30 minutes for which a worker isn't handed a position run from when it last gave that back unanswered, even
-  if its claim had expired. Giving it back as a check neither starts nor ends them. If the server's clock is set
-  back, they last that much longer.
+- The 30 minutes for which a worker isn't handed a position run from when it last gave that back unanswered,
+  even if its claim had expired. Giving it back as a check neither starts nor ends them. If the server's clock
+  is set back, they last that much longer.
 - A proof number counts a position once for each route to it, and work is ranked by that number. So one
   position that three defences all reach goes after a proof that needs two different ones.
 - The cheapest proofs never repeat a position, and their positions go first. After those, a line that only

@@ -151,7 +151,8 @@ unless its worker is withdrawn.
   and mostly about the calls that succeed. It's only tested that a handler accepts a valid request, and stores
   what was sent, such as the winner, a verdict, the side to move or a withdrawal.
 - A worker is a name. One program that's enrolled under two names is two witnesses and has two votes, even if
-  the first name has been shut out. So give a program that has lost its key a new key, and not a new name.
+  the first name has been shut out. So give a program that has lost its key a new key, and not a new name. If
+  one has come back under a new name, withdraw the old.
 - Nothing can check that a worker tells the truth, except another worker.
 
 **Checked on every write,** whichever route makes it: a position is stored once in a dispute, a withdrawn
@@ -184,8 +185,9 @@ dispute serves 12 to 25 a second on four cores, and a worker should ask for a ba
 a request on a proof of 500,000 steps took 0.3 to 0.5 s. Checks' moves count toward a dispute's size, so once
 five workers had been over that proof, its requests went one at a time. A full dispute with three lists against
 one on every answered position took 0.1 s, and a step with 1,950 witnesses and 256 moves took 1.2 s to show.
-All data is in memory. Allow 450 MB for the requests, and up to
-250 MB for each 500,000 moves, checks and withdrawn ones included, and keep that under half of `STET_MEMORY`.
+
+All data is in memory. Allow 450 MB for the requests, and 250 MB for each 500,000 moves, checks and withdrawn
+ones included, or 400 MB with the longest boards. Keep that under half of `STET_MEMORY`.
 
 slow/crowd.stet tests that an overloaded server answers only 200 or 503 `busy`. It takes over a minute, so
 the gate leaves it out. After `stet build`, run:
