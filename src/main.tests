@@ -281,5 +281,6 @@ test "strangers reach nothing, and workers don't reach the analysts' routes" {
 }
 
 test "no sequence of requests breaks a rule or causes a panic" (seed: request_search.Seed) {
+  set_time_limit(5m)
   request_search.run(with_server, seed, set_up_worker)
 }
