@@ -1,16 +1,13 @@
 // Handing out positions that have answers, for other workers to check.
 import tasks
-import server/scenarios { TestClient, kill, set_disk_fault, start, wait }
+import server/scenarios { TestClient, kill, start, wait }
 import ./scenes {
-  analyst, answer, ask, enrolled, give_back, opened, positions_in, queued, set_witnesses,
-  small_proof, successors, support, verdict, with_server, withdraw_worker,
+  analyst, answer, ask, ask_during, claim_by_number, contested, enrolled, give_back, opened,
+  positions_in, queued, report, set_witnesses, small_proof, successors, support, verdict,
+  with_server, withdraw_worker,
 }
 
 with scenarios
-
-fn report(worker: TestClient, dispute: Str, at: Int, body: Str) {
-  expect worker.post("{dispute}/positions/{at}/report", body).status() == 201
-}
 
 // Gives Ami's answer for a position of the small proof that the worker has claimed.
 fn agree(worker: TestClient, dispute: Str, at: Int) {
@@ -102,7 +99,7 @@ test "a check that disagrees reopens the dispute, and a third opinion that agree
     expect ask(bamba, dispute) == [0]
     report(bamba, dispute, 0, successors(["a", "b", "missed"]))
     expect support(dispute) == ("open", false, "null") and queued(dispute) == [0]
-    expect analyst().get(dispute).json_at("contested") == "[0]"
+    expect contested(dispute) == "[0]"
     expect analyst().get("{dispute}/queue").json_at("queue.0.is_check") == "true"
     expect ask(ami, dispute).is_empty() and ask(bamba, dispute).is_empty()
 
@@ -133,7 +130,7 @@ test "a third opinion goes ahead of the most promising position, unless one witn
 
     expect ask(ami, dispute) == [2] and ask(coumba, dispute, 2) == [1]
     report(coumba, dispute, 1, verdict("white_wins"))
-    expect support(dispute).0 == "open" and analyst().get(dispute).json_at("contested") == "[1]"
+    expect support(dispute).0 == "open" and contested(dispute) == "[1]"
   })
 }
 
@@ -235,7 +232,7 @@ test "a second opinion that's given back, even late, rules out checks but not a 
   with_server(() => {
     (bamba, dispute) = (enrolled("bamba"), opened("root"))
     _ = answer(enrolled("ami"), dispute, 0, verdict("draw"))
-    _ = bamba.put("{dispute}/positions/0/claim", "")
+    _ = claim_by_number(bamba, dispute, 0)
     wait(1h)
     give_back(bamba, dispute, 0)
     _ = set_witnesses(dispute, 2)
@@ -261,17 +258,6 @@ test "workers who ask at once each get another check" {
     given = simulate(only: [], () => tasks.map_index(4, i => ask(workers[i], dispute)))
     expect given.sorted() == [[], [0], [1], [2]]
   })
-}
-
-// Returns what `worker` is handed if `change` is saved after its request is ranked.
-fn ask_during(worker: TestClient, dispute: Str, change: concurrent fn()) -> List<Int> {
-  before = queued(dispute)
-  set_disk_fault(:slow(2s))
-  tasks.all(change, () => {
-    wait(1s)
-    expect queued(dispute) == before
-    ask(worker, dispute)
-  }).1
 }
 
 test "a check that's done while a claim is being ranked is passed over for the next" {

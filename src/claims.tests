@@ -2,15 +2,11 @@ import json
 import tasks
 import server/scenarios { TestClient, checkpoint, kill, move_clock, set_disk_fault, start, wait }
 import ./scenes {
-  analyst, answer, ask, enrolled, give_back, opened, queued, standing, successors, verdict,
-  with_server,
+  analyst, answer, ask, ask_during, claim_by_number, enrolled, opened, queued, report, standing,
+  successors, verdict, with_server,
 }
 
 with scenarios
-
-fn gets_work(worker: TestClient, dispute: Str) -> Bool {
-  worker.post("{dispute}/claims", "").int_at("claims.size") == 1
-}
 
 test "a claim holds a position for half an hour, even across a restart" {
   with_server(() => {
@@ -20,13 +16,13 @@ test "a claim holds a position for half an hour, even across a restart" {
     kill()
     start([])
     wait(29m)
-    expect not gets_work(bamba, dispute) and not gets_work(ami, dispute)
-    expect bamba.put("{dispute}/positions/0/claim", "").text_at("error") == "held"
+    expect ask(bamba, dispute).is_empty() and ask(ami, dispute).is_empty()
+    expect claim_by_number(bamba, dispute, 0).text_at("error") == "held"
     expect analyst().get("{dispute}/queue").int_at("queue.size") == 0
     wait(1m)
     expect analyst().get("{dispute}/positions/0").json_at("held_by") == "null"
-    expect gets_work(bamba, dispute)
-    expect ami.put("{dispute}/positions/0/claim", "").text_at("error") == "held"
+    expect ask(bamba, dispute) == [0]
+    expect claim_by_number(ami, dispute, 0).text_at("error") == "held"
   })
 }
 
@@ -64,7 +60,7 @@ test "where one defence leads into another, the closest to a refutation is still
 
     for at in [8, 9] {
       expect ask(ami, dispute) == [at]
-      expect ami.post("{dispute}/positions/{at}/report", verdict("draw")).status() == 201
+      report(ami, dispute, at, verdict("draw"))
     }
 
     expect standing(dispute).0 == "not_won"
@@ -88,45 +84,45 @@ test "a repetition in one defence doesn't upset the order of the others" {
 test "only its holder can renew or release a claim" {
   with_server(() => {
     (ami, bamba, dispute) = (enrolled("ami"), enrolled("bamba"), opened("root"))
-    expect gets_work(ami, dispute)
+    expect ask(ami, dispute) == [0]
     wait(20m)
-    expect ami.put("{dispute}/positions/0/claim", "").status() == 200
+    expect claim_by_number(ami, dispute, 0).status() == 200
     wait(20m)
     expect bamba.delete("{dispute}/positions/0/claim").status() == 404
-    expect not gets_work(bamba, dispute)
+    expect ask(bamba, dispute).is_empty()
     expect ami.delete("{dispute}/positions/0/claim").status() == 204
-    expect gets_work(bamba, dispute)
+    expect ask(bamba, dispute) == [0]
   })
 }
 
 test "a claim that was taken over doesn't come back when a fast clock is put right" {
   with_server(() => {
     (ami, bamba, dispute) = (enrolled("ami"), enrolled("bamba"), opened("root"))
-    expect gets_work(ami, dispute)
+    expect ask(ami, dispute) == [0]
     move_clock(1h)
-    expect gets_work(bamba, dispute)
+    expect ask(bamba, dispute) == [0]
     move_clock(-1h)
     expect analyst().get("{dispute}/positions/0").text_at("held_by") == "bamba"
-    expect bamba.put("{dispute}/positions/0/claim", "").status() == 200
-    expect ami.put("{dispute}/positions/0/claim", "").text_at("error") == "held"
-    expect ami.post("{dispute}/positions/0/report", verdict("draw")).status() == 201
+    expect claim_by_number(bamba, dispute, 0).status() == 200
+    expect claim_by_number(ami, dispute, 0).text_at("error") == "held"
+    report(ami, dispute, 0, verdict("draw"))
   })
 }
 
 test "a worker whose key is revoked holds nothing" {
   with_server(() => {
     dispute = opened("root")
-    expect gets_work(enrolled("ami"), dispute)
+    expect ask(enrolled("ami"), dispute) == [0]
     _ = analyst().delete("/workers/ami/key")
-    expect gets_work(enrolled("bamba"), dispute)
+    expect ask(enrolled("bamba"), dispute) == [0]
   })
 }
 
 test "when three workers ask at once, one gets the position" {
   with_server(() => {
     (workers, dispute) = ([enrolled("ami"), enrolled("bamba"), enrolled("coumba")], opened("root"))
-    got = simulate(only: [], () => tasks.map_index(3, i => gets_work(workers[i], dispute)))
-    expect got.count(has_work => has_work) == 1
+    given = simulate(only: [], () => tasks.map_index(3, i => ask(workers[i], dispute)))
+    expect given.sorted() == [[], [], [0]]
   })
 }
 
@@ -205,31 +201,19 @@ test "a position that's answered while a claim is being ranked is passed over fo
     _ = answer(ami, dispute, 0, successors(["a", "b"]))
     expect ami.post("{dispute}/claims", "").text_at("claims.0.board") == "a"
     wait(30m)
-
-    // A read doesn't see a change until it's saved. So Bamba's ranking finds "a" free, though
-    // Ami's late report is ahead of his change.
-    set_disk_fault(:slow(2s))
-    (reported, claimed) = tasks.all(
-      () => ami.post("{dispute}/positions/1/report", verdict("draw")),
-      () => {
-        wait(1s)
-        expect analyst().get("{dispute}/queue").text_at("queue.0.board") == "a"
-        bamba.post("{dispute}/claims", "")
-      },
-    )
-
-    expect reported.status() == 201 and claimed.text_at("claims.0.board") == "b"
+    expect queued(dispute) == [1, 2]
+    expect ask_during(bamba, dispute, () => report(ami, dispute, 1, verdict("draw"))) == [2]
   })
 }
 
 test "a worker holds at most 64 positions, and expired claims don't count" {
   with_server(() => {
     ami = enrolled("ami")
-    for _ in 0..64 { expect gets_work(ami, opened("root")) }
+    for _ in 0..64 { expect ask(ami, opened("root")) == [0] }
     dispute = opened("root")
     expect ami.post("{dispute}/claims", "").text_at("error") == "too_many_claims"
     wait(30m)
-    expect gets_work(ami, dispute)
+    expect ask(ami, dispute) == [0]
   })
 }
 
@@ -238,29 +222,7 @@ test "a claim needs a worker, and a position that exists" {
     (ami, dispute) = (enrolled("ami"), opened("root"))
     expect analyst().post("{dispute}/claims", "").status() == 403
     expect ami.post("/disputes/nothing/claims", "").status() == 404
-    expect ami.put("{dispute}/positions/1/claim", "").status() == 404
-    expect ami.put("{dispute}/positions/-1/claim", "").status() == 404
-  })
-}
-
-test "a worker isn't handed what it gave back for half an hour, even across a restart" {
-  with_server(() => {
-    (ami, bamba, dispute) = (enrolled("ami"), enrolled("bamba"), opened("root"))
-    _ = answer(ami, dispute, 0, successors(["x", "y", "z"]))
-    for at in 1..=3 {
-      expect ask(ami, dispute) == [at]
-      give_back(ami, dispute, at)
-    }
-
-    expect ask(ami, dispute).is_empty()
-    kill()
-    start([])
-    expect ask(ami, dispute).is_empty() and queued(dispute) == [1, 2, 3]
-    expect ask(bamba, dispute) == [1]
-    give_back(bamba, dispute, 1)
-    wait(29m)
-    expect ask(ami, dispute).is_empty()
-    wait(1m)
-    expect ask(ami, dispute) == [1]
+    expect claim_by_number(ami, dispute, 1).status() == 404
+    expect claim_by_number(ami, dispute, -1).status() == 404
   })
 }

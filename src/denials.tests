@@ -1,13 +1,11 @@
 // Positions whose verdicts differ, though none is a win for the dispute's winner.
 import server/scenarios { kill, start }
 import ./scenes {
-  analyst, answer, enrolled, opened, proof_steps, queued, standing, successors, verdict,
+  analyst, answer, contested, enrolled, opened, proof_steps, queued, standing, successors, verdict,
   with_server, withdraw_worker,
 }
 
 with scenarios
-
-fn contested(dispute: Str) -> Text { analyst().get(dispute).json_at("contested") }
 
 fn expect_refuted_at_once(dispute: Str, shown_verdict: Str, supplied_by: Str) {
   expect standing(dispute) == ("not_won", "null")

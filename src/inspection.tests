@@ -1,7 +1,7 @@
 import json
 import server/scenarios { Reply, checkpoint, wait }
 import ./scenes {
-  analyst, answer, enrolled, opened, successors, verdict, with_server, withdraw_worker,
+  analyst, answer, enrolled, opened, send_report, successors, verdict, with_server, withdraw_worker,
 }
 
 with scenarios
@@ -91,7 +91,7 @@ test "the record says who did each thing, and when" {
     (enrolled_at, ami) = (an_hour_later(), enrolled("ami"))
     (opened_at, dispute) = (an_hour_later(), opened("root"))
     _ = ami.post("{dispute}/claims", "")
-    (reported_at, _) = (an_hour_later(), ami.post("{dispute}/positions/0/report", verdict("draw")))
+    (reported_at, _) = (an_hour_later(), send_report(ami, dispute, 0, verdict("draw")))
     (withdrawn_at, _) = (an_hour_later(), withdraw_worker("ami"))
     _ = an_hour_later()
 

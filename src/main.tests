@@ -7,8 +7,8 @@ import server/scenarios { Reply, TestClient }
 import ./agreement { expect_agreement }
 import ./model { Entry, Model, Said, Spot }
 import ./scenes {
-  analyst, answer, enrolled, opened, set_witnesses, standing, successors, verdict, with_server,
-  withdraw_worker,
+  analyst, answer, claim_by_number, enrolled, opened, report, send_report, set_witnesses, standing,
+  successors, verdict, with_server, withdraw_worker,
 }
 
 with scenarios
@@ -193,7 +193,7 @@ fn work_until_settled(worker: TestClient, dispute: Str) {
     }
 
     at = reply.int_at("claims.0.position")
-    expect worker.post("{dispute}/positions/{at}/report", body).status() == 201
+    report(worker, dispute, at, body)
   }
 }
 
@@ -215,8 +215,7 @@ test "workers who report at the same time still share the position that both rea
     simulate(only: [], () => {
       _ = tasks.map_index(2, i => {
         at = workers[i].post("{dispute}/claims", "").int_at("claims.0.position")
-        expect workers[i].post("{dispute}/positions/{at}/report", successors(["same"])).status()
-          == 201
+        report(workers[i], dispute, at, successors(["same"]))
       })
     })
 
@@ -230,7 +229,7 @@ test "whatever fails, an accepted report or withdrawal is kept whole, and a retr
     (ami, dispute) = (enrolled("ami"), opened("root"))
     _ = answer(ami, dispute, 0, successors(["a", "b"]))
     _ = answer(enrolled("faulty"), dispute, 1, verdict("white_wins"))
-    _ = ami.put("{dispute}/positions/2/claim", "")
+    _ = claim_by_number(ami, dispute, 2)
     replies = simulate(() => tasks.map_index(2, i => if i == 0 {
       list_defences(ami, dispute)
     } else {
@@ -248,8 +247,7 @@ test "whatever fails, an accepted report or withdrawal is kept whole, and a retr
 }
 
 fn list_defences(worker: TestClient, dispute: Str) -> Reply {
-  worker.with_header("idempotency-key", "k")
-    .post("{dispute}/positions/2/report", successors(["c", "d"]))
+  send_report(worker.with_header("idempotency-key", "k"), dispute, 2, successors(["c", "d"]))
 }
 
 // The federation's workers all share its disputes, so each "customer" is just one of them.

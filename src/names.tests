@@ -2,16 +2,15 @@
 import json { Json }
 import random
 import server/scenarios
-import ./scenes { analyst, answer, enrolled, opened, with_server, withdraw_worker }
+import ./scenes {
+  analyst, answer, contested, enrolled, first_suppliers, named_successors, opened, with_server,
+  withdraw_worker,
+}
 
 with scenarios
 
-data Named is Json { move: Text, board: Text }
-
 fn list(worker: Str, dispute: Str, moves: [(Text, Text)]) {
-  successors = moves.map(((move, board)) => Named { move, board })
-  body = json.object().put("successors", successors).finish()
-  expect answer(enrolled(worker), dispute, 0, body).status() == 201
+  expect answer(enrolled(worker), dispute, 0, named_successors(moves)).status() == 201
 }
 
 fn shown_names(dispute: Str) -> List<Text> {
@@ -30,9 +29,8 @@ test "a step shows the name that most of its witnesses gave each move" {
 
     list("coumba", dispute, [("18-22", "x"), ("19-23", "y")])
     expect shown_names(dispute) == ["18-22", "19-23"]
-    expect analyst().get("{dispute}/proof").json_at("positions.0.supplied_by")
-      == `["ami","bamba","coumba"]`
-    expect analyst().get(dispute).json_at("contested") == "[]"
+    expect first_suppliers(dispute) == `["ami","bamba","coumba"]`
+    expect contested(dispute) == "[]"
 
     _ = withdraw_worker("coumba")
     expect shown_names(dispute) == ["99-1", "19-23"]
@@ -45,8 +43,8 @@ fn Sent.names_for(self, board: Str) -> Set<Text> {
   Set.of(@moves.filter(move => move.1 == board).map(move => move.0))
 }
 
-// From the ticket's words: the witness whose names for a board were given most often, or the first
-// of them in the alphabet.
+// A plain model of the vote: the witness whose names for a board were given most often, or the
+// first of them in the alphabet.
 fn decider(witnesses: [Sent], board: Str) -> Sent {
   ranked = witnesses.sorted_by(one => {
     (-witnesses.count(other => other.names_for(board) == one.names_for(board)), one.worker[..])

@@ -1,11 +1,33 @@
 // Workers who give back positions that have no answer, and so pass on them for a while.
-import tasks
-import server/scenarios { kill, set_disk_fault, start, wait }
+import server/scenarios { kill, start, wait }
 import ./scenes {
-  answer, ask, enrolled, give_back, opened, queued, rekeyed, successors, with_server,
+  answer, ask, ask_during, claim_by_number, enrolled, give_back, opened, queued, rekeyed,
+  successors, with_server,
 }
 
 with scenarios
+
+test "a worker isn't handed what it gave back for half an hour, even across a restart" {
+  with_server(() => {
+    (ami, bamba, dispute) = (enrolled("ami"), enrolled("bamba"), opened("root"))
+    _ = answer(ami, dispute, 0, successors(["x", "y", "z"]))
+    for at in 1..=3 {
+      expect ask(ami, dispute) == [at]
+      give_back(ami, dispute, at)
+    }
+
+    expect ask(ami, dispute).is_empty()
+    kill()
+    start([])
+    expect ask(ami, dispute).is_empty() and queued(dispute) == [1, 2, 3]
+    expect ask(bamba, dispute) == [1]
+    give_back(bamba, dispute, 1)
+    wait(29m)
+    expect ask(ami, dispute).is_empty()
+    wait(1m)
+    expect ask(ami, dispute) == [1]
+  })
+}
 
 type Spot = Int where 1 <= it <= 3
 type Who = Int where 0 <= it <= 1
@@ -38,7 +60,7 @@ test "a worker is handed all that's free, but for what it gave back in the last 
           }
         }
         :tries(who, at) => {
-          expect workers[who].put("{dispute}/positions/{at}/claim", "").status() == 200
+          expect claim_by_number(workers[who], dispute, at).status() == 200
           give_back(workers[who], dispute, at)
           given_back_at[(who, at)] = minute
         }
@@ -64,7 +86,7 @@ test "giving a position back again starts the half hour afresh, even after the c
     expect ask(ami, dispute) == [0]
     give_back(ami, dispute, 0)
     expect ask(ami, opened("root")) == [0]
-    expect ami.put("{dispute}/positions/0/claim", "").status() == 200
+    expect claim_by_number(ami, dispute, 0).status() == 200
     wait(1h)
     give_back(ami, dispute, 0)
     wait(29m)
@@ -80,17 +102,6 @@ test "a position that's given back while a claim is being ranked is passed over 
     _ = answer(ami, dispute, 0, successors(["x", "y"]))
     expect ask(ami, dispute) == [1]
     wait(30m)
-
-    // The ranking finds position 1 free, since it can't see a change until that's saved.
-    set_disk_fault(:slow(2s))
-    (_, given) = tasks.all(
-      () => give_back(ami, dispute, 1),
-      () => {
-        wait(1s)
-        ask(ami, dispute)
-      },
-    )
-
-    expect given == [2]
+    expect ask_during(ami, dispute, () => give_back(ami, dispute, 1)) == [2]
   })
 }

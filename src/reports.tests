@@ -1,5 +1,8 @@
 import server/scenarios { wait }
-import ./scenes { analyst, answer, enrolled, opened, standing, successors, verdict, with_server }
+import ./scenes {
+  analyst, answer, claim_by_number, contested, enrolled, opened, send_report, standing, successors,
+  verdict, with_server,
+}
 
 with scenarios
 
@@ -14,9 +17,9 @@ test "a win is proved by one move, once every defence to it has lost" {
     batch = ami.post("{dispute}/claims?count=3", "")
     expect [0, 1, 2].map(i => batch.text_at("claims.{i}.board")) == ["b1", "b2", "a1"]
     expect batch.text_at("claims.0.to_move") == "white"
-    expect ami.post("{dispute}/positions/6/report", verdict("white_wins")).status() == 201
+    scenes.report(ami, dispute, 6, verdict("white_wins"))
     expect standing(dispute) == ("open", "1")
-    expect ami.post("{dispute}/positions/7/report", verdict("white_wins")).status() == 201
+    scenes.report(ami, dispute, 7, verdict("white_wins"))
     expect standing(dispute) == ("won", "0")
     expect ami.post("{dispute}/claims", "").int_at("claims.size") == 0
   })
@@ -49,17 +52,17 @@ test "a board is another position when the other side is to move, and repeating 
 test "a report needs a claim, though it may be late, and is made once" {
   with_server(() => {
     (ami, bamba, dispute) = (enrolled("ami"), enrolled("bamba"), opened("root"))
-    path = "{dispute}/positions/0/report"
     _ = ami.post("{dispute}/claims", "")
-    expect bamba.post(path, verdict("draw")).text_at("error") == "not_claimed"
+    expect send_report(bamba, dispute, 0, verdict("draw")).text_at("error") == "not_claimed"
     wait(48h)
     _ = bamba.post("{dispute}/claims", "")
     for worker in [ami, bamba] {
-      expect worker.post(path, verdict("draw")).json_at("is_contested") == "false"
+      expect send_report(worker, dispute, 0, verdict("draw")).json_at("is_contested") == "false"
     }
 
-    expect ami.post(path, verdict("white_wins")).text_at("error") == "already_reported"
-    expect ami.put("{dispute}/positions/0/claim", "").text_at("error") == "already_reported"
+    expect send_report(ami, dispute, 0, verdict("white_wins")).text_at("error")
+      == "already_reported"
+    expect claim_by_number(ami, dispute, 0).text_at("error") == "already_reported"
     expect standing(dispute) == ("not_won", "null")
   })
 }
@@ -68,11 +71,11 @@ test "a second opinion that disagrees reopens a position, which isn't handed out
   with_server(() => {
     (ami, bamba, dispute) = (enrolled("ami"), enrolled("bamba"), opened("root"))
     _ = answer(ami, dispute, 0, verdict("white_wins"))
-    expect bamba.put("{dispute}/positions/0/claim", "").text_at("answer_with") == "verdict"
+    expect claim_by_number(bamba, dispute, 0).text_at("answer_with") == "verdict"
     expect answer(bamba, dispute, 0, successors(["a"])).text_at("error") == "other_form"
     expect answer(bamba, dispute, 0, verdict("draw")).json_at("is_contested") == "true"
     expect standing(dispute) == ("open", "1")
-    expect analyst().get(dispute).json_at("contested") == "[0]"
+    expect contested(dispute) == "[0]"
     expect analyst().get(dispute).int_at("positions") == 1
     expect enrolled("coumba").post("{dispute}/claims", "").int_at("claims.size") == 0
   })

@@ -1,6 +1,7 @@
 // Helpers for tests that run the real server on a simulated network, disk and clock.
 import json
-import server/scenarios { Reply, TestClient, as_user }
+import tasks
+import server/scenarios { Reply, TestClient, as_user, set_disk_fault, wait }
 import ./main
 
 const analyst_token = "a-long-token-for-the-tests"
@@ -50,20 +51,40 @@ pub fn standing(dispute: Str) -> (Text, Text) {
   (shown.text_at("status"), shown.json_at("proof_number"))
 }
 
+// A dispute's contested positions, as JSON.
+pub fn contested(dispute: Str) -> Text { analyst().get(dispute).json_at("contested") }
+
 pub fn verdict(name: Str) -> Text { json.object().put("verdict", name).finish() }
 
 data Successor is json.Json { move: Text, board: Text }
 
+// Takes each move's name and the board that it reaches.
+pub fn named_successors(moves: [(Text, Text)]) -> Text {
+  json.object().put("successors", moves.map(((move, board)) => Successor { move, board })).finish()
+}
+
 // Each move's name is `prefix` and the board that it reaches.
 pub fn successors(boards: [Text], prefix: Str = "to") -> Text {
-  moves = boards.map(board => Successor { move: "{prefix} {board}", board })
-  json.object().put("successors", moves).finish()
+  named_successors(boards.map(board => ("{prefix} {board}", copy board)))
+}
+
+pub fn claim_by_number(worker: TestClient, dispute: Str, at: Int) -> Reply {
+  worker.put("{dispute}/positions/{at}/claim", "")
+}
+
+pub fn send_report(worker: TestClient, dispute: Str, at: Int, body: Str) -> Reply {
+  worker.post("{dispute}/positions/{at}/report", body)
+}
+
+// Reports on a position that the worker has claimed, and expects that to be accepted.
+pub fn report(worker: TestClient, dispute: Str, at: Int, body: Str) {
+  expect send_report(worker, dispute, at, body).status() == 201
 }
 
 // Claims a position by its number, and reports on it.
 pub fn answer(worker: TestClient, dispute: Str, at: Int, body: Str) -> Reply {
-  expect worker.put("{dispute}/positions/{at}/claim", "").status() == 200
-  worker.post("{dispute}/positions/{at}/report", body)
+  expect claim_by_number(worker, dispute, at).status() == 200
+  send_report(worker, dispute, at, body)
 }
 
 pub fn withdraw_worker(name: Str) -> Reply {
@@ -98,12 +119,37 @@ pub fn ask(worker: TestClient, dispute: Str, count: Int = 1) -> List<Int> {
   positions_in(worker.post("{dispute}/claims?count={count}", ""), "claims")
 }
 
+// Returns what `worker` is handed if `change` is saved after its request is ranked. The ranking
+// can't see the change, since a read sees only what has been saved.
+pub fn ask_during(worker: TestClient, dispute: Str, change: concurrent fn()) -> List<Int> {
+  before = queued(dispute)
+  set_disk_fault(:slow(2s))
+  tasks.all(change, () => {
+    wait(1s)
+    expect queued(dispute) == before
+    ask(worker, dispute)
+  }).1
+}
+
 pub fn give_back(worker: TestClient, dispute: Str, at: Int) {
   expect worker.delete("{dispute}/positions/{at}/claim").status() == 204
 }
 
 pub fn queued(dispute: Str) -> List<Int> { positions_in(analyst().get("{dispute}/queue"), "queue") }
 
+// Each position in the queue, and whether it's a check.
+pub fn jobs(dispute: Str) -> List<(Int, Bool)> {
+  queue = analyst().get("{dispute}/queue")
+  List.filled_by(queue.int_at("queue.size"), i => {
+    (queue.int_at("queue.{i}.position"), queue.json_at("queue.{i}.is_check") == "true")
+  })
+}
+
 pub fn proof_steps(dispute: Str, start: Int = 0) -> List<Int> {
   positions_in(analyst().get("{dispute}/proof?position={start}"), "positions")
+}
+
+// Who supplied the first step of a dispute's proof, as JSON.
+pub fn first_suppliers(dispute: Str) -> Text {
+  analyst().get("{dispute}/proof").json_at("positions.0.supplied_by")
 }

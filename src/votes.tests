@@ -2,8 +2,9 @@
 import tasks
 import server/scenarios { TestClient, kill, start, wait }
 import ./scenes {
-  analyst, answer, enrolled, opened, positions_in, proof_steps, queued, set_witnesses, standing,
-  successors, support, verdict, with_server, withdraw_worker,
+  analyst, answer, ask, claim_by_number, contested, enrolled, first_suppliers, jobs, opened,
+  positions_in, proof_steps, queued, report, send_report, set_witnesses, standing, successors,
+  support, verdict, with_server, withdraw_worker,
 }
 
 with scenarios
@@ -33,20 +34,6 @@ fn split(ami: TestClient, bamba: TestClient, coumba: TestClient, witnesses: Int)
   dispute
 }
 
-fn contested(dispute: Str) -> Text { analyst().get(dispute).json_at("contested") }
-
-fn first_suppliers(dispute: Str) -> Text {
-  analyst().get("{dispute}/proof").json_at("positions.0.supplied_by")
-}
-
-// Each position in the queue, and whether it's a check.
-fn jobs(dispute: Str) -> List<(Int, Bool)> {
-  queue = analyst().get("{dispute}/queue")
-  List.filled_by(queue.int_at("queue.size"), i => {
-    (queue.int_at("queue.{i}.position"), queue.json_at("queue.{i}.is_check") == "true")
-  })
-}
-
 fn expect_three_open_defences(dispute: Str) {
   expect standing(dispute) == ("open", "3") and contested(dispute) == "[0]"
   expect jobs(dispute) == [(1, false), (2, false), (3, false)]
@@ -67,8 +54,8 @@ test "a third opinion settles a position's moves, though the position stays cont
     list(bamba, dispute, 0, all_defences)
     expect standing(dispute) == ("open", "1") and jobs(dispute) == [(0, true)]
 
-    expect positions_in(coumba.post("{dispute}/claims", ""), "claims") == [0]
-    reply = coumba.post("{dispute}/positions/0/report", successors(["missed", "b", "a"]))
+    expect ask(coumba, dispute) == [0]
+    reply = send_report(coumba, dispute, 0, successors(["missed", "b", "a"]))
     expect reply.json_at("is_contested") == "true"
     expect_three_open_defences(dispute)
     kill()
@@ -178,7 +165,7 @@ test "two lists against one don't confirm a result that one withdrawal would reo
     expect support(dispute) == ("won", false, "1") and jobs(dispute) == [(0, true)]
 
     demba = enrolled("demba")
-    expect positions_in(demba.post("{dispute}/claims", ""), "claims") == [0]
+    expect ask(demba, dispute) == [0]
     list(demba, dispute, 0, all_defences)
     expect support(dispute) == ("won", true, "0")
     _ = withdraw_worker("coumba")
@@ -202,14 +189,14 @@ test "three lists that arrive together make one majority" {
   with_server(() => {
     (workers, dispute) = (List.filled_by(3, i => enrolled("w{i}")), opened("root", "black"))
     for worker in workers {
-      expect worker.put("{dispute}/positions/0/claim", "").status() == 200
+      expect claim_by_number(worker, dispute, 0).status() == 200
       wait(30m)
     }
 
     simulate(only: [], () => {
       _ = tasks.map_index(3, i => {
         body = successors(if i == 0 { ["a", "b"] } else { all_defences })
-        expect workers[i].post("{dispute}/positions/0/report", body).status() == 201
+        report(workers[i], dispute, 0, body)
       })
     })
 
@@ -222,10 +209,10 @@ test "a list that races with its worker's withdrawal has no vote" {
     ((ami, bamba, coumba), dispute) = (three_workers(), opened("root", "black"))
     list(ami, dispute, 0, ["a", "b"])
     list(bamba, dispute, 0, all_defences)
-    expect coumba.put("{dispute}/positions/0/claim", "").status() == 200
+    expect claim_by_number(coumba, dispute, 0).status() == 200
     replies = simulate(only: [], () => tasks.map_index(2, i => {
       if i == 0 { return withdraw_worker("coumba") }
-      coumba.post("{dispute}/positions/0/report", successors(all_defences))
+      send_report(coumba, dispute, 0, successors(all_defences))
     }))
 
     expect replies[0].status() == 200 and replies[1].status() is 201 | 401

@@ -5,8 +5,9 @@ import server/scenarios {
   TestClient, anonymous, as_user, checkpoint, count_writes_containing, kill, start,
 }
 import ./scenes {
-  analyst, answer, ask, enrolled, give_back, new_dispute, opened, rekeyed, replace_key,
-  set_witnesses, standing, successors, support, verdict, with_server, withdraw_worker,
+  analyst, answer, ask, claim_by_number, enrolled, first_suppliers, give_back, new_dispute, opened,
+  rekeyed, replace_key, send_report, set_witnesses, standing, successors, support, verdict,
+  with_server, withdraw_worker,
 }
 
 with scenarios
@@ -44,7 +45,7 @@ test "a key is shown once, and neither it nor its hash is in any other reply or 
       analyst().post("/workers", `{"name":"ami"}`),
       answer(ami, dispute, 0, successors(["a", "b"])),
       ami.post("{dispute}/claims", ""),
-      bamba.put("{dispute}/positions/1/claim", ""),
+      claim_by_number(bamba, dispute, 1),
       answer(bamba, dispute, 0, verdict("draw")),
     ]
 
@@ -170,7 +171,7 @@ test "a report that races with its worker's withdrawal never counts" {
     _ = faulty.post("{dispute}/claims", "")
     replies = simulate(only: [], () => tasks.map_index(2, i => {
       if i == 0 { return withdraw_worker("faulty") }
-      faulty.post("{dispute}/positions/0/report", verdict("white_wins"))
+      send_report(faulty, dispute, 0, verdict("white_wins"))
     }))
 
     expect replies[0].status() == 200 and replies[1].status() is 201 | 401
@@ -191,7 +192,7 @@ test "a worker with a new key is still one witness" {
     ami = rekeyed("ami")
     expect lost.get(dispute).status() == 401
     expect analyst().get("{other}/positions/0").json_at("held_by") == "null"
-    expect ami.post("{other}/positions/0/report", verdict("draw")).text_at("error") == "not_claimed"
+    expect send_report(ami, other, 0, verdict("draw")).text_at("error") == "not_claimed"
     expect ask(ami, dispute).is_empty() and support(dispute) == ("won", false, "1")
 
     expect analyst().delete("/workers/ami/key").status() == 204
@@ -315,7 +316,7 @@ test "whatever becomes of its keys, a program is one worker, with one key at mos
       for lost in ami.lost_keys { expect lost.get(dispute).status() == 401 }
       expect analyst().get("{dispute}/positions/0").json_at("held_by")
         == if ami.holds { `"ami"` } else { "null" }
-      expect analyst().get("{dispute}/proof").json_at("positions.0.supplied_by")
+      expect first_suppliers(dispute)
         == if ami.has_reported and not ami.is_withdrawn { `["ami","bamba"]` } else { `["bamba"]` }
       expect support(dispute) == ("not_won", false, "1")
     }
