@@ -2,7 +2,7 @@
 import tasks
 import server/scenarios { TestClient, kill, start, wait }
 import ./scenes {
-  analyst, answer, ask, ask_during, claim_by_number, contested, enrolled, give_back, opened,
+  analyst, answer, ask, ask_during, claim_by_number, contested, enrolled, give_back, jobs, opened,
   positions_in, queued, report, set_witnesses, small_proof, successors, support, verdict,
   with_server, withdraw_worker,
 }
@@ -131,6 +131,21 @@ test "a third opinion goes ahead of the most promising position, unless one witn
     expect ask(ami, dispute) == [2] and ask(coumba, dispute, 2) == [1]
     report(coumba, dispute, 1, verdict("white_wins"))
     expect support(dispute).0 == "open" and contested(dispute) == "[1]"
+  })
+}
+
+test "a third opinion is handed out even where no proof could use it" {
+  with_server(() => {
+    (ami, dispute) = (enrolled("ami"), opened("root"))
+    _ = set_witnesses(dispute, 2)
+    _ = answer(ami, dispute, 0, successors(["a", "b"]))
+    _ = answer(ami, dispute, 1, successors(["a1", "a2"]))
+    _ = answer(ami, dispute, 3, verdict("draw"))
+    _ = answer(ami, dispute, 4, successors(["x"]))
+    _ = answer(enrolled("bamba"), dispute, 4, successors(["y"]))
+    expect analyst().get("{dispute}/positions/1").text_at("status") == "not_won"
+    expect support(dispute).0 == "open" and jobs(dispute) == [(4, true), (2, false)]
+    expect ask(enrolled("coumba"), dispute) == [4] and ask(ami, dispute) == [2]
   })
 }
 

@@ -2,8 +2,8 @@ import json
 import tasks
 import server/scenarios { TestClient, checkpoint, kill, move_clock, set_disk_fault, start, wait }
 import ./scenes {
-  analyst, answer, ask, ask_during, claim_by_number, enrolled, opened, queued, report, standing,
-  successors, verdict, with_server,
+  analyst, answer, ask, ask_during, claim_by_number, enrolled, is_conflict, opened, queued, report,
+  standing, successors, verdict, with_server,
 }
 
 with scenarios
@@ -224,5 +224,19 @@ test "a claim needs a worker, and a position that exists" {
     expect ami.post("/disputes/nothing/claims", "").status() == 404
     expect claim_by_number(ami, dispute, 1).status() == 404
     expect claim_by_number(ami, dispute, -1).status() == 404
+  })
+}
+
+test "a request that would pass 64 claims gets none of its positions, but a claim can be renewed" {
+  with_server(() => {
+    (ami, dispute) = (enrolled("ami"), opened("root"))
+    _ = answer(ami, dispute, 0, successors(List.filled_by(65, i => "{i}")))
+    expect ask(ami, dispute, 63) == List.filled_by(63, i => i + 1)
+    expect is_conflict(ami.post("{dispute}/claims?count=2", ""), "too_many_claims")
+    expect queued(dispute) == [64, 65]
+
+    expect ask(ami, dispute) == [64]
+    expect claim_by_number(ami, dispute, 1).status() == 200
+    expect is_conflict(claim_by_number(ami, dispute, 65), "too_many_claims")
   })
 }

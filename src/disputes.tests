@@ -23,6 +23,15 @@ test "a board has one spelling, and a side is white or black" {
   })
 }
 
+test "a title has 1 to 200 characters" {
+  with_server(() => {
+    for (size, status) in [(200, 201), (201, 400), (0, 400)] {
+      body = new_dispute("a", title: "é".repeat(size))
+      expect analyst().post("/disputes", body).status() == status
+    }
+  })
+}
+
 test "a new dispute is open, and needs only its own position" {
   with_server(() => {
     shown = enrolled("ami").get(opened("W31:B20", "black"))

@@ -3,8 +3,8 @@ import json { Json }
 import random
 import server/scenarios
 import ./scenes {
-  analyst, answer, contested, enrolled, first_suppliers, named_successors, opened, with_server,
-  withdraw_worker,
+  analyst, answer, contested, enrolled, first_suppliers, named_successors, opened, verdict,
+  with_server, withdraw_worker,
 }
 
 with scenarios
@@ -107,5 +107,18 @@ test "a list's names for one board are one vote, in whatever order and however o
     // All three gave "a", but that's only part of each vote.
     list("coumba", dispute, [("a", "x"), ("c", "x"), ("c", "x"), ("y", "y")])
     expect shown_names(dispute) == ["c", "a", "y"]
+  })
+}
+
+test "a winning step shows each move to the board that it follows" {
+  with_server(() => {
+    (ami, dispute) = (enrolled("ami"), opened("root"))
+    moves = named_successors([("28x19x10", "x"), ("33-29", "y"), ("28x17x10", "x")])
+    for worker in [ami, enrolled("bamba")] { _ = answer(worker, dispute, 0, moves) }
+    _ = answer(ami, dispute, 1, verdict("white_wins"))
+
+    proof = analyst().get("{dispute}/proof")
+    expect proof.int_at("size") == 2 and shown_names(dispute) == ["28x19x10", "28x17x10"]
+    expect [0, 1].map(i => proof.int_at("positions.0.moves.{i}.to")) == [1, 1]
   })
 }

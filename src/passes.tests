@@ -1,8 +1,8 @@
 // Workers who give back positions that have no answer, and so pass on them for a while.
 import server/scenarios { kill, start, wait }
 import ./scenes {
-  answer, ask, ask_during, claim_by_number, enrolled, give_back, opened, queued, rekeyed,
-  successors, with_server,
+  answer, ask, ask_during, claim_by_number, enrolled, give_back, jobs, opened, queued, rekeyed,
+  set_witnesses, successors, verdict, with_server, withdraw_worker,
 }
 
 with scenarios
@@ -92,6 +92,24 @@ test "giving a position back again starts the half hour afresh, even after the c
     wait(29m)
     expect ask(ami, dispute).is_empty()
     wait(1m)
+    expect ask(ami, dispute) == [0]
+  })
+}
+
+test "giving a position back as a check neither ends the half hour nor starts it afresh" {
+  with_server(() => {
+    (ami, dispute) = (enrolled("ami"), opened("root"))
+    _ = set_witnesses(dispute, 2)
+    expect ask(ami, dispute) == [0]
+    give_back(ami, dispute, 0)
+    _ = answer(enrolled("bamba"), dispute, 0, verdict("draw"))
+    wait(20m)
+    expect jobs(dispute) == [(0, true)] and ask(ami, dispute) == [0]
+    give_back(ami, dispute, 0)
+
+    _ = withdraw_worker("bamba")
+    expect ask(ami, dispute).is_empty() and queued(dispute) == [0]
+    wait(10m)
     expect ask(ami, dispute) == [0]
   })
 }

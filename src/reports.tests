@@ -1,7 +1,7 @@
 import server/scenarios { wait }
 import ./scenes {
-  analyst, answer, claim_by_number, contested, enrolled, opened, send_report, standing, successors,
-  verdict, with_server,
+  analyst, answer, ask, claim_by_number, contested, enrolled, is_conflict, named_successors, opened,
+  positions_in, send_report, standing, successors, verdict, with_server,
 }
 
 with scenarios
@@ -67,6 +67,22 @@ test "a report needs a claim, though it may be late, and is made once" {
   })
 }
 
+test "a late report decides the form, even for the worker who now holds the position" {
+  with_server(() => {
+    (ami, bamba, dispute) = (enrolled("ami"), enrolled("bamba"), opened("root"))
+    expect ask(ami, dispute) == [0]
+    wait(30m)
+    given = bamba.post("{dispute}/claims", "")
+    expect positions_in(given, "claims") == [0] and not given.contains("answer_with")
+
+    scenes.report(ami, dispute, 0, successors(["x"]))
+    expect is_conflict(send_report(bamba, dispute, 0, verdict("white_wins")), "other_form")
+    shown = analyst().get("{dispute}/positions/0")
+    expect shown.int_at("reports.size") == 1 and shown.text_at("reports.0.worker") == "ami"
+    expect standing(dispute).0 == "open"
+  })
+}
+
 test "a second opinion that disagrees reopens a position, which isn't handed out again" {
   with_server(() => {
     (ami, bamba, dispute) = (enrolled("ami"), enrolled("bamba"), opened("root"))
@@ -91,5 +107,14 @@ test "a report has a verdict or some successors, and not both" {
     }
 
     expect standing(dispute) == ("open", "1")
+  })
+}
+
+test "a move's name has at most 64 bytes" {
+  with_server(() => {
+    (ami, dispute) = (enrolled("ami"), opened("root"))
+    for (size, status) in [(33, 400), (32, 201)] {
+      expect answer(ami, dispute, 0, named_successors([("é".repeat(size), "a")])).status() == status
+    }
   })
 }

@@ -31,9 +31,14 @@ pub fn rekeyed(name: Str) -> TestClient {
 }
 
 // The body that asks whether `winner` wins from this board.
-pub fn new_dispute(board: Str, to_move: Str = "white", winner: Str = "white") -> Text {
+pub fn new_dispute(
+  board: Str,
+  to_move: Str = "white",
+  winner: Str = "white",
+  title: Str = "Dakar 1961",
+) -> Text {
   json.object()
-    .put("title", "Dakar 1961")
+    .put("title", title)
     .put("board", board)
     .put("to_move", to_move)
     .put("winner", winner)
@@ -87,8 +92,8 @@ pub fn answer(worker: TestClient, dispute: Str, at: Int, body: Str) -> Reply {
   send_report(worker, dispute, at, body)
 }
 
-pub fn withdraw_worker(name: Str) -> Reply {
-  analyst().post("/workers/{name}/withdrawal", `{"reason":"It misses backward captures."}`)
+pub fn withdraw_worker(name: Str, reason: Str = "It misses backward captures.") -> Reply {
+  analyst().post("/workers/{name}/withdrawal", json.object().put("reason", reason).finish())
 }
 
 pub fn set_witnesses(dispute: Str, witnesses: Int) -> Reply {
@@ -107,6 +112,10 @@ pub fn small_proof(ami: TestClient) -> Text {
 pub fn support(dispute: Str) -> (Text, Bool, Text) {
   shown = analyst().get(dispute)
   (shown.text_at("status"), shown.json_at("is_confirmed") == "true", shown.json_at("unchecked"))
+}
+
+pub fn is_conflict(reply: Reply, code: Str) -> Bool {
+  reply.status() == 409 and reply.text_at("error") == code
 }
 
 // The positions in one of a reply's lists.

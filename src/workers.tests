@@ -87,6 +87,32 @@ test "a worker's name is plain, and is never given to another" {
   })
 }
 
+test "a worker's name has at most 40 characters, and a withdrawal's reason at most 1,000" {
+  with_server(() => {
+    for (size, status) in [(40, 201), (41, 400)] {
+      body = json.object().put("name", "a".repeat(size)).finish()
+      expect analyst().post("/workers", body).status() == status
+    }
+
+    ami = enrolled("ami")
+    expect withdraw_worker("ami", reason: "é".repeat(1_001)).status() == 400
+    expect ami.get("/disputes").status() == 200
+    expect withdraw_worker("ami", reason: "é".repeat(1_000)).status() == 200
+  })
+}
+
+test "a worker and an analyst of the same name are different callers" {
+  with_server(() => {
+    (worker, dispute) = (enrolled("awa"), opened("root"))
+    _ = answer(worker, dispute, 0, verdict("white_wins"))
+    expect worker.get("{dispute}/proof").status() == 403
+    expect first_suppliers(dispute) == `["awa"]`
+
+    _ = withdraw_worker("awa")
+    expect worker.get(dispute).status() == 401 and standing(dispute).0 == "open"
+  })
+}
+
 test "a worker who has only lost their key is still believed, until they're withdrawn" {
   with_server(() => {
     (bamba, dispute) = (enrolled("bamba"), opened("root"))
