@@ -1,7 +1,8 @@
 import json
 import server/scenarios { Reply, checkpoint, wait }
 import ./scenes {
-  analyst, answer, enrolled, opened, send_report, successors, verdict, with_server, withdraw_worker,
+  analyst, answer, enrolled, is_conflict, opened, send_report, successors, verdict, with_server,
+  withdraw_worker,
 }
 
 with scenarios
@@ -147,36 +148,18 @@ test "a cursor doesn't continue the proof of another position, or of another dis
   })
 }
 
-test "a cursor from when a draw against a loss was open doesn't continue today's proof" {
-  with_server(() => {
-    (ami, dispute) = (enrolled("ami"), opened("root", "black"))
-    _ = answer(ami, dispute, 0, successors(["a", "b"]))
-    _ = answer(ami, dispute, 2, verdict("draw"))
-    _ = answer(enrolled("bamba"), dispute, 2, verdict("black_wins"))
+test "a cursor from a release whose rules gave other proofs doesn't continue today's" {
+  edition = each(
+    "",    // A draw against a loss was open.
+    "2-",  // No list was outvoted.
+    "3-",  // The first witness named every move.
+  )
 
-    // That release's proof was of positions 0, 1 and 2, and this was its second page.
-    cursor = "{analyst().get(dispute).text_at("id")}-0-3-1"
-    expect analyst().get("{dispute}/proof?from={cursor}").text_at("error") == "proof_changed"
-  })
-}
-
-test "a cursor from when no list was outvoted doesn't continue today's proof" {
-  with_server(() => {
-    (ami, dispute) = (enrolled("ami"), opened("root", "black"))
-    for at, board in ["a", "b"] { _ = answer(ami, dispute, at, successors([board])) }
-    for name in ["bamba", "coumba"] { _ = answer(enrolled(name), dispute, 1, successors(["c"])) }
-
-    // That release's proof was of positions 0 and 1, and this was its second page.
-    cursor = "2-{analyst().get(dispute).text_at("id")}-0-4-1"
-    expect analyst().get("{dispute}/proof?from={cursor}").text_at("error") == "proof_changed"
-  })
-}
-
-test "a cursor from when the first witness named every move doesn't continue today's proof" {
   with_server(() => {
     dispute = won_dispute()
-    cursor = "3-{analyst().get(dispute).text_at("id")}-0-5-1"
-    expect analyst().get("{dispute}/proof?from={cursor}").text_at("error") == "proof_changed"
+    rest = "{analyst().get(dispute).text_at("id")}-0-5-1"
+    expect second_page(dispute) == "4-{rest}"
+    expect is_conflict(analyst().get("{dispute}/proof?from={edition}{rest}"), "proof_changed")
   })
 }
 

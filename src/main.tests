@@ -34,148 +34,132 @@ fn body_of(said: Said, worker: TestClient) -> Text {
   }
 }
 
-// Has a worker answer or be withdrawn, in both. A withdrawn worker is replaced by a new one.
-fn take_step(
-  edit model: Model,
-  edit workers: List<TestClient>,
-  dispute: Str,
-  edit rng: random.Rng,
-) {
-  number = rng.below(workers.size)
+// One dispute, which is played out on the server and in the model together.
+data Round { dispute: Text, model: Model, workers: List<TestClient> }
+
+// Four rounds in a row have each side to move with each winner.
+fn Round.new(number: Size, workers: Size) -> Round {
+  (to_move, winner) = (sides[number % 2], sides[number / 2 % 2])
+  Round {
+    dispute: opened("a", to_move, winner),
+    model: Model { winner, spots: [Spot { board: "a", to_move }] },
+    workers: List.filled_by(workers, i => enrolled("w{number}-{i}")),
+  }
+}
+
+// Plays 40 rounds of 20 steps, and compares the server with the model after each step. `play` is
+// given the round, its number and the step's.
+fn play_rounds(seed: Int, workers: Size, play: fn(edit Round, Size, Size, edit random.Rng)) {
+  with_server(() => {
+    var rng = random.new(seed)
+    for number in 0..40 {
+      var round = Round(number, workers)
+      for step in 0..20 {
+        play(edit round, number, step, edit rng)
+        expect_agreement(round.model, round.dispute, rng.below(round.model.spots.size))
+      }
+    }
+  })
+}
+
+fn Round.set_witnesses(edit self, witnesses: Int) {
+  @model.needed = witnesses
+  expect set_witnesses(@dispute, witnesses).status() == 200
+}
+
+// Has a worker answer or be withdrawn. A withdrawn worker is replaced by a new one.
+fn Round.take_step(edit self, edit rng: random.Rng) {
+  number = rng.below(@workers.size)
   if rng.below(7) == 0 {
-    expect withdraw_worker(workers[number].name).status() == 200
-    model.withdrawn.add(workers[number].name)
-    workers[number] = enrolled("{workers[number].name}x")
+    expect withdraw_worker(@workers[number].name).status() == 200
+    @model.withdrawn.add(@workers[number].name)
+    @workers[number] = enrolled("{@workers[number].name}x")
     return
   }
 
   // Most answers are for an unanswered position, and many second opinions agree.
-  unanswered = model.spots.find_where(spot => model.standing(spot).is_empty())
+  unanswered = @model.spots.find_where(spot => @model.standing(spot).is_empty())
   at = if unanswered is some(first) and rng.below(4) > 0 {
     first
   } else {
-    rng.below(model.spots.size)
+    rng.below(@model.spots.size)
   }
 
-  said = if model.agreed(model.spots[at]) is some(agreed) and rng.below(2) == 0 {
+  said = if @model.agreed(@model.spots[at]) is some(agreed) and rng.below(2) == 0 {
     agreed
   } else {
-    random_answer(model.winner, edit rng)
+    random_answer(@model.winner, edit rng)
   }
 
-  (worker, spot) = (workers[number], model.spots[at])
-  if model.standing(spot).any(entry => entry.worker == worker.name) { return }
-  reply = answer(worker, dispute, at, body_of(said, worker))
-  is_accepted = model.record(Entry { worker: worker.name, spot, said })
+  (worker, spot) = (@workers[number], @model.spots[at])
+  if @model.standing(spot).any(entry => entry.worker == worker.name) { return }
+  reply = answer(worker, @dispute, at, body_of(said, worker))
+  is_accepted = @model.record(Entry { worker: worker.name, spot, said })
   expect reply.status() == if is_accepted { 201 } else { 409 }
   if is_accepted {
-    expect reply.json_at("is_contested") == "{model.is_contested(spot)}"
+    expect reply.json_at("is_contested") == "{@model.is_contested(spot)}"
   } else {
-    _ = worker.delete("{dispute}/positions/{at}/claim")
+    _ = worker.delete("{@dispute}/positions/{at}/claim")
   }
 }
 
 test "the server agrees with a plain model" {
   set_time_limit(5m)
-  with_server(() => {
-    var rng = random.new(1)
-    for round in 0..40 {
-      (to_move, winner) = (sides[round % 2], sides[round / 2 % 2])
-      dispute = opened("a", to_move, winner)
-      var model = Model { winner, spots: [Spot { board: "a", to_move }] }
-      var workers = List.filled_by(3, i => enrolled("w{round}-{i}"))
-      for _ in 0..20 {
-        take_step(edit model, edit workers, dispute, edit rng)
-        expect_agreement(model, dispute, rng.below(model.spots.size))
-      }
-    }
-  })
+  play_rounds(seed: 1, workers: 3, (round, _, _, rng) => round.take_step(edit rng))
+}
+
+// Has a worker give an answer that has to be accepted, unless it has already reported there.
+fn Round.add_opinion(edit self, number: Size, at: Size, said: Said) {
+  (worker, spot) = (@workers[number], @model.spots[at])
+  if @model.standing(spot).any(entry => entry.worker == worker.name) { return }
+  expect answer(worker, @dispute, at, body_of(said, worker)).status() == 201
+  expect @model.record(Entry { worker: worker.name, spot, said })
 }
 
 // Has some of the workers repeat what a position's reports say, so that results get confirmed.
-fn second_a_report(edit model: Model, workers: [TestClient], dispute: Str, edit rng: random.Rng) {
-  at = rng.below(model.spots.size)
-  spot = model.spots[at]
-  said = model.agreed(spot) else return
-  for worker in workers[rng.below(workers.size)..] {
-    if model.standing(spot).any(entry => entry.worker == worker.name) { continue }
-    expect answer(worker, dispute, at, body_of(said, worker)).status() == 201
-    expect model.record(Entry { worker: worker.name, spot, said })
-  }
+fn Round.second_a_report(edit self, edit rng: random.Rng) {
+  at = rng.below(@model.spots.size)
+  said = @model.agreed(@model.spots[at]) else return
+  for number in rng.below(@workers.size)..@workers.size { @add_opinion(number, at, said) }
 }
 
 test "the server agrees with the model while the witnesses change" {
   set_time_limit(5m)
-  with_server(() => {
-    var rng = random.new(2)
-    for round in 0..40 {
-      (to_move, winner) = (sides[round % 2], sides[round / 2 % 2])
-      dispute = opened("a", to_move, winner)
-      var model = Model { winner, spots: [Spot { board: "a", to_move }] }
-      var workers = List.filled_by(5, i => enrolled("w{round}-{i}"))
-      for step in 0..20 {
-        if step % 5 == 0 {
-          model.needed = [1, 2, 2, 2, 3, 3, 4, 5][rng.below(8)]
-          expect set_witnesses(dispute, model.needed).status() == 200
-        }
-
-        if rng.below(3) == 0 {
-          second_a_report(edit model, workers, dispute, edit rng)
-        } else {
-          take_step(edit model, edit workers, dispute, edit rng)
-        }
-
-        expect_agreement(model, dispute, rng.below(model.spots.size))
-      }
-    }
+  play_rounds(seed: 2, workers: 5, (round, _, step, rng) => {
+    if step % 5 == 0 { round.set_witnesses([1, 2, 2, 2, 3, 3, 4, 5][rng.below(8)]) }
+    if rng.below(3) == 0 { round.second_a_report(edit rng) } else { round.take_step(edit rng) }
   })
 }
 
 // Has some of the workers answer one position. Most of them agree.
-fn hold_a_vote(edit model: Model, workers: [TestClient], dispute: Str, edit rng: random.Rng) {
-  at = rng.below(model.spots.size)
-  spot = model.spots[at]
-  usual = model.standing(spot).first()?.said else random_answer(model.winner, edit rng)
-  for worker in workers[rng.below(workers.size)..] {
-    said = if rng.below(3) == 0 { random_answer(model.winner, edit rng) } else { usual }
-    if (said is :verdict(_)) != (usual is :verdict(_)) { continue }
-    if model.standing(spot).any(entry => entry.worker == worker.name) { continue }
-    expect answer(worker, dispute, at, body_of(said, worker)).status() == 201
-    expect model.record(Entry { worker: worker.name, spot, said })
+fn Round.hold_a_vote(edit self, edit rng: random.Rng) {
+  at = rng.below(@model.spots.size)
+  usual =
+    @model.standing(@model.spots[at]).first()?.said else random_answer(@model.winner, edit rng)
+  for number in rng.below(@workers.size)..@workers.size {
+    said = if rng.below(3) == 0 { random_answer(@model.winner, edit rng) } else { usual }
+    if (said is :verdict(_)) == (usual is :verdict(_)) { @add_opinion(number, at, said) }
   }
 }
 
 test "the server agrees with the model while lists are outvoted" {
   set_time_limit(5m)
-  with_server(() => {
-    var rng = random.new(3), confirmed_by_vote = 0, held_back_by_vote = 0
-    for round in 0..40 {
-      (to_move, winner) = (sides[round % 2], sides[round / 2 % 2])
-      dispute = opened("a", to_move, winner)
-      var model = Model { winner, spots: [Spot { board: "a", to_move }], needed: 1 + round % 3 }
-      expect set_witnesses(dispute, model.needed).status() == 200
-      var workers = List.filled_by(7, i => enrolled("w{round}-{i}"))
-      for _ in 0..20 {
-        if rng.below(2) == 0 {
-          hold_a_vote(edit model, workers, dispute, edit rng)
-        } else {
-          take_step(edit model, edit workers, dispute, edit rng)
-        }
+  var confirmed_by_vote = 0, held_back_by_vote = 0
+  play_rounds(seed: 3, workers: 7, (round, number, step, rng) => {
+    if step == 0 { round.set_witnesses(1 + number % 3) }
+    if rng.below(2) == 0 { round.hold_a_vote(edit rng) } else { round.take_step(edit rng) }
 
-        expect_agreement(model, dispute, rng.below(model.spots.size))
-        root = model.spots[0]
-        if model.is_contested(root) and not model.majority(root).is_empty() and model.needed > 1 {
-          if model.is_confirmed(root) { confirmed_by_vote += 1 }
-          if model.witnesses(root) >= model.needed and model.is_unchecked(root) {
-            held_back_by_vote += 1
-          }
-        }
+    (model, root) = (round.model, round.model.spots[0])
+    if model.is_contested(root) and not model.majority(root).is_empty() and model.needed > 1 {
+      if model.is_confirmed(root) { confirmed_by_vote += 1 }
+      if model.witnesses(root) >= model.needed and model.is_unchecked(root) {
+        held_back_by_vote += 1
       }
     }
-
-    // The rounds reach the cases that they're for.
-    expect confirmed_by_vote > 0 and held_back_by_vote > 0
   })
+
+  // The rounds reach the cases that they're for.
+  expect confirmed_by_vote > 0 and held_back_by_vote > 0
 }
 
 // Plays a game in which each side takes one to three counters, and whoever can't has lost.
