@@ -1,33 +1,25 @@
 // Breaks ties between lists in a full dispute, on the built server.
-import exec
-import json { Json }
 import web
 import ./built {
-  Successor, analyst_token, answer, client, confirm, enrol, max_moves, start, widest,
+  ProofPage, Successor, analyst_token, answer, ask, client, confirm, enrol, listing, max_moves,
+  open_dispute, set_witnesses, start, stop, widest,
 }
 
 const steps = max_moves / widest - 1  // This leaves room for one more list, but not for two.
 
-data Step is Json { supplied_by: List<Text> }
-data Proof is Json { positions: List<Step> }
-data Given is Json { position: Int }
-data Work is Json { claims: List<Given> }
-
 fn new_boards(at: Int, count: Size = widest) -> Text {
-  moves = List.filled_by(count, i => Successor { move: "x", board: "{at}-{i}" })
-  json.object().put("successors", moves).finish()
+  listing(List.filled_by(count, i => Successor { move: "x", board: "{at}-{i}" }))
 }
 
 fn first_suppliers(analyst: web.Client, id: Str) -> List<Text> {
-  analyst.get_json<Proof>("/disputes/{id}/proof").positions[0].supplied_by
+  analyst.get_json<ProofPage>("/disputes/{id}/proof").positions[0].supplied_by
 }
 
 fn main() {
   var server = start()
   analyst = client(analyst_token)
   ami = enrol(analyst, "ami")
-  dispute = `{"title":"Tied","board":"root","to_move":"white","winner":"white"}`
-  id = analyst.post_json<json.Tree>("/disputes", dispute).at("id").text()
+  id = open_dispute(analyst, "root")
   for at in 0..steps {
     confirm(answer(ami, id, at, new_boards(at)) == 201, "there's room")
   }
@@ -40,13 +32,11 @@ fn main() {
   demba = enrol(analyst, "demba")
   confirm(answer(demba, id, 0, short) == 409, "a majority that needs no check has no room")
 
-  two = web.Request { method: "PUT", body: :json(`{"witnesses":2}`) }
-  _ = analyst.request("/disputes/{id}/witnesses", two)
+  confirm(set_witnesses(analyst, id, 2) == 200, "the witnesses are raised")
   confirm(answer(demba, id, 0, short) == 201, "a check makes it two against two")
   fatou = enrol(analyst, "fatou")
-  work = fatou.post_json<Work>("/disputes/{id}/claims", `{}`)
-  confirm(work.claims == [Given { position: 0 }], "the tie is handed out")
+  confirm(ask(fatou, id) == [0], "the tie is handed out")
   confirm(answer(fatou, id, 0, whole) == 201, "two against two has room")
   confirm(first_suppliers(analyst, id) == ["ami", "coumba", "fatou"], "the fifth list settles it")
-  confirm(exec.stop(server, :term, 30s) is :exited(0), "the server stops cleanly")
+  stop(server)
 }

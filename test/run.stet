@@ -4,7 +4,8 @@ import json
 import tasks
 import web
 import ./built {
-  Successor, analyst_token, answer, client, confirm, enrol, max_moves, start, widest,
+  Successor, analyst_token, answer, ask, client, confirm, enrol, listing, max_moves, open_dispute,
+  send_until_served, start, stop, widest, withdraw,
 }
 
 const max_positions = 1_000_000
@@ -15,7 +16,7 @@ fn successors(first: Int, count: Int, board_size: Size = 1) -> Text {
     board: (first + i).zero_pad(board_size),
   })
 
-  json.object().put("successors", moves).finish()
+  listing(moves)
 }
 
 // Lists `count` new boards, numbered from `first`, as the successors of positions 1, 2 and so on.
@@ -26,24 +27,14 @@ fn fill(worker: web.Client, id: Str, first: Int, count: Int) {
   }
 }
 
-fn withdraw(analyst: web.Client, name: Str) {
-  _ = analyst.post_json<json.Tree>("/workers/{name}/withdrawal", `{"reason":"It made moves up."}`)
-}
-
-// Returns the HTTP status. On a slow machine the wait for a turn may be too long, and a worker then
-// asks again.
-fn ask_for_work(worker: web.Client, id: Str) -> Int? {
-  loop {
-    sent = worker.send("/disputes/{id}/claims", web.Request { method: "POST", timeout: 1m })
-    is_busy = sent is :response(reply) and reply.status == 503 and reply.body.contains(`"busy"`)
-    if not is_busy { return sent.status() }
-  }
-}
-
 // Were they all ranked side by side, these claims would need several times the server's memory.
+// On a slow machine the wait for a turn may be too long, and a worker then asks again.
 fn claim_in_a_crowd(analyst: web.Client, id: Str) {
   workers = List.filled_by(80, i => enrol(analyst, "w{i}"))
-  statuses = tasks.map_index(workers.size, i => ask_for_work(workers[i], id))
+  statuses = tasks.map_index(workers.size, i => {
+    send_until_served(workers[i], "/disputes/{id}/claims", web.Request { method: "POST" })
+  })
+
   served = statuses.count(status => status == 200)
   confirm(served == workers.size, "every worker in a crowd is served, and not just {served}")
 }
@@ -52,8 +43,7 @@ fn main() {
   var server = start()
   analyst = client(analyst_token)
   ami = enrol(analyst, "ami")
-  dispute = `{"title":"Largest","board":"root","to_move":"white","winner":"white"}`
-  id = analyst.post_json<json.Tree>("/disputes", dispute).at("id").text()
+  id = open_dispute(analyst, "root")
   confirm(answer(ami, id, 0, successors(0, widest, 256)) == 201, "the largest report is accepted")
 
   fill(enrol(analyst, "faulty"), id, 0, max_moves - widest)
@@ -73,8 +63,7 @@ fn main() {
   positions = 1 + 2 * max_moves - widest
   confirm(shown.at("positions").int() == positions, "every position survives a kill")
   confirm(shown.at("proof_number").int() == widest, "a proof has to beat each defence")
-  claims = ami.post_json<json.Tree>("/disputes/{id}/claims?count=60", `{}`)
-  confirm(claims.at("claims").items().count() == 60, "work is handed out")
+  confirm(ask(ami, id, 60).size == 60, "work is handed out")
   _ = analyst.get("/disputes/{id}/proof?limit=10000")
   _ = analyst.get("/disputes/{id}/queue?limit=1000")
   _ = analyst.get("/disputes/{id}/positions/0")
@@ -87,5 +76,5 @@ fn main() {
     "one position too many is refused",
   )
   confirm(answer(ami, id, 1, successors(max_positions, room)) == 201, "the last position fits")
-  confirm(exec.stop(server, :term, 30s) is :exited(0), "the server stops cleanly")
+  stop(server)
 }
