@@ -4,24 +4,15 @@ import json { Json }
 import server/http { Request, Response }
 import server/verbs { Verbs }
 import ./access { Analyst, WorkerCaller, worker_name }
-import ./conclusions
-import ./confirmation
 import ./evidence { Form }
 import ./game { Side }
-import ./graph { root }
-import ./outcomes
-import ./proof_tree { Analysis }
-import ./ranking
-import ./state { Claim, database, lapsed, Pass, Purpose, Refusal, State, Witnesses, WorkKey }
-import ./survey { Survey, survey_of }
+import ./jobs { Job, is_free, is_on_offer, is_spared, shortlist, wants }
+import ./state { Claim, database, lapsed, Pass, Refusal, State, WorkKey }
 import ./turns
 import ./voting
 
 const lease = 30m
 const max_held = 64
-
-// How long a worker who gives back an unanswered position isn't handed it for a first answer.
-const respite = 30m
 
 // How many positions a request ranks at first, so that some are left if others get there first.
 const shortlist_size = 1_000
@@ -33,114 +24,6 @@ pub fn add_routes(edit router: http.Router<Text>) {
     group.write("POST /disputes/:id/claims", claim_best)
     group.read("GET /disputes/:id/queue", show_queue)
   })
-}
-
-data Job { at: Size, purpose: Purpose, proof_number: Int? = none }
-
-spec fn is_waiting(state: State, id: Text, job: Job, now: Moment) -> Bool {
-  state.wants(id, job.at, job.purpose)
-    and (job.purpose is :first_answer or (state.standards.row(id)?.witnesses else 1) > 1)
-    and every worker: Text { not state.holds((id, job.at, worker), now) }
-}
-
-spec fn is_on_offer(state: State, id: Text, job: Job, worker: Text, now: Moment) -> Bool {
-  key = (id, job.at, worker)
-  is_waiting(state, id, job, now)
-    and if job.purpose is :first_answer {
-      not is_spared(state, key, now)
-    } else {
-      state.reports.row(key) is none and state.refusals.row(key) is none
-    }
-}
-
-spec fn is_spared(state: State, key: WorkKey, now: Moment) -> Bool {
-  state.passes.row(key) is some(pass) and now - pass.given_back_at < respite
-}
-
-// Whether a job still needs doing, and can go to this worker. The queue is for no worker.
-fn is_free(state: State, id: Str, job: Job, worker: Str?, now: Moment) -> Bool {
-  claim result
-    == if worker is some(name) {
-      is_on_offer(state, id, job, name, now)
-    } else {
-      is_waiting(state, id, job, now)
-    }
-
-  is_check = job.purpose is not :first_answer
-  if is_check and state.standard(id).witnesses == 1 { return false }
-  if worker is some(name) {
-    key: WorkKey = (id, job.at, name)
-    is_excused = if is_check {
-      state.reports.has(key) or state.refusals.has(key)
-    } else {
-      state.passes.get(key) is some(pass) and now - pass.given_back_at < respite
-    }
-
-    if is_excused { return false }
-  }
-
-  state.holders(id, job.at, now).is_empty() and state.report_wanted(id, job.at) == job.purpose
-}
-
-// The first `size` jobs that are free, in the order that they're handed out.
-fn shortlist(state: State, id: Str, size: Size, worker: Str?, now: Moment) -> List<Job> {
-  survey = survey_of(state, id)
-  needed = state.standard(id).witnesses
-  if needed > 1 and outcomes.solve(survey.graph).statuses[root] is not :open {
-    return first_free(state, id, steps_to_check(state, id, survey, needed), size, worker, now)
-  }
-
-  checks = first_free(state, id, third_opinions(survey, needed), size, worker, now)
-  best = ranking.most_promising(survey.graph, size - checks.size, at => {
-    is_free(state, id, Job { at, purpose: :first_answer }, worker, now)
-  })
-
-  checks + best.map(each => Job { at: each.at, purpose: :first_answer, proof_number: each.needs })
-}
-
-fn first_free(
-  state: State,
-  id: Str,
-  jobs: [Job],
-  size: Size,
-  worker: Str?,
-  now: Moment,
-) -> List<Job> {
-  var free = List<Job>()
-  for job in jobs {
-    if free.size == size { break }
-    if is_free(state, id, job, worker, now) { free.push(job) }
-  }
-
-  free
-}
-
-// All of a settled dispute's checks, in order.
-fn steps_to_check(state: State, id: Str, take survey: Survey, needed: Witnesses) -> List<Job> {
-  proved require conclusions.is_graph_of(survey.graph, state, id, needed: 0)
-  proved require survey.turnouts.size == survey.graph.nodes.size
-  proved require every at, turnout in survey.turnouts { state.has_turnout(id, at, turnout) }
-
-  analysis = Analysis(survey.graph)
-  proof conclusions.statuses_match_rows(
-    analysis.graph,
-    analysis.outcomes.statuses,
-    state,
-    id,
-    needed: 0,
-  )
-  if confirmation.is_confirmed(state, id, analysis, survey.turnouts, needed) { return [] }
-  confirmation.unchecked_steps(analysis, survey.turnouts, needed)
-    .sorted_by(at => (survey.turnouts[at].witnesses(), at))
-    .map(at => Job { at, purpose: :witness })
-}
-
-// The positions that an open dispute may want checked, in order. `is_free` says which are due.
-fn third_opinions(survey: Survey, needed: Witnesses) -> List<Job> {
-  if needed == 1 { return [] }
-  survey.contested
-    .filter(at => survey.graph.nodes[at].kind is :unknown)
-    .map(at => Job { at, purpose: :third_opinion })
 }
 
 // `answer_with` is left out unless the position has an answer that counts.
@@ -294,7 +177,7 @@ fn hand_out(
     }
 
     invariant every each in jobs {
-      state.wants(id, each.at, each.purpose) == (old state).wants(id, each.at, each.purpose)
+      wants(state, id, each.at, each.purpose) == wants(old state, id, each.at, each.purpose)
     }
 
     // Each job so far was handed out, or wasn't free.
@@ -304,7 +187,7 @@ fn hand_out(
     if is_free(state, id, job, worker, now) {
       claims.push(assign(edit state, (id, job.at, worker), now))
       prove every each in jobs {
-        state.wants(id, each.at, each.purpose) == (old state).wants(id, each.at, each.purpose)
+        wants(state, id, each.at, each.purpose) == wants(old state, id, each.at, each.purpose)
       } by {
         voting.only_standing_reports_vote(state, old state, id, each.at)
       }

@@ -6,7 +6,8 @@ import server/verbs { Verbs }
 import ./access { WorkerCaller, worker_name }
 import ./evidence { Answer, Move }
 import ./game { Board, Position, Side, Verdict }
-import ./state { database, Purpose, Report, State, Witnesses }
+import ./jobs { Purpose, report_wanted }
+import ./state { database, Report, State, Witnesses }
 
 // Every claim and every view goes over its whole dispute, so these bound their time and memory. The
 // positions include those that only withdrawn workers listed.
@@ -56,7 +57,7 @@ fn report(caller: WorkerCaller, request: Request, id: Str, at: Size, new: NewRep
       )
     }
 
-    max_moves = max_moves_after(state.report_wanted(id, at), state.standard(id).witnesses)
+    max_moves = max_moves_after(report_wanted(state, id, at), state.standard(id).witnesses)
     state.reports.insert(key, Report { answer, reported_at: tx.now })
     if new.successors is not none and is_overfull(state, id, max_moves) {
       fail error.conflict("this dispute has no room for those moves", code: "dispute_full")

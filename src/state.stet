@@ -341,56 +341,6 @@ pub fn State.form_wanted(self, id: Str, at: Size) -> Form? {
     .form()
 }
 
-// What one more report on a position would be for. Any but a first answer is a check. A third
-// opinion is any that follows a disagreement: of two verdicts, or of however many lists.
-pub type Purpose = first_answer | witness | third_opinion
-
-pub spec fn State.wants(self, id: Text, at: Size, purpose: Purpose) -> Bool {
-  needed = @standards.row(id)?.witnesses else 1
-  match purpose {
-    :first_answer => not @is_answered(id, at)
-    :witness => not @is_unknown(id, at) and @lead(id, at) < needed
-    :third_opinion =>
-      @is_unknown(id, at) and (@reporters(id, at).size == 2 or @has_split_lists(id, at))
-  }
-}
-
-// Goes by the position's own reports. Whether its dispute has any use for it is decided elsewhere.
-pub fn State.report_wanted(self, id: Str, at: Size) -> Purpose? {
-  claim every purpose: Purpose { (result == purpose) == @wants(id, at, purpose) }
-
-  // Lists are never a dead end. Until they have a majority, another counts as a check.
-  claim if @has_split_lists(id, at) { result is some(purpose) and purpose is not :first_answer }
-
-  standing = @testimonies(id, at).filter(each => @workers.get(each.worker)?.withdrawal is none)
-  proof counts_reporters(self, id, at, standing)
-  proof voting.agreement_outvotes_nobody(self, id, at)
-  if standing.is_empty() { return :first_answer }
-  dispute = @disputes.get(id) else panic("a report is in a dispute")
-  needed = @standard(id).witnesses
-  var turnout = Turnout { reports: standing.size }
-  prove (evidence.weigh(standing, Set()) is :contested) == @is_contested(id, at)
-  prove evidence.all_deny(standing, Set(), dispute.winner) == every worker: Text {
-    if @standing_answer(id, at, worker) is some(answer) { denies(answer, dispute.winner) }
-  }
-
-  if evidence.weigh(standing, Set()) is :contested
-      and not evidence.all_deny(standing, Set(), dispute.winner) {
-    found = evidence.majority(standing, Set())
-    prove standing.filter(each => not Set<Text>().has(each.worker)) == standing
-    proof voting.vote_matches_rows(self, id, at, standing, found)
-    majority = found else {
-      prove @is_unknown(id, at)
-      has_only_lists = standing.all(each => each.answer is :moves(_))
-      return if has_only_lists or standing.size == 2 { :third_opinion } else { none }
-    }
-
-    turnout.outvoted = majority.outvoted
-  }
-
-  if turnout.lead() < needed { :witness } else { none }
-}
-
 pub spec fn State.holds(self, key: WorkKey, now: Moment) -> Bool {
   @claims.row(key) is some(held) and now < held.expires_at
 }
