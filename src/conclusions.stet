@@ -5,7 +5,7 @@ import ./graph { Graph }
 import ./outcomes { Status, wins, wins_within }
 import ./state { State, WorkKey }
 import ./survey { describes }
-import ./voting
+import ./voting { is_in_majority, is_unchecked, lead, reporters, upheld_answer }
 
 // Whether the reports that still count give a win in at most `plies` moves. `if_open` is what to
 // assume of a position that its own reports leave unknown, or whose lead is less than `needed`.
@@ -20,11 +20,11 @@ pub spec fn is_won_within(
   decreases max(plies + 1, 0)
 
   if plies < 0 { return false }
-  if state.is_unchecked(id, at, needed) { return if_open }
+  if is_unchecked(state, id, at, needed) { return if_open }
   dispute = state.disputes.row(id) else return false
   position = state.positions.row((id, at)) else return false
   any worker: Text {
-    match state.upheld_answer(id, at, worker) {
+    match upheld_answer(state, id, at, worker) {
       none => false
       some(:verdict(verdict)) =>
         (verdict, dispute.winner) is (:white_wins, :white) | (:black_wins, :black)
@@ -248,18 +248,16 @@ proof fn checked_wins_bound_wins(
   claim is_between(before, after, id, at, plies, if_open, needed)
   decreases max(plies + 1, 0)
 
-  if plies >= 0 and not before.is_unchecked(id, at, needed) {
-    reporters = before.reporters(id, at)
-    if every worker in reporters { gone.has(worker) } {
-      pigeonhole(reporters, worker => worker, gone)
-    }
+  if plies >= 0 and not is_unchecked(before, id, at, needed) {
+    voters = reporters(before, id, at)
+    if every worker in voters { gone.has(worker) } { pigeonhole(voters, worker => worker, gone) }
 
     prove every worker: Text {
       after.standing_answer(id, at, worker)
         == if gone.has(worker) { none } else { before.standing_answer(id, at, worker) }
     }
 
-    if reporters.first_where(worker => before.is_in_majority(id, at, worker)) is some(worker) {
+    if voters.first_where(worker => is_in_majority(before, id, at, worker)) is some(worker) {
       voting.majority_outlasts_withdrawals(before, after, gone, id, at, worker)
     } else {
       prove every worker: Text {
@@ -270,8 +268,8 @@ proof fn checked_wins_bound_wins(
     }
 
     prove every worker: Text {
-      after.upheld_answer(id, at, worker)
-        == if gone.has(worker) { none } else { before.upheld_answer(id, at, worker) }
+      upheld_answer(after, id, at, worker)
+        == if gone.has(worker) { none } else { upheld_answer(before, id, at, worker) }
     }
 
     voting.upheld_answers_agree(before, id, at)
@@ -283,9 +281,9 @@ proof fn checked_wins_bound_wins(
       checked_wins_bound_wins(before, after, gone, id, next, plies - 1, if_open, needed)
     }
 
-    prove not after.is_unchecked(id, at, needed: 0)
+    prove not is_unchecked(after, id, at, needed: 0)
     prove every worker: Text {
-      if after.upheld_answer(id, at, worker) is not none {
+      if upheld_answer(after, id, at, worker) is not none {
         is_between(before, after, id, at, plies, if_open, needed)
       }
     }
@@ -294,7 +292,11 @@ proof fn checked_wins_bound_wins(
 
 pub spec fn is_graph_of(graph: Graph, state: State, id: Text, needed: Int) -> Bool {
   every at, node in graph.nodes {
-    if state.lead(id, at) < needed { node.kind is :unknown } else { describes(node, state, id, at) }
+    if lead(state, id, at) < needed {
+      node.kind is :unknown
+    } else {
+      describes(node, state, id, at)
+    }
   }
 }
 

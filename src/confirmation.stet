@@ -7,13 +7,14 @@ import ./graph { Graph, Node, root }
 import ./outcomes
 import ./proof_tree { Analysis, Step }
 import ./state { State, Witnesses }
+import ./voting { has_turnout, is_unchecked }
 
 // Whether these were worked out from a dispute's rows. The functions below take those rows just so
 // that their claims can refer to them.
 pub spec fn match_rows(analysis: Analysis, turnouts: [Turnout], state: State, id: Text) -> Bool {
   is_graph_of(analysis.graph, state, id, needed: 0)
     and turnouts.size == analysis.graph.nodes.size
-    and (every at, turnout in turnouts { state.has_turnout(id, at, turnout) })
+    and (every at, turnout in turnouts { has_turnout(state, id, at, turnout) })
     and every at, status in analysis.outcomes.statuses { status == status_of(state, id, at) }
 }
 
@@ -72,7 +73,7 @@ pub fn shown_proof(
   }
 
   claim if is_confirmed_at(state, id, start, needed) {
-    every step in result { not state.is_unchecked(id, step.at, needed) }
+    every step in result { not is_unchecked(state, id, step.at, needed) }
   }
 
   if needed > 1 and analysis.outcomes.statuses[start] is not :open {

@@ -14,6 +14,7 @@ import ./proof_tree { Analysis }
 import ./state { database, Dispute, Standard, State, Title, Witnesses }
 import ./survey { survey_of }
 import ./turns
+import ./voting { is_contested }
 
 pub fn add_routes(edit router: http.Router<Text>) {
   router.write("POST /disputes", open)
@@ -52,7 +53,7 @@ fn view(state: State, id: Str, new_witnesses: Witnesses? = none) -> DisputeView 
   }
 
   claim if succeeds {
-    every at: Size { result.contested.has(at) == state.is_contested(id, at) }
+    every at: Size { result.contested.has(at) == is_contested(state, id, at) }
   }
 
   claim if succeeds {

@@ -15,7 +15,7 @@ import ./proof_tree { Analysis, Step }
 import ./state { State }
 import ./survey { describes, survey_of }
 import ./turns
-import ./voting
+import ./voting { has_majority, is_contested, is_outvoted, is_unchecked, is_unknown, upheld_answer }
 
 pub fn add_routes(edit router: http.Router<Text>) {
   router.with(turns.route_options, group => {
@@ -63,7 +63,7 @@ spec fn is_faithful(view: StepView, state: State, id: Text) -> Bool {
   position = state.positions.row((id, at)) else return false
   if view.board != position.board or view.to_move != position.to_move { return false }
   if view.status != status_of(state, id, at) { return false }
-  if state.is_unknown(id, at) {
+  if is_unknown(state, id, at) {
     return view.supplied_by.is_empty() and view.verdict is none and view.moves.is_empty()
   }
 
@@ -86,9 +86,9 @@ spec fn is_faithful(view: StepView, state: State, id: Text) -> Bool {
 }
 
 spec fn is_supplier(state: State, id: Text, at: Size, worker: Text) -> Bool {
-  match state.upheld_answer(id, at, worker) {
+  match upheld_answer(state, id, at, worker) {
     none => false
-    some(:verdict(verdict)) => verdict is :draw or not state.is_contested(id, at)
+    some(:verdict(verdict)) => verdict is :draw or not is_contested(state, id, at)
     some(:moves(_)) => true
   }
 }
@@ -108,7 +108,7 @@ spec fn names_no_dissenter(view: StepView, state: State, id: Text) -> Bool {
   opaque
 
   every worker in view.supplied_by {
-    not state.is_outvoted(id, view.position, worker) and every shown in view.moves {
+    not is_outvoted(state, id, view.position, worker) and every shown in view.moves {
       state.reports.row((id, view.position, worker))?.answer is some(:moves(moves))
         and any move in moves { move.to == shown.to }
     }
@@ -235,13 +235,13 @@ proof fn outvoted_lists_depart(state: State, id: Text, at: Size, node: Node) {
   require describes(node, state, id, at), node.kind is not :unknown
   claim every worker: Text {
     if state.standing_answer(id, at, worker) is some(answer) {
-      state.is_outvoted(id, at, worker)
+      is_outvoted(state, id, at, worker)
           == (answer is :moves(_) and not lists_exactly(answer, node.moves))
         and (answer is :verdict(_) or is_in_order(:listed(node.moves)))
     }
   }
 
-  if state.has_majority(id, at) { voting.others_are_outvoted(state, id, at, node.moves) }
+  if has_majority(state, id, at) { voting.others_are_outvoted(state, id, at, node.moves) }
 }
 
 proof fn finds_suppliers(
@@ -253,9 +253,9 @@ proof fn finds_suppliers(
   suppliers: [Testimony],
 ) {
   require describes(node, state, id, at), node.kind is not :unknown
-  require every each in upheld { state.upheld_answer(id, at, each.worker) == each.answer }
+  require every each in upheld { upheld_answer(state, id, at, each.worker) == each.answer }
   require every worker: Text {
-    if state.upheld_answer(id, at, worker) is not none {
+    if upheld_answer(state, id, at, worker) is not none {
       any each in upheld { each.worker == worker }
     }
   }
@@ -268,7 +268,7 @@ proof fn finds_suppliers(
     is_supplier(state, id, at, worker) == any each in suppliers { each.worker == worker }
   }
 
-  claim every each in suppliers { state.upheld_answer(id, at, each.worker) == each.answer }
+  claim every each in suppliers { upheld_answer(state, id, at, each.worker) == each.answer }
   claim if node.kind is :winner_to_move | :defender_to_move {
     every each in suppliers { lists_exactly(each.answer, node.moves) }
   } else {
@@ -278,8 +278,8 @@ proof fn finds_suppliers(
   if node.kind is :winner_to_move | :defender_to_move {
     prove draws.is_empty()
   } else {
-    prove not state.has_majority(id, at)
-    prove if state.is_contested(id, at) { not draws.is_empty() }
+    prove not has_majority(state, id, at)
+    prove if is_contested(state, id, at) { not draws.is_empty() }
   }
 }
 
@@ -316,7 +316,7 @@ fn proof_page(state: State, id: Str, wanted: ProofWanted) -> Proof {
 
   claim if succeeds and is_confirmed_at(state, id, wanted.position, state.standard(id).witnesses) {
     every view in result.positions {
-      not state.is_unchecked(id, view.position, state.standard(id).witnesses)
+      not is_unchecked(state, id, view.position, state.standard(id).witnesses)
     }
   }
 
@@ -404,7 +404,7 @@ fn show_position(_: Analyst, request: Request, id: Str, at: Size) -> PositionVie
 
 fn position_view(state: State, id: Str, at: Size, now: Moment) -> PositionView {
   claim if succeeds {
-    result.status == status_of(state, id, at) and result.is_contested == state.is_contested(id, at)
+    result.status == status_of(state, id, at) and result.is_contested == is_contested(state, id, at)
   }
 
   position = error.found(state.positions.get((id, at)))

@@ -11,9 +11,9 @@ import ./graph { root }
 import ./outcomes
 import ./proof_tree { Analysis }
 import ./ranking
-import ./state { State, WorkKey, counts_reporters }
+import ./state { State, WorkKey }
 import ./survey { Survey, survey_of }
-import ./voting
+import ./voting { has_split_lists, has_turnout, is_contested, is_unknown, lead, reporters }
 
 // How long a worker who gives back an unanswered position isn't handed it for a first answer.
 const respite = 30m
@@ -26,9 +26,9 @@ pub spec fn wants(state: State, id: Text, at: Size, purpose: Purpose) -> Bool {
   needed = state.standards.row(id)?.witnesses else 1
   match purpose {
     :first_answer => not state.is_answered(id, at)
-    :witness => not state.is_unknown(id, at) and state.lead(id, at) < needed
-    :third_opinion => state.is_unknown(id, at)
-      and (state.reporters(id, at).size == 2 or state.has_split_lists(id, at))
+    :witness => not is_unknown(state, id, at) and lead(state, id, at) < needed
+    :third_opinion => is_unknown(state, id, at)
+      and (reporters(state, id, at).size == 2 or has_split_lists(state, id, at))
   }
 }
 
@@ -37,19 +37,19 @@ pub fn report_wanted(state: State, id: Str, at: Size) -> Purpose? {
   claim every purpose: Purpose { (result == purpose) == wants(state, id, at, purpose) }
 
   // Lists are never a dead end. Until they have a majority, another counts as a check.
-  claim if state.has_split_lists(id, at) {
+  claim if has_split_lists(state, id, at) {
     result is some(purpose) and purpose is not :first_answer
   }
 
   standing =
     state.testimonies(id, at).filter(each => state.workers.get(each.worker)?.withdrawal is none)
-  proof counts_reporters(state, id, at, standing)
+  proof voting.counts_reporters(state, id, at, standing)
   proof voting.agreement_outvotes_nobody(state, id, at)
   if standing.is_empty() { return :first_answer }
   dispute = state.disputes.get(id) else panic("a report is in a dispute")
   needed = state.standard(id).witnesses
   var turnout = Turnout { reports: standing.size }
-  prove (evidence.weigh(standing, Set()) is :contested) == state.is_contested(id, at)
+  prove (evidence.weigh(standing, Set()) is :contested) == is_contested(state, id, at)
   prove evidence.all_deny(standing, Set(), dispute.winner) == every worker: Text {
     if state.standing_answer(id, at, worker) is some(answer) { denies(answer, dispute.winner) }
   }
@@ -60,7 +60,7 @@ pub fn report_wanted(state: State, id: Str, at: Size) -> Purpose? {
     prove standing.filter(each => not Set<Text>().has(each.worker)) == standing
     proof voting.vote_matches_rows(state, id, at, standing, found)
     majority = found else {
-      prove state.is_unknown(id, at)
+      prove is_unknown(state, id, at)
       has_only_lists = standing.all(each => each.answer is :moves(_))
       return if has_only_lists or standing.size == 2 { :third_opinion } else { none }
     }
@@ -160,7 +160,7 @@ fn first_free(
 fn steps_to_check(state: State, id: Str, take survey: Survey) -> List<Job> {
   proved require conclusions.is_graph_of(survey.graph, state, id, needed: 0)
   proved require survey.turnouts.size == survey.graph.nodes.size
-  proved require every at, turnout in survey.turnouts { state.has_turnout(id, at, turnout) }
+  proved require every at, turnout in survey.turnouts { has_turnout(state, id, at, turnout) }
 
   needed = state.standard(id).witnesses
   analysis = Analysis(survey.graph)

@@ -2,9 +2,8 @@
 import error
 import server/saved_state { Tx }
 import server/store
-import ./evidence { Answer, Form, Testimony, Turnout, agree, denies }
+import ./evidence { Answer, Form, Testimony }
 import ./game { Position, Side }
-import ./voting
 
 pub const analyst_role = 1
 
@@ -163,124 +162,6 @@ pub spec fn State.is_answered(self, id: Text, at: Size) -> Bool {
   any worker: Text { @standing_answer(id, at, worker) is not none }
 }
 
-// The workers whose reports on a position count.
-pub spec fn State.reporters(self, id: Text, at: Size) -> [Text] {
-  opaque
-
-  claim result.all_distinct(worker => worker)
-  claim every worker: Text {
-    result.has(worker) == (@standing_answer(id, at, worker) is not none)
-  }
-
-  @workers_with_reports(id, at).filter(worker => not @is_withdrawn(worker))
-}
-
-spec fn State.workers_with_reports(self, id: Text, at: Size) -> [Text] {
-  claim result.all_distinct(worker => worker)
-  claim every worker: Text {
-    result.has(worker) == (@reports.row((id, at, worker)) is not none)
-  }
-
-  @reports.contents().keys().filter(key => key.0 == id and key.1 == at).map(key => key.2)
-}
-
-pub spec fn State.is_contested(self, id: Text, at: Size) -> Bool {
-  any one: Text {
-    any other: Text {
-      @standing_answer(id, at, one) is some(a)
-        and @standing_answer(id, at, other) is some(b)
-        and not agree(a, b)
-    }
-  }
-}
-
-// The workers whose reports on a position count and agree with this worker's, who is one of them.
-pub spec fn State.allies(self, id: Text, at: Size, worker: Text) -> [Text] {
-  opaque
-
-  claim result.all_distinct(ally => ally)
-  claim every other: Text { result.has(other) == @are_agreed(id, at, worker, other) }
-
-  @reporters(id, at).filter(other => @are_agreed(id, at, worker, other))
-}
-
-pub spec fn State.are_agreed(self, id: Text, at: Size, one: Text, other: Text) -> Bool {
-  @standing_answer(id, at, one) is some(a)
-    and @standing_answer(id, at, other) is some(b)
-    and agree(a, b)
-}
-
-// Whether a position's reports that count are all lists, and more than half agree with this
-// worker's.
-pub spec fn State.is_in_majority(self, id: Text, at: Size, worker: Text) -> Bool {
-  @standing_answer(id, at, worker) is not none
-    and (every other: Text { @standing_answer(id, at, other) is not some(:verdict(_)) })
-    and 2 * @allies(id, at, worker).size > @reporters(id, at).size
-}
-
-pub spec fn State.has_majority(self, id: Text, at: Size) -> Bool {
-  opaque
-
-  any worker: Text { @is_in_majority(id, at, worker) }
-}
-
-// Whether a position's reports that count are lists, and none has a majority.
-pub spec fn State.has_split_lists(self, id: Text, at: Size) -> Bool {
-  @is_answered(id, at)
-    and (every worker: Text { @standing_answer(id, at, worker) is not some(:verdict(_)) })
-    and not @has_majority(id, at)
-}
-
-pub spec fn State.is_outvoted(self, id: Text, at: Size, worker: Text) -> Bool {
-  @standing_answer(id, at, worker) is not none
-    and @has_majority(id, at)
-    and not @is_in_majority(id, at, worker)
-}
-
-// What a worker has said of a position, if it still counts and isn't outvoted.
-pub spec fn State.upheld_answer(self, id: Text, at: Size, worker: Text) -> Answer? {
-  if @is_outvoted(id, at, worker) { none } else { @standing_answer(id, at, worker) }
-}
-
-pub spec fn State.outvoted(self, id: Text, at: Size) -> [Text] {
-  opaque
-
-  claim result.all_distinct(worker => worker)
-  claim every worker: Text { result.has(worker) == @is_outvoted(id, at, worker) }
-
-  @reporters(id, at).filter(worker => @is_outvoted(id, at, worker))
-}
-
-// By how many a position's upheld reports outnumber its outvoted ones.
-pub spec fn State.lead(self, id: Text, at: Size) -> Int {
-  opaque
-
-  claim result >= if @is_answered(id, at) { 1 } else { 0 }
-
-  proof voting.answers_have_a_lead(self, id, at)
-
-  @reporters(id, at).size - 2 * @outvoted(id, at).size
-}
-
-pub spec fn State.has_turnout(self, id: Text, at: Size, turnout: Turnout) -> Bool {
-  turnout.reports == @reporters(id, at).size and turnout.outvoted == @outvoted(id, at).size
-}
-
-// Whether a position's own reports tell nothing about the win: it has none that count, or they
-// disagree, have no majority and don't all deny it.
-pub spec fn State.is_unknown(self, id: Text, at: Size) -> Bool {
-  all_deny = @disputes.row(id) is some(dispute) and every worker: Text {
-    if @standing_answer(id, at, worker) is some(answer) { denies(answer, dispute.winner) }
-  }
-
-  not @is_answered(id, at) or (@is_contested(id, at) and not @has_majority(id, at) and not all_deny)
-}
-
-// Whether a position's witnesses lead by fewer than `needed`. An unknown one is always unchecked.
-pub spec fn State.is_unchecked(self, id: Text, at: Size, needed: Int) -> Bool {
-  @is_unknown(id, at) or @lead(id, at) < needed
-}
-
 // Whether these are all of a position's reports, once each, and no others.
 pub spec fn State.has_testimonies(self, id: Text, at: Size, testimonies: [Testimony]) -> Bool {
   testimonies.all_distinct(each => each.worker)
@@ -290,19 +171,6 @@ pub spec fn State.has_testimonies(self, id: Text, at: Size, testimonies: [Testim
         any each in testimonies { each.worker == worker }
       }
     }
-}
-
-pub proof fn counts_reporters(state: State, id: Text, at: Size, standing: [Testimony]) {
-  require standing.all_distinct(each => each.worker)
-  require every worker: Text {
-    (state.standing_answer(id, at, worker) is not none)
-      == any each in standing { each.worker == worker }
-  }
-
-  claim standing.size == state.reporters(id, at).size
-
-  pigeonhole(standing, each => each.worker, state.reporters(id, at))
-  pigeonhole(state.reporters(id, at), worker => worker, standing.map(each => each.worker))
 }
 
 // All that has been said of a position, even by workers who have since been withdrawn.

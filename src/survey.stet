@@ -4,8 +4,8 @@ import error
 import ./evidence { Answer, Testimony, Turnout, is_in_order, lists_exactly }
 import ./game { Side }
 import ./graph { Graph, Node }
-import ./state { State, WorkKey, counts_reporters }
-import ./voting
+import ./state { State, WorkKey }
+import ./voting { has_turnout, is_contested, is_unknown, upheld_answer }
 
 pub data Survey { graph: Graph, contested: List<Size>, turnouts: List<Turnout> }
 
@@ -13,11 +13,11 @@ pub data Survey { graph: Graph, contested: List<Size>, turnouts: List<Turnout> }
 pub spec fn describes(node: Node, state: State, id: Text, at: Size) -> Bool {
   opaque
 
-  if state.is_unknown(id, at) { return node.kind is :unknown }
+  if is_unknown(state, id, at) { return node.kind is :unknown }
   dispute = state.disputes.row(id) else return false
   position = state.positions.row((id, at)) else return false
   every worker: Text {
-    if state.upheld_answer(id, at, worker) is some(answer) {
+    if upheld_answer(state, id, at, worker) is some(answer) {
       means(answer, node, position.to_move, dispute.winner)
     }
   }
@@ -45,12 +45,12 @@ pub fn survey_of(state: State, id: Str) -> Survey {
   }
 
   claim if succeeds {
-    every at: Size { result.contested.has(at) == state.is_contested(id, at) }
+    every at: Size { result.contested.has(at) == is_contested(state, id, at) }
   }
 
   claim if succeeds {
     result.turnouts.size == result.graph.nodes.size
-      and every at, turnout in result.turnouts { state.has_turnout(id, at, turnout) }
+      and every at, turnout in result.turnouts { has_turnout(state, id, at, turnout) }
   }
 
   size = state.positions.count_under(id)
@@ -118,11 +118,11 @@ spec fn Draft.is_done_below(self, end: Int, state: State, id: Text) -> Bool {
   state.disputes.row(id)?.winner == @winner
     and (every name: Text { @withdrawn.has(name) == state.is_withdrawn(name) })
     and (every at: Size {
-      @contested.has(at) == (at < end and state.is_contested(id, at))
+      @contested.has(at) == (at < end and is_contested(state, id, at))
     })
     and @turnouts.size == @nodes.size
     and (every at, turnout in @turnouts {
-      if at < end { state.has_turnout(id, at, turnout) } else { turnout == Turnout { reports: 0 } }
+      if at < end { has_turnout(state, id, at, turnout) } else { turnout == Turnout { reports: 0 } }
     })
     and every at, node in @nodes {
       if at < end { describes(node, state, id, at) } else { node.kind is :unknown }
@@ -134,7 +134,7 @@ fn Draft.record(edit self, state: State, id: Str, at: Size, testimonies: [Testim
   claim @is_done_below(at + 1, state, id) and @nodes.size == old @nodes.size
 
   spec standing = testimonies.filter(each => not @withdrawn.has(each.worker))
-  proof counts_reporters(state, id, at, standing)
+  proof voting.counts_reporters(state, id, at, standing)
   proof voting.agreement_outvotes_nobody(state, id, at)
   var finding = evidence.weigh(testimonies, @withdrawn)
   var turnout = Turnout { reports: testimonies.count(each => not @withdrawn.has(each.worker)) }
