@@ -6,8 +6,8 @@ import server/verbs { Verbs }
 import ./access { Analyst, WorkerCaller, worker_name }
 import ./evidence { Form }
 import ./game { Side }
-import ./jobs { Job, is_free, is_on_offer, is_spared, shortlist, wants }
-import ./state { Claim, database, lapsed, Pass, Refusal, State, WorkKey }
+import ./jobs { Job, is_free, is_on_offer, just_gave_back, shortlist, wants }
+import ./state { Claim, database, lapsed, GivenBack, State, WorkKey }
 import ./turns
 import ./voting
 
@@ -19,7 +19,7 @@ const shortlist_size = 1_000
 
 pub fn add_routes(edit router: http.Router<Text>) {
   router.write("PUT /disputes/:id/positions/:at/claim", claim_one)
-  router.write("DELETE /disputes/:id/positions/:at/claim", release)
+  router.write("DELETE /disputes/:id/positions/:at/claim", give_back)
   router.with(turns.route_options, group => {
     group.write("POST /disputes/:id/claims", claim_best)
     group.read("GET /disputes/:id/queue", show_queue)
@@ -157,11 +157,11 @@ fn hand_out(
     }
   }
 
-  // What a worker has just passed on comes back to it only as a check.
+  // What a worker has just given back unanswered is handed to it again only as a check.
   claim if succeeds {
     every given in result {
       state.is_answered(id, given.position)
-        or not is_spared(state, (id, given.position, worker), now)
+        or not just_gave_back(state, (id, given.position, worker), now)
     }
   }
 
@@ -209,15 +209,15 @@ fn claim_one(caller: WorkerCaller, request: Request, id: Str, at: Size) -> Respo
   })
 }
 
-fn release(caller: WorkerCaller, request: Request, id: Str, at: Size) -> Response {
+fn give_back(caller: WorkerCaller, request: Request, id: Str, at: Size) -> Response {
   database.write(request, caller.by, (state, tx) => {
     key = (id, at, worker_name(tx))
     if not state.claims.has(key) { fail error.not_found() }
     state.claims.remove(key)
     if state.form_wanted(id, at) is none {
-      state.passes.put(key, Pass { given_back_at: tx.now })
-    } else if not state.refusals.has(key) {
-      state.refusals.insert(key, Refusal { given_back_at: tx.now })
+      state.given_back_unanswered.put(key, GivenBack { given_back_at: tx.now })
+    } else if not state.given_back_answered.has(key) {
+      state.given_back_answered.insert(key, GivenBack { given_back_at: tx.now })
     }
 
     http.empty(204)

@@ -81,7 +81,7 @@ test "a repetition in one defence doesn't upset the order of the others" {
   })
 }
 
-test "only its holder can renew or release a claim" {
+test "only its holder can renew a claim or give it back" {
   with_server(() => {
     (ami, bamba, dispute) = (enrolled("ami"), enrolled("bamba"), opened("root"))
     expect ask(ami, dispute) == [0]

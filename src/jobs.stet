@@ -16,7 +16,7 @@ import ./survey { Survey, survey_of }
 import ./voting { has_split_lists, has_turnout, is_contested, is_unknown, lead, reporters }
 
 // How long a worker who gives back an unanswered position isn't handed it for a first answer.
-const respite = 30m
+const pause_after_giving_back = 30m
 
 // What one more report on a position would be for. Any but a first answer is a check. A third
 // opinion is any that follows a disagreement: of two verdicts, or of however many lists.
@@ -85,14 +85,15 @@ pub spec fn is_on_offer(state: State, id: Text, job: Job, worker: Text, now: Mom
   key = (id, job.at, worker)
   is_waiting(state, id, job, now)
     and if job.purpose is :first_answer {
-      not is_spared(state, key, now)
+      not just_gave_back(state, key, now)
     } else {
-      state.reports.row(key) is none and state.refusals.row(key) is none
+      state.reports.row(key) is none and state.given_back_answered.row(key) is none
     }
 }
 
-pub spec fn is_spared(state: State, key: WorkKey, now: Moment) -> Bool {
-  state.passes.row(key) is some(pass) and now - pass.given_back_at < respite
+pub spec fn just_gave_back(state: State, key: WorkKey, now: Moment) -> Bool {
+  state.given_back_unanswered.row(key) is some(latest)
+    and now - latest.given_back_at < pause_after_giving_back
 }
 
 // Whether a job still needs doing, and can go to this worker. The queue is for no worker.
@@ -108,13 +109,14 @@ pub fn is_free(state: State, id: Str, job: Job, worker: Str?, now: Moment) -> Bo
   if is_check and not has_checks(state, id) { return false }
   if worker is some(name) {
     key: WorkKey = (id, job.at, name)
-    is_excused = if is_check {
-      state.reports.has(key) or state.refusals.has(key)
+    is_for_others = if is_check {
+      state.reports.has(key) or state.given_back_answered.has(key)
     } else {
-      state.passes.get(key) is some(pass) and now - pass.given_back_at < respite
+      state.given_back_unanswered.get(key) is some(latest)
+        and now - latest.given_back_at < pause_after_giving_back
     }
 
-    if is_excused { return false }
+    if is_for_others { return false }
   }
 
   state.holders(id, job.at, now).is_empty() and report_wanted(state, id, job.at) == job.purpose

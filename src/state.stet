@@ -87,11 +87,8 @@ ClaimIndexes is store.Indexes<WorkKey, Claim> {
   fn add_keys(edit self, key: WorkKey, held: Claim) { @expiry.add((key.2, held.expires_at)) }
 }
 
-// That a worker gave back a position which had an answer, perhaps as it couldn't check that answer.
-pub data Refusal { given_back_at: Moment }
-
-// When a worker last gave back a position which had no answer, perhaps as it was too hard.
-pub data Pass { given_back_at: Moment }
+// That a worker gave a position back. What follows depends on which of two tables it's in.
+pub data GivenBack { given_back_at: Moment }
 
 pub type State {
   pub disputes: store.Table<Text, Dispute> = store.Table(),                               // by id
@@ -103,11 +100,16 @@ pub type State {
   pub claims: store.Table<WorkKey, Claim, store.InMemory, ClaimIndexes> = store.Table(),
   // By dispute, for those whose standard has been changed.
   pub standards: store.Table<Text, Standard> = store.Table(),
-  pub refusals: store.Table<WorkKey, Refusal> = store.Table(),
-  pub passes: store.Table<WorkKey, Pass> = store.Table(),
+  // Positions that had an answer, which the worker perhaps couldn't check. A row never changes.
+  pub given_back_answered: store.Table<WorkKey, GivenBack> = store.Table(),
+  // Positions that had none, and were perhaps too hard for it. A row has the latest time.
+  pub given_back_unanswered: store.Table<WorkKey, GivenBack> = store.Table(),
 }
 
-pub State is store.Tables
+pub State is store.Tables {
+  given_back_answered as "refusals"
+  given_back_unanswered as "passes"
+}
 
 // Returns the number that a position already has in a dispute, or else adds it under the next one.
 pub fn State.number_for(edit self, id: Str, take position: Position) -> Size {

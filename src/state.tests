@@ -15,9 +15,7 @@ const draw = Report { answer: :verdict(:draw), reported_at: Moment.epoch() }
 
 const held = Claim { expires_at: Moment.epoch() + 1m }
 
-const refusal = Refusal { given_back_at: Moment.epoch() }
-
-const pass = Pass { given_back_at: Moment.epoch() }
+const given_back = GivenBack { given_back_at: Moment.epoch() }
 
 fn starting_state() -> State {
   var state = State {}
@@ -29,8 +27,8 @@ fn starting_state() -> State {
   state.reports.insert(("d", 0, "ami"), draw)
   state.claims.insert(("d", 0, "bamba"), held)
   state.standards.insert("d", Standard { witnesses: 2, changes: 1 })
-  state.refusals.insert(("d", 1, "bamba"), refusal)
-  state.passes.insert(("d", 0, "bamba"), pass)
+  state.given_back_answered.insert(("d", 1, "bamba"), given_back)
+  state.given_back_unanswered.insert(("d", 0, "bamba"), given_back)
   state
 }
 
@@ -120,17 +118,23 @@ test "a report is credited to its sender, who had claimed the position" {
   expect not worker_may("bamba", state => state.reports.put(("d", 1, "bamba"), draw))
 }
 
-test "a worker gives back only its own claim, for good" {
-  expect worker_may("bamba", state => state.refusals.put(("d", 0, "bamba"), refusal))
-  expect not worker_may("ami", state => state.refusals.put(("d", 0, "bamba"), refusal))
-  expect not worker_may("ami", state => state.refusals.put(("d", 0, "ami"), refusal))
-  expect not worker_may("bamba", state => state.refusals.remove(("d", 1, "bamba")))
+test "a worker gives back only its own check, for good" {
+  expect worker_may("bamba", state => state.given_back_answered.put(("d", 0, "bamba"), given_back))
+  expect not worker_may(
+    "ami",
+    state => state.given_back_answered.put(("d", 0, "bamba"), given_back),
+  )
+  expect not worker_may("ami", state => state.given_back_answered.put(("d", 0, "ami"), given_back))
+  expect not worker_may("bamba", state => state.given_back_answered.remove(("d", 1, "bamba")))
 }
 
-test "a worker passes only on its own claim" {
-  again = Pass { given_back_at: Moment.epoch() + 1m }
-  expect worker_may("bamba", state => state.passes.put(("d", 0, "bamba"), again))
-  expect not worker_may("ami", state => state.passes.put(("d", 0, "bamba"), again))
-  expect not worker_may("ami", state => state.passes.put(("d", 0, "ami"), pass))
-  expect not worker_may("bamba", state => state.passes.remove(("d", 0, "bamba")))
+test "a worker gives back only its own unanswered position" {
+  again = GivenBack { given_back_at: Moment.epoch() + 1m }
+  expect worker_may("bamba", state => state.given_back_unanswered.put(("d", 0, "bamba"), again))
+  expect not worker_may("ami", state => state.given_back_unanswered.put(("d", 0, "bamba"), again))
+  expect not worker_may(
+    "ami",
+    state => state.given_back_unanswered.put(("d", 0, "ami"), given_back),
+  )
+  expect not worker_may("bamba", state => state.given_back_unanswered.remove(("d", 0, "bamba")))
 }

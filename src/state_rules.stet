@@ -10,7 +10,17 @@ pub State is saved_state.Stored {
 
   fn rules(before: State, after: State, edit tx: Tx) {
     // A new table won't compile until it's listed here.
-    State { disputes, workers, positions, reports, claims, standards, refusals, passes } = after
+    State {
+      disputes,
+      workers,
+      positions,
+      reports,
+      claims,
+      standards,
+      given_back_answered,
+      given_back_unanswered,
+    } = after
+
     is_analyst = tx.role >= analyst_role
 
     only_opened = disputes.all_changes(before.disputes, (_, was, _) => was is none and is_analyst)
@@ -47,19 +57,23 @@ pub State is saved_state.Stored {
       tx.keeps_rule("a report is credited to its sender, who had claimed the position", own_work)
     proved require credit_kept
 
-    own_refusal = refusals.all_changes(before.refusals, (key, was, _) => {
+    own_answered = given_back_answered.all_changes(before.given_back_answered, (key, was, _) => {
       was is none and worker_id(key.2) == tx.user_id and before.claims.has(key)
     })
 
-    refusals_kept = tx.keeps_rule("a worker gives back only its own claim, for good", own_refusal)
-    proved require refusals_kept
+    answered_kept = tx.keeps_rule("a worker gives back only its own check, for good", own_answered)
+    proved require answered_kept
 
-    own_pass = passes.all_changes(before.passes, (key, _, now) => {
-      now is not none and worker_id(key.2) == tx.user_id and before.claims.has(key)
-    })
+    own_unanswered = given_back_unanswered.all_changes(
+      before.given_back_unanswered,
+      (key, _, now) => {
+        now is not none and worker_id(key.2) == tx.user_id and before.claims.has(key)
+      },
+    )
 
-    passes_kept = tx.keeps_rule("a worker passes only on its own claim", own_pass)
-    proved require passes_kept
+    unanswered_kept =
+      tx.keeps_rule("a worker gives back only its own unanswered position", own_unanswered)
+    proved require unanswered_kept
 
     given_up = claims.all_changes(before.claims, ((_, _, worker), _, now) => {
       now is not none or worker_id(worker) == tx.user_id or is_analyst

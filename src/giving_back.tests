@@ -1,4 +1,5 @@
-// Workers who give back positions that have no answer, and so pass on them for a while.
+// Workers who give back positions that have no answer, and so aren't handed them for a while.
+// checks.tests has the tests of giving back a check.
 import server/scenarios { kill, start, wait }
 import ./scenes {
   answer, ask, ask_during, claim_by_number, enrolled, give_back, jobs, opened, queued, rekeyed,
