@@ -1,4 +1,4 @@
-// Weighs what workers have said about one position.
+// Compares what workers have said about one position. It's given just the reports that count.
 import json { Json }
 import ./game { Side, Verdict }
 import ./graph { Node }
@@ -17,43 +17,31 @@ pub fn Answer.form(self) -> Form {
 
 pub data Testimony { worker: Text, answer: Answer }
 
-// What the workers who haven't been withdrawn agree on, if anything.
+// What the workers agree on, if anything.
 pub type Finding = unanswered | contested | judged(Verdict) | listed(List<Size>)
 
-pub fn weigh(testimonies: [Testimony], withdrawn: Set<Text>) -> Finding {
-  claim (result is :unanswered) == every each in testimonies { withdrawn.has(each.worker) }
+pub fn weigh(standing: [Testimony]) -> Finding {
+  claim (result is :unanswered) == standing.is_empty()
   claim every verdict: Verdict {
     (result == :judged(verdict))
-      == (result is not :unanswered and every each in testimonies {
-        withdrawn.has(each.worker) or each.answer == :verdict(verdict)
-      })
+      == (result is not :unanswered and every each in standing { each.answer == :verdict(verdict) })
   }
 
   claim is_in_order(result)
   claim if result is :listed(reached) {
-    every each in testimonies {
-      withdrawn.has(each.worker) or lists_exactly(each.answer, reached)
-    }
+    every each in standing { lists_exactly(each.answer, reached) }
   }
 
-  // A withdrawn worker can't keep a position from being settled, either.
-  claim (result is :contested) == any a in testimonies {
-    any b in testimonies {
-      not withdrawn.has(a.worker) and not withdrawn.has(b.worker) and not agree(a.answer, b.answer)
-    }
+  claim (result is :contested) == any a in standing {
+    any b in standing { not agree(a.answer, b.answer) }
   }
 
   var finding = Finding.unanswered
-  for at, testimony in testimonies {
+  for at, testimony in standing {
     invariant finding is not :contested and is_in_order(finding)
-    invariant every each in testimonies[..at] {
-      withdrawn.has(each.worker) or says(each.answer, finding)
-    }
+    invariant every each in standing[..at] { says(each.answer, finding) }
+    invariant (finding is :unanswered) == (at == 0)
 
-    invariant finding is :unanswered
-      or any each in testimonies[..at] { not withdrawn.has(each.worker) }
-
-    if withdrawn.has(testimony.worker) { continue }
     said = testimony.answer.finding()
     proof says_one_thing(testimony.answer, finding, said)
     if finding is not :unanswered and finding != said { return :contested }
@@ -141,28 +129,21 @@ pub spec fn denies(answer: Answer, winner: Side) -> Bool {
 }
 
 // Workers who disagree on how a position ends may still agree that `winner` doesn't win it.
-pub fn all_deny(testimonies: [Testimony], withdrawn: Set<Text>, winner: Side) -> Bool {
-  claim result
-    == every each in testimonies { withdrawn.has(each.worker) or denies(each.answer, winner) }
+pub fn all_deny(standing: [Testimony], winner: Side) -> Bool {
+  claim result == every each in standing { denies(each.answer, winner) }
 
-  testimonies.all(each => {
-    withdrawn.has(each.worker) or (each.answer is :verdict(verdict) and verdict.winner() != winner)
-  })
+  standing.all(each => each.answer is :verdict(verdict) and verdict.winner() != winner)
 }
 
 // Where the list that most workers sent leads, and how many sent another.
 pub data Majority { reached: List<Size>, outvoted: Size }
 
-// The list that more than half of the workers who count agree on. A verdict is never outvoted, so
-// there's none if any of them gave one.
-pub fn majority(testimonies: [Testimony], withdrawn: Set<Text>) -> Majority? {
-  claim is_outcome_of_vote(result, testimonies.filter(each => not withdrawn.has(each.worker)))
+// The list that more than half of the workers agree on. A verdict is never outvoted, so there's
+// none if any of them gave one.
+pub fn majority(standing: [Testimony]) -> Majority? {
+  claim is_outcome_of_vote(result, standing)
 
-  votes = testimonies.filter_map(each => {
-    if withdrawn.has(each.worker) { none } else { some(each.answer.finding()) }
-  })
-
-  spec standing = testimonies.filter(each => not withdrawn.has(each.worker))
+  votes = standing.map(each => each.answer.finding())
   prove are_votes_of(votes, standing)
   if votes.any(vote => vote is not :listed(_)) { return none }
   leader = only_contender(votes)

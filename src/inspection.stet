@@ -129,20 +129,13 @@ spec fn listed_by(state: State, id: Text, at: Size, worker: Text) -> List<Move> 
   if state.reports.row((id, at, worker))?.answer is some(:moves(moves)) { moves } else { [] }
 }
 
-fn step_view(
-  state: State,
-  id: Str,
-  analysis: Analysis,
-  step: Step,
-  withdrawn: Set<Text>,
-) -> StepView {
+fn step_view(state: State, id: Str, analysis: Analysis, step: Step) -> StepView {
   proved require is_graph_of(analysis.graph, state, id, needed: 0)
   proved require any ranks: List<Size?> { analysis.is_sound_by(ranks, step) }
   proved require every at, status in analysis.outcomes.statuses {
     status == status_of(state, id, at)
   }
 
-  proved require every name: Text { withdrawn.has(name) == state.is_withdrawn(name) }
   claim result.position == step.at and is_faithful(result, state, id)
   claim credits_truly(result, state, id) and names_no_dissenter(result, state, id)
   claim follows_most_names(result, state, id)
@@ -171,8 +164,8 @@ fn step_view(
   proof outvoted_lists_depart(state, id, step.at, node)
 
   // These agree, apart from their names for the moves, unless it's a draw against a loss.
-  upheld = state.testimonies(id, step.at)
-    .filter(each => not withdrawn.has(each.worker) and not each.answer.departs_from(node))
+  upheld =
+    state.standing_testimonies(id, step.at).filter(each => not each.answer.departs_from(node))
   draws = upheld.filter(each => each.answer is :verdict(:draw))
   suppliers = if draws.is_empty() { upheld } else { draws }
   view.supplied_by = suppliers.map(each => each.worker)
@@ -340,16 +333,15 @@ fn proof_page(state: State, id: Str, wanted: ProofWanted) -> Proof {
   steps = confirmation.shown_proof(
     state, id, analysis, survey.turnouts, standard.witnesses, wanted.position,
   )
-  withdrawn = state.withdrawn()
 
   // Each of these counts only ever grows, so their sum changes whenever the proof may.
-  changes = state.reports.count_under(id) + withdrawn.size + standard.changes
+  changes = state.reports.count_under(id) + state.withdrawn().size + standard.changes
   version = "{rules_edition}-{id}-{wanted.position}-{changes}"
   start = if wanted.from is some(cursor) { offset_in(cursor, version, steps.size) } else { 0 }
   var positions = List<StepView>(), entries = 0
   for step in steps[start..] {
     if positions.size == wanted.limit or entries >= max_page_entries { break }
-    view = step_view(state, id, analysis, step, withdrawn)
+    view = step_view(state, id, analysis, step)
     entries += view.entries()
     positions.push(view)
   }

@@ -6,14 +6,14 @@
 // its proof, until it's confirmed.
 import ./conclusions
 import ./confirmation
-import ./evidence { Turnout, denies }
 import ./graph { root }
 import ./outcomes
 import ./proof_tree { Analysis }
 import ./ranking
+import ./ruling { rule_on }
 import ./state { State, WorkKey }
 import ./survey { Survey, survey_of }
-import ./voting { has_split_lists, has_turnout, is_contested, is_unknown, lead, reporters }
+import ./voting { has_split_lists, has_turnout, is_unknown, lead, reporters }
 
 // How long a worker who gives back an unanswered position isn't handed it for a first answer.
 const pause_after_giving_back = 30m
@@ -41,34 +41,16 @@ pub fn report_wanted(state: State, id: Str, at: Size) -> Purpose? {
     result is some(purpose) and purpose is not :first_answer
   }
 
-  standing =
-    state.testimonies(id, at).filter(each => state.workers.get(each.worker)?.withdrawal is none)
-  proof voting.counts_reporters(state, id, at, standing)
-  proof voting.agreement_outvotes_nobody(state, id, at)
+  standing = state.standing_testimonies(id, at)
   if standing.is_empty() { return :first_answer }
   dispute = state.disputes.get(id) else panic("a report is in a dispute")
-  needed = state.standard(id).witnesses
-  var turnout = Turnout { reports: standing.size }
-  prove (evidence.weigh(standing, Set()) is :contested) == is_contested(state, id, at)
-  prove evidence.all_deny(standing, Set(), dispute.winner) == every worker: Text {
-    if state.standing_answer(id, at, worker) is some(answer) { denies(answer, dispute.winner) }
+  ruling = rule_on(state, id, at, standing, dispute.winner)
+  if ruling.finding is :contested {
+    has_only_lists = standing.all(each => each.answer is :moves(_))
+    return if has_only_lists or standing.size == 2 { :third_opinion } else { none }
   }
 
-  if evidence.weigh(standing, Set()) is :contested
-      and not evidence.all_deny(standing, Set(), dispute.winner) {
-    found = evidence.majority(standing, Set())
-    prove standing.filter(each => not Set<Text>().has(each.worker)) == standing
-    proof voting.vote_matches_rows(state, id, at, standing, found)
-    majority = found else {
-      prove is_unknown(state, id, at)
-      has_only_lists = standing.all(each => each.answer is :moves(_))
-      return if has_only_lists or standing.size == 2 { :third_opinion } else { none }
-    }
-
-    turnout.outvoted = majority.outvoted
-  }
-
-  if turnout.lead() < needed { :witness } else { none }
+  if ruling.turnout.lead() < state.standard(id).witnesses { :witness } else { none }
 }
 
 fn has_checks(state: State, id: Str) -> Bool { state.standard(id).witnesses > 1 }

@@ -64,7 +64,7 @@ fn report(caller: WorkerCaller, request: Request, id: Str, at: Size, new: NewRep
     }
 
     state.claims.remove(key)
-    is_contested = evidence.weigh(state.testimonies(id, at), state.withdrawn()) is :contested
+    is_contested = evidence.weigh(state.standing_testimonies(id, at)) is :contested
     Created(Recorded { position: at, is_contested }).respond()
   })
 }

@@ -166,39 +166,43 @@ pub spec fn State.is_answered(self, id: Text, at: Size) -> Bool {
   any worker: Text { @standing_answer(id, at, worker) is not none }
 }
 
-// Whether these are all of a position's reports, once each, and no others.
-pub spec fn State.has_testimonies(self, id: Text, at: Size, testimonies: [Testimony]) -> Bool {
-  testimonies.all_distinct(each => each.worker)
-    and (every each in testimonies { @reports.row((id, at, each.worker))?.answer == each.answer })
+// Whether these are all of a position's reports that count, once each, and no others.
+pub spec fn State.are_standing(self, id: Text, at: Size, standing: [Testimony]) -> Bool {
+  standing.all_distinct(each => each.worker)
+    and (every each in standing { @standing_answer(id, at, each.worker) == each.answer })
     and every worker: Text {
-      if @reports.row((id, at, worker)) is not none {
-        any each in testimonies { each.worker == worker }
+      if @standing_answer(id, at, worker) is not none {
+        any each in standing { each.worker == worker }
       }
     }
 }
 
-// All that has been said of a position, even by workers who have since been withdrawn.
-pub fn State.testimonies(self, id: Str, at: Size) -> List<Testimony> {
-  claim @has_testimonies(id, at, result)
+// What has been said of a position by the workers who aren't withdrawn, in the order of their
+// names.
+pub fn State.standing_testimonies(self, id: Str, at: Size) -> List<Testimony> {
+  claim @are_standing(id, at, result)
 
-  var testimonies = List<Testimony>()
+  var standing = List<Testimony>()
   for row in @reports.all().under((id, at)) {
-    invariant testimonies.all_distinct(each => each.worker)
-    invariant every each in testimonies {
-      @reports.row((id, at, each.worker))?.answer == each.answer
+    invariant standing.all_distinct(each => each.worker)
+    invariant every each in standing {
+      @standing_answer(id, at, each.worker) == each.answer
         and not _rest.rows_left().has((id, at, each.worker))
     }
 
     invariant every worker: Text {
-      if @reports.row((id, at, worker)) is not none {
-        _rest.rows_left().has((id, at, worker)) or any each in testimonies { each.worker == worker }
+      if @standing_answer(id, at, worker) is not none {
+        _rest.rows_left().has((id, at, worker)) or any each in standing { each.worker == worker }
       }
     }
 
-    testimonies.push(Testimony { worker: row.key().2, answer: row.value().answer })
+    (_, _, worker) = row.key()
+    if @workers.get(worker)?.withdrawal is none {
+      standing.push(Testimony { worker, answer: row.value().answer })
+    }
   }
 
-  testimonies
+  standing
 }
 
 // The form of a position's answers that still count, or none if it has no such answer.
@@ -208,9 +212,7 @@ pub fn State.form_wanted(self, id: Str, at: Size) -> Form? {
     any worker: Text { @standing_answer(id, at, worker)?.form() == form }
   }
 
-  @testimonies(id, at)
-    .first_where(each => @workers.get(each.worker)?.withdrawal is none)?.answer
-    .form()
+  @standing_testimonies(id, at).first()?.answer.form()
 }
 
 pub spec fn State.holds(self, key: WorkKey, now: Moment) -> Bool {

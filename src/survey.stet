@@ -4,6 +4,7 @@ import error
 import ./evidence { Answer, Testimony, Turnout, is_in_order, lists_exactly }
 import ./game { Side }
 import ./graph { Graph, Node }
+import ./ruling { rule_on }
 import ./state { State, WorkKey }
 import ./voting { has_turnout, is_contested, is_unknown, upheld_answer }
 
@@ -56,29 +57,30 @@ pub fn survey_of(state: State, id: Str) -> Survey {
   size = state.positions.count_under(id)
   var draft = Draft {
     winner: error.found(state.disputes.get(id)).winner,
-    withdrawn: state.withdrawn(),
     nodes: List.filled(size, Node { kind: :unknown }),
     turnouts: List.filled(size, Turnout { reports: 0 }),
   }
 
+  withdrawn = state.withdrawn()
+
   // A position's reports are next to each other in their table.
-  var current: Size = 0, testimonies = List<Testimony>()
+  var current: Size = 0, standing = List<Testimony>()
   for row in state.reports.all().under(id) {
     invariant every key: WorkKey {
       if _rest.rows_left().has(key) { key.0 == id and current <= key.1 }
     }
 
-    invariant testimonies.all_distinct(each => each.worker)
-    invariant every each in testimonies {
-      state.reports.row((id, current, each.worker))?.answer == each.answer
+    invariant standing.all_distinct(each => each.worker)
+    invariant every each in standing {
+      state.standing_answer(id, current, each.worker) == each.answer
         and not _rest.rows_left().has((id, current, each.worker))
     }
 
     invariant every later: Size {
       every worker: Text {
-        if later >= current and state.reports.row((id, later, worker)) is not none {
+        if later >= current and state.standing_answer(id, later, worker) is not none {
           _rest.rows_left().has((id, later, worker))
-            or (later == current and any each in testimonies { each.worker == worker })
+            or (later == current and any each in standing { each.worker == worker })
         }
       }
     }
@@ -86,18 +88,19 @@ pub fn survey_of(state: State, id: Str) -> Survey {
     invariant draft.is_done_below(current, state, id)
 
     (_, at, worker) = row.key()
+    if withdrawn.has(worker) { continue }
     if at != current {
-      draft.record(state, id, current, testimonies)
-      proof skip_unreported(draft, current + 1, at, state, id)
-      testimonies.clear()
+      draft.record(state, id, current, standing)
+      proof skip_unanswered(draft, current + 1, at, state, id)
+      standing.clear()
     }
 
     current = at
-    testimonies.push(Testimony { worker, answer: row.value().answer })
+    standing.push(Testimony { worker, answer: row.value().answer })
   }
 
-  draft.record(state, id, current, testimonies)
-  proof skip_unreported(draft, current + 1, Int.max_value(), state, id)
+  draft.record(state, id, current, standing)
+  proof skip_unanswered(draft, current + 1, Int.max_value(), state, id)
   Survey {
     graph: Graph(take draft.nodes),
     contested: take draft.contested,
@@ -105,18 +108,11 @@ pub fn survey_of(state: State, id: Str) -> Survey {
   }
 }
 
-data Draft {
-  winner: Side,
-  withdrawn: Set<Text>,
-  nodes: List<Node>,
-  turnouts: List<Turnout>,
-  contested: List<Size> = [],
-}
+data Draft { winner: Side, nodes: List<Node>, turnouts: List<Turnout>, contested: List<Size> = [] }
 
 // The positions below `end` are done, and the others are untouched.
 spec fn Draft.is_done_below(self, end: Int, state: State, id: Text) -> Bool {
   state.disputes.row(id)?.winner == @winner
-    and (every name: Text { @withdrawn.has(name) == state.is_withdrawn(name) })
     and (every at: Size {
       @contested.has(at) == (at < end and is_contested(state, id, at))
     })
@@ -129,40 +125,22 @@ spec fn Draft.is_done_below(self, end: Int, state: State, id: Text) -> Bool {
     }
 }
 
-fn Draft.record(edit self, state: State, id: Str, at: Size, testimonies: [Testimony]) {
-  proved require @is_done_below(at, state, id) and state.has_testimonies(id, at, testimonies)
+fn Draft.record(edit self, state: State, id: Str, at: Size, standing: [Testimony]) {
+  proved require @is_done_below(at, state, id) and state.are_standing(id, at, standing)
   claim @is_done_below(at + 1, state, id) and @nodes.size == old @nodes.size
 
-  spec standing = testimonies.filter(each => not @withdrawn.has(each.worker))
-  proof voting.counts_reporters(state, id, at, standing)
-  proof voting.agreement_outvotes_nobody(state, id, at)
-  var finding = evidence.weigh(testimonies, @withdrawn)
-  var turnout = Turnout { reports: testimonies.count(each => not @withdrawn.has(each.worker)) }
-  if finding is :contested {
-    @contested.push(at)
-
-    if evidence.all_deny(testimonies, @withdrawn, @winner) {
-      finding = :judged(:draw)  // A draw against a loss is at best a draw.
-    } else {
-      found = evidence.majority(testimonies, @withdrawn)
-      proof voting.vote_matches_rows(state, id, at, standing, found)
-      if found is some(majority) {
-        finding = :listed(majority.reached)
-        turnout.outvoted = majority.outvoted
-      }
-    }
-  }
-
-  @nodes[at] = finding.into_node(state.position(id, at).to_move, @winner)
+  ruling = rule_on(state, id, at, standing, @winner)
+  if ruling.is_contested { @contested.push(at) }
+  @turnouts[at] = ruling.turnout
+  @nodes[at] = (take ruling.finding).into_node(state.position(id, at).to_move, @winner)
   prove describes(@nodes[at], state, id, at)
-  @turnouts[at] = turnout
 }
 
-proof fn skip_unreported(draft: Draft, start: Int, end: Int, state: State, id: Text) {
+proof fn skip_unanswered(draft: Draft, start: Int, end: Int, state: State, id: Text) {
   require start <= end, draft.is_done_below(start, state, id)
   require every at: Size {
     every worker: Text {
-      if start <= at < end { state.reports.row((id, at, worker)) is none }
+      if start <= at < end { state.standing_answer(id, at, worker) is none }
     }
   }
 

@@ -2,12 +2,7 @@
 part of voting
 
 pub proof fn counts_reporters(state: State, id: Text, at: Size, standing: [Testimony]) {
-  require standing.all_distinct(each => each.worker)
-  require every worker: Text {
-    (state.standing_answer(id, at, worker) is not none)
-      == any each in standing { each.worker == worker }
-  }
-
+  require state.are_standing(id, at, standing)
   claim standing.size == reporters(state, id, at).size
 
   pigeonhole(standing, each => each.worker, reporters(state, id, at))
@@ -213,18 +208,8 @@ pub proof fn majority_outlasts_withdrawals(
   }
 }
 
-spec fn are_standing(state: State, id: Text, at: Size, standing: [Testimony]) -> Bool {
-  standing.all_distinct(each => each.worker)
-    and (every each in standing { state.standing_answer(id, at, each.worker) == each.answer })
-    and every worker: Text {
-      if state.standing_answer(id, at, worker) is not none {
-        any each in standing { each.worker == worker }
-      }
-    }
-}
-
 proof fn counts_allies(state: State, id: Text, at: Size, standing: [Testimony], one: Testimony) {
-  require are_standing(state, id, at, standing), standing.has(one)
+  require state.are_standing(id, at, standing), standing.has(one)
   claim allies(state, id, at, one.worker).size
     == standing.count(each => agree(each.answer, one.answer))
 
@@ -241,7 +226,7 @@ pub proof fn vote_matches_rows(
   standing: [Testimony],
   found: Majority?,
 ) {
-  require are_standing(state, id, at, standing), is_outcome_of_vote(found, standing)
+  require state.are_standing(id, at, standing), is_outcome_of_vote(found, standing)
   claim (found is not none) == has_majority(state, id, at)
   claim if found is some(majority) {
     majority.outvoted == outvoted(state, id, at).size
