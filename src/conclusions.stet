@@ -7,6 +7,10 @@ import ./state { State, WorkKey }
 import ./survey { describes }
 import ./voting { is_in_majority, is_unchecked, lead, reporters, upheld_answer }
 
+// As the lead that's `needed`, this leaves no position short of witnesses. A status goes by it, and
+// only confirmation asks for more.
+pub const any_lead = 0
+
 // Whether the reports that still count give a win in at most `plies` moves. `if_open` is what to
 // assume of a position that its own reports leave unknown, or whose lead is less than `needed`.
 pub spec fn is_won_within(
@@ -42,7 +46,7 @@ pub spec fn is_won_within(
 }
 
 pub spec fn status_of(state: State, id: Text, at: Size) -> Status {
-  status_if_checked(state, id, at, needed: 0)
+  status_if_checked(state, id, at, needed: any_lead)
 }
 
 // The status that a position would have with every unchecked one unanswered.
@@ -95,8 +99,8 @@ pub proof fn withdrawn_reports_decide_nothing(one: State, other: State, id: Text
 
   prove every plies: Int {
     every if_open: Bool {
-      is_won_within(one, id, at, plies, if_open, needed: 0)
-        == is_won_within(other, id, at, plies, if_open, needed: 0)
+      is_won_within(one, id, at, plies, if_open, needed: any_lead)
+        == is_won_within(other, id, at, plies, if_open, needed: any_lead)
     }
   } by {
     wins_follow_evidence(one, other, id, at, plies, if_open)
@@ -110,8 +114,8 @@ pub proof fn witnesses_decide_no_status(one: State, other: State, id: Text, at: 
 
   prove every plies: Int {
     every if_open: Bool {
-      is_won_within(one, id, at, plies, if_open, needed: 0)
-        == is_won_within(other, id, at, plies, if_open, needed: 0)
+      is_won_within(one, id, at, plies, if_open, needed: any_lead)
+        == is_won_within(other, id, at, plies, if_open, needed: any_lead)
     }
   } by {
     wins_follow_evidence(one, other, id, at, plies, if_open)
@@ -140,15 +144,15 @@ proof fn wins_follow_evidence(
   if_open: Bool,
 ) {
   require have_same_evidence(one, other)
-  claim is_won_within(one, id, at, plies, if_open, needed: 0)
-    == is_won_within(other, id, at, plies, if_open, needed: 0)
+  claim is_won_within(one, id, at, plies, if_open, needed: any_lead)
+    == is_won_within(other, id, at, plies, if_open, needed: any_lead)
   decreases max(plies + 1, 0)
 
   if plies >= 0 {
     voting.only_standing_reports_vote(one, other, id, at)
     prove every next: Size {
-      is_won_within(one, id, next, plies - 1, if_open, needed: 0)
-        == is_won_within(other, id, next, plies - 1, if_open, needed: 0)
+      is_won_within(one, id, next, plies - 1, if_open, needed: any_lead)
+        == is_won_within(other, id, next, plies - 1, if_open, needed: any_lead)
     } by {
       wins_follow_evidence(one, other, id, next, plies - 1, if_open)
     }
@@ -186,7 +190,7 @@ pub proof fn one_witness_is_enough(state: State, id: Text, at: Size) {
   prove every plies: Int {
     every if_open: Bool {
       is_won_within(state, id, at, plies, if_open, needed: 1)
-        == is_won_within(state, id, at, plies, if_open, needed: 0)
+        == is_won_within(state, id, at, plies, if_open, needed: any_lead)
     }
   } by {
     one_witness_wins(state, id, at, plies, if_open)
@@ -195,13 +199,13 @@ pub proof fn one_witness_is_enough(state: State, id: Text, at: Size) {
 
 proof fn one_witness_wins(state: State, id: Text, at: Size, plies: Int, if_open: Bool) {
   claim is_won_within(state, id, at, plies, if_open, needed: 1)
-    == is_won_within(state, id, at, plies, if_open, needed: 0)
+    == is_won_within(state, id, at, plies, if_open, needed: any_lead)
   decreases max(plies + 1, 0)
 
   if plies >= 0 {
     prove every next: Size {
       is_won_within(state, id, next, plies - 1, if_open, needed: 1)
-        == is_won_within(state, id, next, plies - 1, if_open, needed: 0)
+        == is_won_within(state, id, next, plies - 1, if_open, needed: any_lead)
     } by {
       one_witness_wins(state, id, next, plies - 1, if_open)
     }
@@ -227,7 +231,7 @@ spec fn is_between(
   if_open: Bool,
   needed: Int,
 ) -> Bool {
-  if is_won_within(after, id, at, plies, if_open, needed: 0) {
+  if is_won_within(after, id, at, plies, if_open, needed: any_lead) {
     is_won_within(before, id, at, plies, true, needed)
   } else {
     not is_won_within(before, id, at, plies, false, needed)
@@ -281,7 +285,7 @@ proof fn checked_wins_bound_wins(
       checked_wins_bound_wins(before, after, gone, id, next, plies - 1, if_open, needed)
     }
 
-    prove not is_unchecked(after, id, at, needed: 0)
+    prove not is_unchecked(after, id, at, needed: any_lead)
     prove every worker: Text {
       if upheld_answer(after, id, at, worker) is not none {
         is_between(before, after, id, at, plies, if_open, needed)

@@ -1,69 +1,60 @@
 // Decides whether a result rests on enough workers. A position is unchecked if its witnesses lead
 // its outvoted lists by fewer than are `needed`, and a result is confirmed if it stands without any
-// such position.
-import ./conclusions { is_confirmed_at, is_graph_of, status_of }
-import ./evidence { Turnout }
+// such position. A function here takes the stored rows just so that its claims can refer to them.
+import ./assessment { Assessment }
+import ./conclusions { is_confirmed_at }
 import ./graph { Graph, Node, root }
 import ./outcomes
 import ./proof_tree { Analysis, Step }
 import ./state { State, Witnesses }
-import ./voting { has_turnout, is_unchecked }
+import ./voting { is_unchecked }
 
-// Whether these were worked out from a dispute's rows. The functions below take those rows just so
-// that their claims can refer to them.
-pub spec fn match_rows(analysis: Analysis, turnouts: [Turnout], state: State, id: Text) -> Bool {
-  is_graph_of(analysis.graph, state, id, needed: 0)
-    and turnouts.size == analysis.graph.nodes.size
-    and (every at, turnout in turnouts { has_turnout(state, id, at, turnout) })
-    and every at, status in analysis.outcomes.statuses { status == status_of(state, id, at) }
-}
+// The dispute's graph, with each unchecked position unanswered.
+fn checked_part(assessment: Assessment, needed: Witnesses) -> Graph {
+  claim result.nodes.size == assessment.analysis.graph.nodes.size
+    and every at, node in result.nodes {
+      if assessment.turnouts[at].lead() < needed {
+        node.kind is :unknown
+      } else {
+        node == assessment.analysis.graph.nodes[at]
+      }
+    }
 
-// The same graph, with each unchecked position unanswered.
-fn checked_part(graph: Graph, turnouts: [Turnout], needed: Witnesses) -> Graph {
-  claim result.nodes.size == graph.nodes.size and every at, node in result.nodes {
-    if turnouts[at].lead() < needed { node.kind is :unknown } else { node == graph.nodes[at] }
-  }
-
-  Graph(List.filled_by(graph.nodes.size, at => {
-    if turnouts[at].lead() < needed { Node { kind: :unknown } } else { graph.nodes[at] }
+  nodes = assessment.analysis.graph.nodes
+  Graph(List.filled_by(nodes.size, at => {
+    if assessment.turnouts[at].lead() < needed { Node { kind: :unknown } } else { nodes[at] }
   }))
 }
 
-pub fn is_confirmed(
-  state: State,
-  id: Str,
-  analysis: Analysis,
-  turnouts: [Turnout],
-  needed: Witnesses,
-) -> Bool {
-  proved require match_rows(analysis, turnouts, state, id)
+pub fn is_confirmed(state: State, id: Str, assessment: Assessment, needed: Witnesses) -> Bool {
+  proved require assessment.matches_rows(state, id)
   claim result == is_confirmed_at(state, id, root, needed)
 
-  if analysis.outcomes.statuses[root] is :open { return false }
+  status = assessment.analysis.outcomes.statuses[root]
+  if status is :open { return false }
   if needed == 1 {
     proof conclusions.one_witness_is_enough(state, id, root)
     return true
   }
 
-  checked = checked_part(analysis.graph, turnouts, needed)
+  checked = checked_part(assessment, needed)
   statuses = outcomes.solve(checked).statuses
   proof conclusions.statuses_match_rows(checked, statuses, state, id, needed)
-  statuses[root] == analysis.outcomes.statuses[root]
+  statuses[root] == status
 }
 
 // The usual proof of a confirmed position may have unchecked steps, so it's shown by another.
 pub fn shown_proof(
   state: State,
   id: Str,
-  analysis: Analysis,
-  turnouts: [Turnout],
+  assessment: Assessment,
   needed: Witnesses,
   start: Size,
 ) -> List<Step> {
-  proved require match_rows(analysis, turnouts, state, id)
+  proved require assessment.matches_rows(state, id)
   claim result.first()?.at == start and result.all_distinct(step => step.at)
   claim any ranks: List<Size?> {
-    every step in result { analysis.is_sound_by(ranks, step) }
+    every step in result { assessment.analysis.is_sound_by(ranks, step) }
   }
 
   claim every step in result {
@@ -76,8 +67,9 @@ pub fn shown_proof(
     every step in result { not is_unchecked(state, id, step.at, needed) }
   }
 
+  analysis = assessment.analysis
   if needed > 1 and analysis.outcomes.statuses[start] is not :open {
-    checked = Analysis(checked_part(analysis.graph, turnouts, needed))
+    checked = Analysis(checked_part(assessment, needed))
     proof conclusions.statuses_match_rows(
       checked.graph, checked.outcomes.statuses, state, id, needed,
     )
@@ -100,6 +92,8 @@ pub fn shown_proof(
 }
 
 // The unchecked steps of the proof that's shown for a dispute that's settled but not confirmed.
-pub fn unchecked_steps(analysis: Analysis, turnouts: [Turnout], needed: Witnesses) -> List<Size> {
-  analysis.proof_from(root).map(step => step.at).filter(at => turnouts[at].lead() < needed)
+pub fn unchecked_steps(assessment: Assessment, needed: Witnesses) -> List<Size> {
+  assessment.analysis.proof_from(root)
+    .map(step => step.at)
+    .filter(at => assessment.turnouts[at].lead() < needed)
 }

@@ -4,15 +4,14 @@ import json { Json }
 import server/http { Created, Reply, Request, Response, SignedIn }
 import server/verbs { Verbs }
 import ./access { Analyst }
+import ./assessment { assess }
 import ./conclusions { is_confirmed_at, status_of }
 import ./confirmation
 import ./game { Board, Position, Side }
 import ./graph { root }
 import ./outcomes { Status }
 import ./paging { PageWanted }
-import ./proof_tree { Analysis }
 import ./state { database, Dispute, Standard, State, Title, Witnesses }
-import ./survey { survey_of }
 import ./turns
 import ./voting { is_contested }
 
@@ -64,21 +63,14 @@ fn view(state: State, id: Str, new_witnesses: Witnesses? = none) -> DisputeView 
   dispute = error.found(state.disputes.get(id))
   position = state.position(id, root)
   witnesses = new_witnesses else state.standard(id).witnesses
-  survey = survey_of(state, id)
-  analysis = Analysis(survey.graph)
-  proof conclusions.statuses_match_rows(
-    analysis.graph,
-    analysis.outcomes.statuses,
-    state,
-    id,
-    needed: 0,
-  )
+  assessment = assess(state, id)
+  analysis = assessment.analysis
   status = analysis.outcomes.statuses[root]
-  is_confirmed = confirmation.is_confirmed(state, id, analysis, survey.turnouts, witnesses)
+  is_confirmed = confirmation.is_confirmed(state, id, assessment, witnesses)
   unchecked: Int? = match (status, is_confirmed) {
     (:open, _) => none
     (_, true) => 0
-    (_, false) => confirmation.unchecked_steps(analysis, survey.turnouts, witnesses).size
+    (_, false) => confirmation.unchecked_steps(assessment, witnesses).size
   }
 
   DisputeView {
@@ -93,7 +85,7 @@ fn view(state: State, id: Str, new_witnesses: Witnesses? = none) -> DisputeView 
     proof_number: analysis.numbers.needs[root],
     open_needed: analysis.open_needed(root),
     positions: analysis.graph.nodes.size,
-    contested: survey.contested,
+    contested: assessment.contested,
     witnesses,
     is_confirmed,
     unchecked,

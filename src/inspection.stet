@@ -4,6 +4,7 @@ import json { Json }
 import server/http { Request }
 import server/verbs { Verbs }
 import ./access { Analyst }
+import ./assessment { assess }
 import ./conclusions { is_confirmed_at, is_graph_of, status_of }
 import ./confirmation
 import ./evidence { Answer, Move, Testimony, is_in_order, lists_exactly }
@@ -13,7 +14,7 @@ import ./naming
 import ./outcomes { Status }
 import ./proof_tree { Analysis, Step }
 import ./state { State }
-import ./survey { describes, survey_of }
+import ./survey { describes }
 import ./turns
 import ./voting { has_majority, is_contested, is_outvoted, is_unchecked, is_unknown, upheld_answer }
 
@@ -130,7 +131,7 @@ spec fn listed_by(state: State, id: Text, at: Size, worker: Text) -> List<Move> 
 }
 
 fn step_view(state: State, id: Str, analysis: Analysis, step: Step) -> StepView {
-  proved require is_graph_of(analysis.graph, state, id, needed: 0)
+  proved require is_graph_of(analysis.graph, state, id, needed: conclusions.any_lead)
   proved require any ranks: List<Size?> { analysis.is_sound_by(ranks, step) }
   proved require every at, status in analysis.outcomes.statuses {
     status == status_of(state, id, at)
@@ -320,19 +321,10 @@ fn proof_page(state: State, id: Str, wanted: ProofWanted) -> Proof {
   }
 
   if not state.positions.has((id, wanted.position)) { fail error.not_found() }
-  survey = survey_of(state, id)
-  analysis = Analysis(survey.graph)
-  proof conclusions.statuses_match_rows(
-    analysis.graph,
-    analysis.outcomes.statuses,
-    state,
-    id,
-    needed: 0,
-  )
+  assessment = assess(state, id)
+  analysis = assessment.analysis
   standard = state.standard(id)
-  steps = confirmation.shown_proof(
-    state, id, analysis, survey.turnouts, standard.witnesses, wanted.position,
-  )
+  steps = confirmation.shown_proof(state, id, assessment, standard.witnesses, wanted.position)
 
   // Each of these counts only ever grows, so their sum changes whenever the proof may.
   changes = state.reports.count_under(id) + state.withdrawn().size + standard.changes
@@ -400,15 +392,8 @@ fn position_view(state: State, id: Str, at: Size, now: Moment) -> PositionView {
   }
 
   position = error.found(state.positions.get((id, at)))
-  survey = survey_of(state, id)
-  analysis = Analysis(survey.graph)
-  proof conclusions.statuses_match_rows(
-    analysis.graph,
-    analysis.outcomes.statuses,
-    state,
-    id,
-    needed: 0,
-  )
+  assessment = assess(state, id)
+  analysis = assessment.analysis
   withdrawn = state.withdrawn()
   reports = state.reports.all()
     .under((id, at))
@@ -428,7 +413,7 @@ fn position_view(state: State, id: Str, at: Size, now: Moment) -> PositionView {
     status: analysis.outcomes.statuses[at],
     proof_number: analysis.numbers.needs[at],
     open_needed: analysis.open_needed(at),
-    is_contested: survey.contested.has(at),
+    is_contested: assessment.contested.has(at),
     held_by: state.holders(id, at, now).first(),
     reports,
   }

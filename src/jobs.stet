@@ -4,16 +4,15 @@
 // A dispute has checks only if it needs more than one witness. While it's open, they're third
 // opinions, and go ahead of the first answers. Once it's settled, they're the unchecked steps of
 // its proof, until it's confirmed.
-import ./conclusions
+import ./assessment { Assessment, assess_survey }
 import ./confirmation
 import ./graph { root }
 import ./outcomes
-import ./proof_tree { Analysis }
 import ./ranking
 import ./ruling { rule_on }
 import ./state { State, WorkKey }
 import ./survey { Survey, survey_of }
-import ./voting { has_split_lists, has_turnout, is_unknown, lead, reporters }
+import ./voting { has_split_lists, is_unknown, lead, reporters }
 
 // How long a worker who gives back an unanswered position isn't handed it for a first answer.
 const pause_after_giving_back = 30m
@@ -110,7 +109,8 @@ pub fn shortlist(state: State, id: Str, size: Size, worker: Str?, now: Moment) -
   var checks = List<Job>()
   if has_checks(state, id) {
     if outcomes.solve(survey.graph).statuses[root] is not :open {
-      return first_free(state, id, steps_to_check(state, id, survey), size, worker, now)
+      steps = steps_to_check(state, id, assess_survey(state, id, survey))
+      return first_free(state, id, steps, size, worker, now)
     }
 
     checks = first_free(state, id, third_opinions(survey), size, worker, now)
@@ -141,23 +141,13 @@ fn first_free(
 }
 
 // All of a settled dispute's checks, in order.
-fn steps_to_check(state: State, id: Str, take survey: Survey) -> List<Job> {
-  proved require conclusions.is_graph_of(survey.graph, state, id, needed: 0)
-  proved require survey.turnouts.size == survey.graph.nodes.size
-  proved require every at, turnout in survey.turnouts { has_turnout(state, id, at, turnout) }
+fn steps_to_check(state: State, id: Str, assessment: Assessment) -> List<Job> {
+  proved require assessment.matches_rows(state, id)
 
   needed = state.standard(id).witnesses
-  analysis = Analysis(survey.graph)
-  proof conclusions.statuses_match_rows(
-    analysis.graph,
-    analysis.outcomes.statuses,
-    state,
-    id,
-    needed: 0,
-  )
-  if confirmation.is_confirmed(state, id, analysis, survey.turnouts, needed) { return [] }
-  confirmation.unchecked_steps(analysis, survey.turnouts, needed)
-    .sorted_by(at => (survey.turnouts[at].witnesses(), at))
+  if confirmation.is_confirmed(state, id, assessment, needed) { return [] }
+  confirmation.unchecked_steps(assessment, needed)
+    .sorted_by(at => (assessment.turnouts[at].witnesses(), at))
     .map(at => Job { at, purpose: :witness })
 }
 
