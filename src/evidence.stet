@@ -15,6 +15,14 @@ pub fn Answer.form(self) -> Form {
   if self is :verdict(_) { :verdict } else { :successors }
 }
 
+pub fn moves_in(answer: Answer) -> List<Move> {
+  if answer is :moves(moves) { moves } else { [] }
+}
+
+pub fn verdict_in(answer: Answer) -> Verdict? {
+  if answer is :verdict(verdict) { verdict } else { none }
+}
+
 pub data Testimony { worker: Text, answer: Answer }
 
 // What the workers agree on, if anything.

@@ -11,7 +11,8 @@ import server/slots
 import ./access
 import ./claims
 import ./disputes
-import ./inspection
+import ./positions
+import ./proof_pages
 import ./reports
 import ./state { analyst_role, database }
 import ./tallies
@@ -20,7 +21,8 @@ import ./workers
 fn add_routes(edit router: http.Router<Text>) {
   claims.add_routes(edit router)
   disputes.add_routes(edit router)
-  inspection.add_routes(edit router)
+  positions.add_routes(edit router)
+  proof_pages.add_routes(edit router)
   reports.add_routes(edit router)
   tallies.add_routes(edit router)
   workers.add_routes(edit router)

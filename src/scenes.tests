@@ -108,6 +108,19 @@ pub fn small_proof(ami: TestClient) -> Text {
   dispute
 }
 
+// White wins by "good", to which Black has only "reply". Bamba and Coumba both judged that.
+pub fn won_dispute() -> Text {
+  (ami, dispute) = (enrolled("ami"), opened("root"))
+  _ = answer(ami, dispute, 0, successors(["bad", "good"]))
+  _ = answer(ami, dispute, 1, verdict("draw"))
+  _ = answer(ami, dispute, 2, successors(["reply"]))
+  for name in ["bamba", "coumba"] {
+    _ = answer(enrolled(name), dispute, 3, verdict("white_wins"))
+  }
+
+  dispute
+}
+
 // A dispute's status, whether it's confirmed, and `unchecked` as JSON.
 pub fn support(dispute: Str) -> (Text, Bool, Text) {
   shown = analyst().get(dispute)

@@ -9,7 +9,7 @@ import server/verbs { Verbs }
 import ./access
 import ./claims
 import ./disputes
-import ./inspection
+import ./positions
 import ./scenes { analyst, analysts_setting, enrolled, opened }
 import ./state { analyst_role }
 import ./workers
@@ -25,7 +25,7 @@ fn work_slowly(_: SignedIn<Text>, work: Work) {
 fn add_routes(edit router: http.Router<Text>) {
   claims.add_routes(edit router)
   disputes.add_routes(edit router)
-  inspection.add_routes(edit router)
+  positions.add_routes(edit router)
   workers.add_routes(edit router)
   router.read("GET /slow-work", work_slowly)
 }
