@@ -92,9 +92,10 @@ pub proof fn statuses_heed_denials(state: State, id: Text, at: Size, winner: Sid
   claim if has_only_denials { status_of(state, id, at) is :not_won }
 }
 
-// Whatever withdrawn workers said, or if they had said nothing, every status would be the same.
-pub proof fn withdrawn_reports_decide_nothing(one: State, other: State, id: Text, at: Size) {
-  require differ_only_in_withdrawn_reports(one, other)
+// Every status would be the same whatever withdrawn workers had said, or if they had said nothing,
+// and whatever any dispute's witnesses were set to.
+pub proof fn only_standing_reports_decide(one: State, other: State, id: Text, at: Size) {
+  require have_same_evidence(one, other)
   claim status_of(one, id, at) == status_of(other, id, at)
 
   prove every plies: Int {
@@ -107,28 +108,8 @@ pub proof fn withdrawn_reports_decide_nothing(one: State, other: State, id: Text
   }
 }
 
-// Whatever any dispute's witnesses are set to, every status is the same.
-pub proof fn witnesses_decide_no_status(one: State, other: State, id: Text, at: Size) {
-  require identical(other, State { ..one, standards: other.standards })
-  claim status_of(one, id, at) == status_of(other, id, at)
-
-  prove every plies: Int {
-    every if_open: Bool {
-      is_won_within(one, id, at, plies, if_open, needed: any_lead)
-        == is_won_within(other, id, at, plies, if_open, needed: any_lead)
-    }
-  } by {
-    wins_follow_evidence(one, other, id, at, plies, if_open)
-  }
-}
-
-pub spec fn differ_only_in_withdrawn_reports(one: State, other: State) -> Bool {
-  identical(other, State { ..one, reports: other.reports }) and every key: WorkKey {
-    one.workers.row(key.2)?.withdrawal is not none or one.reports.row(key) == other.reports.row(key)
-  }
-}
-
-spec fn have_same_evidence(one: State, other: State) -> Bool {
+// Whether two states differ only in what withdrawn workers said, and in their disputes' witnesses.
+pub spec fn have_same_evidence(one: State, other: State) -> Bool {
   identical(other, State { ..one, reports: other.reports, standards: other.standards })
     and every key: WorkKey {
       one.is_withdrawn(key.2) or one.reports.row(key) == other.reports.row(key)

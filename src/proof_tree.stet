@@ -18,21 +18,16 @@ pub fn Analysis.new(take graph: Graph) -> Analysis {
 // A position in a proof, and where the moves that the proof follows from it lead.
 pub data Step { at: Size, moves: List<Size> }
 
-// An open position has no case to make yet.
-pub spec fn Analysis.is_sound(self, step: Step) -> Bool {
-  opaque
-
-  @outcomes.statuses.get(step.at) is some(:open)
-    or @outcomes.is_justified(@graph.nodes, step.at, step.moves)
-}
-
-// The same, for a step that was picked by other ranks.
+// Whether a step that was picked by these ranks makes the case for its position's status. An open
+// position has no case to make yet.
 pub spec fn Analysis.is_sound_by(self, ranks: List<Size?>, step: Step) -> Bool {
   opaque
 
   @outcomes.statuses.get(step.at) is some(:open)
     or Outcomes { ..@outcomes, ranks }.is_justified(@graph.nodes, step.at, step.moves)
 }
+
+pub spec fn Analysis.is_sound(self, step: Step) -> Bool { @is_sound_by(@outcomes.ranks, step) }
 
 // Lists each position of the proof once, nearest first. Written out as a tree, a proof could double
 // in size at each transposition, and a refutation by repetition would never end.
