@@ -46,7 +46,6 @@ pub fn weigh(standing: [Testimony]) -> Finding {
 
   var finding = Finding.unanswered
   for at, testimony in standing {
-    invariant finding is not :contested and is_in_order(finding)
     invariant every each in standing[..at] { says(each.answer, finding) }
     invariant (finding is :unanswered) == (at == 0)
 

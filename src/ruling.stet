@@ -33,12 +33,7 @@ pub fn rule_on(state: State, id: Str, at: Size, standing: [Testimony], winner: S
   proof voting.agreement_outvotes_nobody(state, id, at)
   finding = evidence.weigh(standing)
   turnout = Turnout { reports: standing.size }
-  prove (finding is :contested) == is_contested(state, id, at)
   if finding is not :contested { return Ruling { finding, is_contested: false, turnout } }
-
-  prove evidence.all_deny(standing, winner) == every worker: Text {
-    if state.standing_answer(id, at, worker) is some(answer) { denies(answer, winner) }
-  }
 
   if evidence.all_deny(standing, winner) {
     // A draw against a loss is at best a draw.

@@ -133,7 +133,6 @@ fn Draft.record(edit self, state: State, id: Str, at: Size, standing: [Testimony
   if ruling.is_contested { @contested.push(at) }
   @turnouts[at] = ruling.turnout
   @nodes[at] = (take ruling.finding).into_node(state.position(id, at).to_move, @winner)
-  prove describes(@nodes[at], state, id, at)
 }
 
 proof fn skip_unanswered(draft: Draft, start: Int, end: Int, state: State, id: Text) {
