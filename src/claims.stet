@@ -7,7 +7,7 @@ import ./access { Analyst, WorkerCaller, worker_name }
 import ./evidence { Form }
 import ./game { Side }
 import ./jobs { Job, is_free, is_on_offer, just_gave_back, shortlist, wants }
-import ./state { Claim, database, lapsed, GivenBack, State, WorkKey }
+import ./state { Claim, database, GivenBack, lapsed, State, WorkKey }
 import ./turns
 import ./voting
 

@@ -31,7 +31,7 @@ pub spec fn wants(state: State, id: Text, at: Size, purpose: Purpose) -> Bool {
   }
 }
 
-// Goes by the position's own reports. Whether its dispute has any use for it is decided elsewhere.
+// Goes by the position's own reports. `shortlist` says whether its dispute has any use for it.
 pub fn report_wanted(state: State, id: Str, at: Size) -> Purpose? {
   claim every purpose: Purpose { (result == purpose) == wants(state, id, at, purpose) }
 
@@ -77,7 +77,8 @@ pub spec fn just_gave_back(state: State, key: WorkKey, now: Moment) -> Bool {
     and now - latest.given_back_at < pause_after_giving_back
 }
 
-// Whether a job still needs doing, and can go to this worker. The queue is for no worker.
+// Whether a job still needs doing, and can go to this worker. The queue is for no worker. Anything
+// may have changed since the job was ranked, even whether its dispute has checks.
 pub fn is_free(state: State, id: Str, job: Job, worker: Str?, now: Moment) -> Bool {
   claim result
     == if worker is some(name) {

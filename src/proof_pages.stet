@@ -62,7 +62,6 @@ fn proof_page(state: State, id: Str, wanted: ProofWanted) -> Proof {
 
   if not state.positions.has((id, wanted.position)) { fail error.not_found() }
   assessment = assess(state, id)
-  analysis = assessment.analysis
   steps =
     confirmation.shown_proof(state, id, assessment, state.standard(id).witnesses, wanted.position)
   version = version_of(state, id, wanted.position)
@@ -70,14 +69,14 @@ fn proof_page(state: State, id: Str, wanted: ProofWanted) -> Proof {
   var positions = List<StepView>(), entries = 0
   for step in steps[start..] {
     if positions.size == wanted.limit or entries >= max_page_entries { break }
-    view = step_view(state, id, analysis, step)
+    view = step_view(state, id, assessment, step)
     entries += view.entries()
     positions.push(view)
   }
 
   end = start + positions.size
   Proof {
-    status: analysis.outcomes.statuses[wanted.position],
+    status: assessment.analysis.outcomes.statuses[wanted.position],
     size: steps.size,
     positions,
     next: if end < steps.size { "{version}-{end}" } else { none },

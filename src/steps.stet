@@ -3,7 +3,8 @@
 part steps_lemmas
 
 import json { Json }
-import ./conclusions { is_graph_of, status_of }
+import ./assessment { Assessment }
+import ./conclusions { status_of }
 import ./evidence { Move, Testimony, is_in_order, lists_exactly, moves_in, verdict_in }
 import ./game { Side, Verdict }
 import ./graph { Node }
@@ -36,27 +37,24 @@ pub data StepView is Json {
 
 pub fn StepView.entries(self) -> Int { @moves.size + @supplied_by.size }
 
-pub fn step_view(state: State, id: Str, analysis: Analysis, step: Step) -> StepView {
-  proved require is_graph_of(analysis.graph, state, id, needed: conclusions.any_lead)
-  proved require any ranks: List<Size?> { analysis.is_sound_by(ranks, step) }
-  proved require every at, status in analysis.outcomes.statuses {
-    status == status_of(state, id, at)
-  }
-
+pub fn step_view(state: State, id: Str, assessment: Assessment, step: Step) -> StepView {
+  proved require assessment.matches_rows(state, id)
+  proved require any ranks: List<Size?> { assessment.analysis.is_sound_by(ranks, step) }
   claim result.position == step.at and is_faithful(result, state, id)
   claim credits_truly(result, state, id) and names_no_dissenter(result, state, id)
   claim follows_most_names(result, state, id)
 
   // It shows just the moves that the proof follows.
   claim every shown in result.moves { step.moves.has(shown.to) }
-  claim if analysis.graph.nodes[step.at].kind is :winner_to_move | :defender_to_move {
-    every next in analysis.graph.nodes[step.at].moves {
+  claim if assessment.analysis.graph.nodes[step.at].kind is :winner_to_move | :defender_to_move {
+    every next in assessment.analysis.graph.nodes[step.at].moves {
       if step.moves.has(next) {
         any shown in result.moves { shown.to == next }
       }
     }
   }
 
+  analysis = assessment.analysis
   position = state.position(id, step.at)
   var view = StepView {
     position: step.at,
@@ -76,7 +74,8 @@ pub fn step_view(state: State, id: Str, analysis: Analysis, step: Step) -> StepV
   view
 }
 
-// The reports that a step rests on. They agree, apart from their names for the moves.
+// The reports that a step rests on. They agree, apart from their names for the moves, since of a
+// draw against a loss it takes just the draws.
 fn suppliers_of(state: State, id: Str, at: Size, node: Node) -> List<Testimony> {
   proved require describes(node, state, id, at) and node.kind is not :unknown
   claim are_suppliers(result, state, id, at, node)
