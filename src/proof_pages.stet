@@ -64,12 +64,13 @@ fn proof_page(state: State, id: Str, wanted: ProofWanted) -> Proof {
   assessment = assess(state, id)
   steps =
     confirmation.shown_proof(state, id, assessment, state.standard(id).witnesses, wanted.position)
-  version = version_of(state, id, wanted.position)
+  withdrawn = state.withdrawn()
+  version = version_of(state, id, wanted.position, withdrawn)
   start = if wanted.from is some(cursor) { offset_in(cursor, version, steps.size) } else { 0 }
   var positions = List<StepView>(), entries = 0
   for step in steps[start..] {
     if positions.size == wanted.limit or entries >= max_page_entries { break }
-    view = step_view(state, id, assessment, step)
+    view = step_view(state, id, assessment, step, withdrawn)
     entries += view.entries()
     positions.push(view)
   }
@@ -87,9 +88,9 @@ fn proof_page(state: State, id: Str, wanted: ProofWanted) -> Proof {
 const rules_edition = 4
 
 // Pages of two different proofs wouldn't add up to a proof, so a cursor names the one it's from.
-fn version_of(state: State, id: Str, position: Size) -> Text {
+fn version_of(state: State, id: Str, position: Size, withdrawn: Set<Text>) -> Text {
   // Each of these counts only ever grows, so their sum changes whenever the proof may.
-  changes = state.reports.count_under(id) + state.withdrawn().size + state.standard(id).changes
+  changes = state.reports.count_under(id) + withdrawn.size + state.standard(id).changes
   "{rules_edition}-{id}-{position}-{changes}"
 }
 

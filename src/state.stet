@@ -145,8 +145,12 @@ pub spec fn State.is_withdrawn(self, name: Text) -> Bool {
   @workers.row(name) is some(worker) and worker.withdrawal is not none
 }
 
+pub spec fn State.are_the_withdrawn(self, names: Set<Text>) -> Bool {
+  every name: Text { names.has(name) == @is_withdrawn(name) }
+}
+
 pub fn State.withdrawn(self) -> Set<Text> {
-  claim every name: Text { result.has(name) == @is_withdrawn(name) }
+  claim @are_the_withdrawn(result)
 
   Set.of(@workers.all_by(it => it.withdrawn).keys())
 }
@@ -166,6 +170,41 @@ pub spec fn State.is_answered(self, id: Text, at: Size) -> Bool {
   any worker: Text { @standing_answer(id, at, worker) is not none }
 }
 
+// Whether these are all of a position's reports, once each, and no others.
+pub spec fn State.has_testimonies(self, id: Text, at: Size, testimonies: [Testimony]) -> Bool {
+  testimonies.all_distinct(each => each.worker)
+    and (every each in testimonies { @reports.row((id, at, each.worker))?.answer == each.answer })
+    and every worker: Text {
+      if @reports.row((id, at, worker)) is not none {
+        any each in testimonies { each.worker == worker }
+      }
+    }
+}
+
+// All that has been said of a position, even by workers who have since been withdrawn.
+pub fn State.testimonies(self, id: Str, at: Size) -> List<Testimony> {
+  claim @has_testimonies(id, at, result)
+
+  var testimonies = List<Testimony>()
+  for row in @reports.all().under((id, at)) {
+    invariant testimonies.all_distinct(each => each.worker)
+    invariant every each in testimonies {
+      @reports.row((id, at, each.worker))?.answer == each.answer
+        and not _rest.rows_left().has((id, at, each.worker))
+    }
+
+    invariant every worker: Text {
+      if @reports.row((id, at, worker)) is not none {
+        _rest.rows_left().has((id, at, worker)) or any each in testimonies { each.worker == worker }
+      }
+    }
+
+    testimonies.push(Testimony { worker: row.key().2, answer: row.value().answer })
+  }
+
+  testimonies
+}
+
 // Whether these are all of a position's reports that count, once each, and no others.
 pub spec fn State.are_standing(self, id: Text, at: Size, standing: [Testimony]) -> Bool {
   standing.all_distinct(each => each.worker)
@@ -177,31 +216,12 @@ pub spec fn State.are_standing(self, id: Text, at: Size, standing: [Testimony]) 
     }
 }
 
-// What has been said of a position by the workers who aren't withdrawn, in the order of their
-// names.
+// For one position. To go over many, it's quicker to get the `withdrawn` workers once.
 pub fn State.standing_testimonies(self, id: Str, at: Size) -> List<Testimony> {
   claim @are_standing(id, at, result)
 
-  var standing = List<Testimony>()
-  for row in @reports.all().under((id, at)) {
-    invariant standing.all_distinct(each => each.worker)
-    invariant every each in standing {
-      @standing_answer(id, at, each.worker) == each.answer
-        and not _rest.rows_left().has((id, at, each.worker))
-    }
-
-    invariant every worker: Text {
-      if @standing_answer(id, at, worker) is not none {
-        _rest.rows_left().has((id, at, worker)) or any each in standing { each.worker == worker }
-      }
-    }
-
-    (_, _, worker) = row.key()
-    if @workers.get(worker)?.withdrawal is none {
-      standing.push(Testimony { worker, answer: row.value().answer })
-    }
-  }
-
+  var standing = @testimonies(id, at)
+  standing.retain(each => @workers.get(each.worker)?.withdrawal is none)
   standing
 }
 

@@ -37,8 +37,14 @@ pub data StepView is Json {
 
 pub fn StepView.entries(self) -> Int { @moves.size + @supplied_by.size }
 
-pub fn step_view(state: State, id: Str, assessment: Assessment, step: Step) -> StepView {
-  proved require assessment.matches_rows(state, id)
+pub fn step_view(
+  state: State,
+  id: Str,
+  assessment: Assessment,
+  step: Step,
+  withdrawn: Set<Text>,
+) -> StepView {
+  proved require assessment.matches_rows(state, id) and state.are_the_withdrawn(withdrawn)
   proved require any ranks: List<Size?> { assessment.analysis.is_sound_by(ranks, step) }
   claim result.position == step.at and is_faithful(result, state, id)
   claim credits_truly(result, state, id) and names_no_dissenter(result, state, id)
@@ -66,7 +72,7 @@ pub fn step_view(state: State, id: Str, assessment: Assessment, step: Step) -> S
   node = analysis.graph.nodes[step.at]
   if node.kind is :unknown { return view }
 
-  suppliers = suppliers_of(state, id, step.at, node)
+  suppliers = suppliers_of(state, id, step.at, node, withdrawn)
   view.supplied_by = suppliers.map(each => each.worker)
   view.verdict = verdict_in(suppliers[0].answer)
   if view.verdict is none { view.moves = named_moves(suppliers, node, step, analysis) }
@@ -76,14 +82,25 @@ pub fn step_view(state: State, id: Str, assessment: Assessment, step: Step) -> S
 
 // The reports that a step rests on. They agree, apart from their names for the moves, since of a
 // draw against a loss it takes just the draws.
-fn suppliers_of(state: State, id: Str, at: Size, node: Node) -> List<Testimony> {
+fn suppliers_of(
+  state: State,
+  id: Str,
+  at: Size,
+  node: Node,
+  withdrawn: Set<Text>,
+) -> List<Testimony> {
+  proved require state.are_the_withdrawn(withdrawn)
   proved require describes(node, state, id, at) and node.kind is not :unknown
   claim are_suppliers(result, state, id, at, node)
 
   proof outvoted_lists_depart(state, id, at, node)
-  upheld = state.standing_testimonies(id, at).filter(each => not each.answer.departs_from(node))
-  draws = upheld.filter(each => each.answer is :verdict(:draw))
-  suppliers = if draws.is_empty() { upheld } else { draws }
+  var suppliers = state.testimonies(id, at)
+  suppliers.retain(each => not withdrawn.has(each.worker) and not each.answer.departs_from(node))
+  spec upheld = suppliers
+  if suppliers.any(each => each.answer is :verdict(:draw)) {
+    suppliers.retain(each => each.answer is :verdict(:draw))
+  }
+
   proof finds_suppliers(state, id, at, node, upheld, suppliers)
   suppliers
 }
