@@ -1,36 +1,79 @@
 # Proving a draughts position
 
-An HTTP service that settles whether a disputed position is a win. An **analyst** opens a dispute.
-Members' programs, called **workers**, claim positions and answer with a verdict or the legal
-successors. The service merges transpositions, hands out the most promising positions first, has
-other workers check the result, and shows analysts the proof. It knows no rule of the game, except that
-the sides take turns.
+This HTTP service settles whether a famous draughts position was really a win. It shares the search among
+members' own programs, and keeps a proof that says who supplied each part. It knows no rule of the game,
+except that the sides take turns.
 
-## Running it
+## How it works
 
-    stet build
-    ANALYST_TOKENS=awa:change-this-long-secret tmp/main
+An **analyst** opens a **dispute**, which asks whether one side, the **winner**, can force a win from a
+position. That position is number 0. Members' programs, called **workers**, claim positions and send a
+**report** on each. A report is either a **verdict** (`white_wins`, `black_wins` or `draw`) or a **list** of
+the legal moves and the boards that they reach. Those become new positions to answer, unless another move
+order has already reached them.
 
-`ANALYST_TOKENS` lists `name:token` pairs, with commas between them. `HOST`, `PORT` and `DATA` default
-to 127.0.0.1, 8080 and `data`. In another shell, this proves a win in one move:
+Each position has a **status**. It's `won` if it's judged a win for the winner, if one of the winner's moves
+wins, or if every move of the defender's loses. Repeating a position never proves a win. It's `not_won` if it
+couldn't be won even if every undecided position were a win, and otherwise it's `open`.
+
+A **proof** has one of the winner's moves and all of the defender's at each turn. A **refutation**, which
+shows that there's no win, is the other way round. Each position in either is a **step**. A position's
+**proof number** is how many open positions its cheapest proof still needs, counting each once for each route
+to it. Workers are handed the positions of the cheapest proofs first.
+
+Workers can be wrong. An analyst can **withdraw** one, and its reports then no longer **count**, which reopens
+whatever rested on them alone. A position is **contested** if its reports that count disagree. That leaves it
+open, except in two cases. If they're verdicts and none is a win for the winner, it's `not_won`. If they're
+lists and more than half agree, it takes that list, and the others are **outvoted**.
+
+To announce a result on more than one program's word, raise the dispute's `witnesses`, which starts at 1. A
+position's **witnesses** are the workers whose reports on it count and aren't outvoted. It's **unchecked** if
+it has fewer than the dispute asks for, and each outvoted list makes it need one more. A result is
+**confirmed** if it would stand with every unchecked position unanswered. Until then, its unchecked steps are
+handed to other workers as **checks**. While a dispute is open, a position that a disagreement has left open
+may be handed out too, for a check that's called a **third opinion**.
+
+## Settling a dispute
+
+Build the server and start it. `ANALYST_TOKENS` lists `name:token` pairs, with commas between them.
 
 ```sh
-call() { token=$1 path=$2; shift 2; curl -s -H "Authorization: Bearer $token" "127.0.0.1:8080$path" "$@"; }
+stet build
+ANALYST_TOKENS=awa:change-this-long-secret tmp/main
+```
+
+Then run this in another shell, which needs curl and Python. White wins by capturing Black's last piece.
+
+```sh
+call() { token=$1 route=$2; shift 2; curl -s -w '\n' -H "Authorization: Bearer $token" "127.0.0.1:8080$route" "$@"; }
 field() { python3 -c "import json, sys; print(json.load(sys.stdin)['$1'])"; }
 awa=change-this-long-secret
 
+# The analyst Awa enrols two workers, and opens a dispute.
 ami=$(call $awa /workers --json '{"name": "ami"}' | field key)
-id=$(call $awa /disputes --json \
+bamba=$(call $awa /workers --json '{"name": "bamba"}' | field key)
+dispute=/disputes/$(call $awa /disputes --json \
   '{"title": "Dakar", "board": "W28:B23", "to_move": "white", "winner": "white"}' | field id)
 
-call $ami /disputes/$id/claims -X POST
-call $ami /disputes/$id/positions/0/report --json '{"successors": [{"move": "28x19", "board": "W19:B"}]}'
-call $ami /disputes/$id/claims -X POST
-call $ami /disputes/$id/positions/1/report --json '{"verdict": "white_wins"}'
-call $awa /disputes/$id/proof    # "status":"won", with who supplied each part
+# A worker is handed position 0 and lists its one move. It's then handed position 1, and judges it.
+work() {
+  call $1 $dispute/claims -X POST
+  call $1 $dispute/positions/0/report --json '{"successors": [{"move": "28x19", "board": "W19:B"}]}'
+  call $1 $dispute/claims -X POST
+  call $1 $dispute/positions/1/report --json '{"verdict": "white_wins"}'
+}
 
-call $awa /workers/ami/withdrawal --json '{"reason": "It misses backward captures."}'
-call $awa /disputes/$id          # "status":"open" again
+# Ami settles the dispute.
+work $ami
+call $awa $dispute | field status    # won
+
+# Awa asks for two witnesses, so Bamba is handed both steps as checks.
+call $awa $dispute/witnesses -X PUT --json '{"witnesses": 2}' | field is_confirmed    # False
+work $bamba
+call $awa $dispute | field is_confirmed    # True
+
+# The proof has two steps, each with "supplied_by":["ami","bamba"].
+call $awa $dispute/proof
 ```
 
 ## The API
@@ -39,163 +82,108 @@ call $awa /disputes/$id          # "status":"open" again
 |-|-|-|
 | `POST /workers` | analyst | Enrols `{name}`, and shows its `key` once |
 | `GET /workers` | analyst | Lists the workers |
-| `POST /workers/:name/key` | analyst | Shows a new `key` once, even for a worker who was shut out. The old one stops, and its claims end. A withdrawn worker gets 409 `already_withdrawn` |
-| `DELETE /workers/:name/key` | analyst | Shuts a worker out. Its reports still count |
-| `POST /workers/:name/withdrawal` | analyst | Takes `{reason}`. Shuts it out, and its reports no longer count |
+| `POST /workers/:name/key` | analyst | Shows a new `key` once, even for a worker who was shut out |
+| `DELETE /workers/:name/key` | analyst | Shuts a worker out, though its reports still count |
+| `POST /workers/:name/withdrawal` | analyst | Takes `{reason}`, and withdraws the worker for good |
 | `POST /disputes` | analyst | Opens `{title, board, to_move, winner}` |
-| `GET /disputes`, `GET /disputes/:id` | either | `status`, `proof_number`, `open_needed`, the `contested` positions, `witnesses`, `is_confirmed` and `unchecked` |
+| `GET /disputes`, `GET /disputes/:id` | either | Shows the `status`, `proof_number`, `contested` positions and `is_confirmed` |
 | `PUT /disputes/:id/witnesses` | analyst | Takes `{witnesses}`, from 1 to 5, and shows the dispute |
-| `POST /disputes/:id/claims?count=1` | worker | Claims the best free positions or checks for 30 minutes. There may be none |
-| `PUT /disputes/:id/positions/:n/claim` | worker | Renews a claim, or claims that position, as for a second opinion |
-| `DELETE /disputes/:id/positions/:n/claim` | worker | Gives a position back. If it's unanswered, that worker isn't handed it for a first answer for 30 minutes, but may claim it by number |
+| `POST /disputes/:id/claims?count=1` | worker | Claims the best free positions for 30 minutes, if there are any |
+| `PUT /disputes/:id/positions/:n/claim` | worker | Claims a position by number, or renews a claim |
+| `DELETE /disputes/:id/positions/:n/claim` | worker | Gives a position back |
 | `POST /disputes/:id/positions/:n/report` | worker | Takes `{verdict}` or `{successors: [{move, board}]}` |
-| `GET /disputes/:id/proof?position=0` | analyst | The proof, the refutation, or the cheapest proof that's left to try |
-| `GET /disputes/:id/positions/:n` | analyst | One position, with every report on it, even withdrawn ones |
-| `GET /disputes/:id/queue?limit=20` | analyst | What would be handed out next, each with `is_check` |
-| `GET /disputes/:id/workers` | analyst | Each worker's reports there, counted as `alone`, `agreed` or `contested` |
-| `GET /healthz` | anyone | Whether the server is ready |
+| `GET /disputes/:id/proof?position=0` | analyst | Shows the proof, the refutation, or the cheapest proof that's left to try |
+| `GET /disputes/:id/positions/:n` | analyst | Shows one position and all its reports, even withdrawn ones |
+| `GET /disputes/:id/queue?limit=20` | analyst | Shows what would be handed out next, each with `is_check` |
+| `GET /disputes/:id/workers` | analyst | Counts each worker's reports as `alone`, `agreed` or `contested` |
+| `GET /healthz` | anyone | Says whether the server is ready |
 
-- A **board** is up to 256 ASCII characters with no spaces, and is compared exactly. So a dispute's
-  workers have to write each board the same way, as with its squares in ascending order.
-- A **verdict** is `white_wins`, `black_wins` or `draw`. A **status** is `won`, `not_won` or `open`,
-  always for the dispute's `winner`.
-- A position is **contested** if its reports that count disagree. It's then `open`, unless they're verdicts
-  and none is a win for the `winner`, which makes it `not_won`, or they're lists with a majority.
-- If more than half of a position's lists that count agree, it takes that list, and the others are
-  **outvoted**. Its step shows the majority's moves and names just them. It's still contested, and still lists
-  every report. A further report or a withdrawal can make a majority, or end one. Verdicts aren't voted on.
-- `proof_number` counts the open positions that the cheapest proof needs, once for each route to
-  them, and `open_needed` counts each once. Another proof may need fewer different ones. Both are null if no
-  proof is possible.
-- Among equally cheap proofs, work goes first to the defence that's **closest to a refutation**: the one where
-  the fewest open positions have to fail, counting each once for each route. That count is exact, up to 10^15,
-  for any defence below which no line repeats. Where one does, the move that closes the circle counts as one
-  open position, by whichever line the circle is reached. So work may go to such a defence too early or too
-  late, which changes no status.
-- A **proof** lists each position once, and its moves point to others by number. A refutation may
-  point back, which is a repetition.
-- For each board that a step's moves reach, it shows the **name** that its witnesses gave most often. If a list
-  reaches a board by several moves, those names together are its vote. Of tied witnesses, the first in the
-  alphabet decides. Different names don't make a position contested.
-- The proof and the lists of workers and disputes come in pages: pass `limit`, and `next` as `from`.
-  A proof's page also ends once it lists 20,000 moves and workers, so go on until `next` is null.
-- To retry a write safely, send an `idempotency-key` header. Errors are `{error, message}`.
+A board is up to 256 ASCII characters with no spaces. Boards are compared exactly, so a dispute's workers have
+to write them the same way, as with the squares in ascending order. A check has to be in the form of the
+position's other reports, which its claim gives as `answer_with`. A program that can't reach a verdict should
+give such a check back.
 
-## Checking a result
+A proof and the lists come in pages. Pass `limit`, and pass each page's `next` as `from` until it's null. To
+retry a write safely, send an `idempotency-key` header. An error is `{error, message}`. NOTES.md has the finer
+rules.
 
-A dispute starts with `witnesses` at 1. To announce a result on more than one program's word, raise that,
-and wait for `is_confirmed`.
+## What's proved
 
-- A position's **witnesses** are the workers whose reports on it count and aren't outvoted. It has none if
-  their disagreement leaves it open, but a draw and a loss are two against the win. With too few, it's
-  **unchecked**.
-- **Each outvoted list makes its position need one more witness.** With `witnesses` at 2, two lists against one
-  settle the moves but are still unchecked, since one withdrawal would reopen them. Three against one are enough.
-- A won or not won position is **confirmed** if it would keep that status with every unchecked position
-  unanswered, and it's then shown by a proof that has no unchecked step. A dispute is confirmed if position 0
-  is. `unchecked` counts the unchecked steps of its shown proof or refutation, and is null while it's open.
-- A dispute that's settled but not confirmed hands out those steps as **checks**, fewest witnesses first and
-  then by number. They're ordinary claims, with `answer_with`. In the queue, a check's `proof_number` is null.
-- With `witnesses` above 1, an open dispute first hands out a **third opinion** on each position whose lists
-  have no majority, however many they are, or that just two verdicts leave open, lowest number first. A list
-  can make a majority, and has a check's room in a full dispute. A third verdict is only for analysts to read.
-- A worker isn't handed a check of a position that it has reported on, or gave back while it had an answer.
-- **A verdict can only be checked by a program that can reach one.** A list in its place gets 409
-  `other_form`. So a program that can't should give the position back, which leaves it to the others.
-- `/disputes/:id/workers` lists, by name, those who have reported there and aren't withdrawn. A report is
-  `contested` if its position is, `alone` if no other there counts, and otherwise `agreed`.
+These hold for any stored data, assuming that the library's store works as it says.
 
-## What's proved, and what isn't
-
-**Proved,** for any stored data, assuming that the library's store works as it says. A report **counts**
-unless its worker is withdrawn.
-- **Statuses** (src/conclusions.stet). A position is shown as won exactly when the winner can force play to a
-  verdict of a win in a finite number of moves, so repetition never wins. It's not won exactly when that would
-  be impossible even if every open position were a win. Both go by the reports that count, less any outvoted
-  lists. What a withdrawn worker said changes no status, and nor does `witnesses`.
+- **Statuses** follow the rules above exactly, going by the reports that count and aren't outvoted. What a
+  withdrawn worker said changes no status, and nor does `witnesses`.
 - **Disagreement.** A position is contested exactly when two reports that count disagree. It's never won while
-  a verdict on it that counts denies the win. It's not won if such verdicts are all it has, even if they differ.
-- **Votes** (src/voting.stet). A position whose lists differ takes one exactly when more than half of those
-  that count agree on it. It takes at least two workers to outvote another, and a withdrawn worker has no vote.
-  Until lists have a majority, one more counts as a check. That it's handed out, and has room, is only tested.
-- **Confirmation.** A dispute is shown as confirmed exactly when it's settled, and would keep its status with
-  every unchecked position unanswered. Withdrawing fewer workers than its `witnesses` can't then change that
-  status, though one new report that disagrees can. A confirmed position's proof shows no unchecked step.
-- **Proofs.** The proof that's picked for a win has one of the winner's moves and all of the defender's at
-  each turn, and never goes round in a circle. A refutation has all of the winner's and one of the
-  defender's. Each has every position that it reaches, once. That its pages show all of it is only tested.
-- **Who supplied a step.** A step names just its position's witnesses, so nobody who is withdrawn or outvoted.
-  For a draw against a loss, it names just those who said `draw`. Each worker it names gave the verdict that's
-  shown, or listed the boards that its moves reach.
-- **Moves' names** (src/naming.stet). A step shows only names that its witnesses gave for those moves. For each
-  board, they're the names that most of them gave, and in a tie, those of the first that the step lists. That it
-  lists them in the order of the alphabet is only tested.
-- **Pages.** A proof's first page starts at the position that was asked for. No page is empty, or goes on once
-  it's full.
-- **Merging.** Each move of a report leads to the position that has its board, and a position that the
-  dispute already has is never added again.
+  a verdict on it that counts denies the win, and it's not won if such verdicts are all it has.
+- **Votes.** Lists that differ settle a position's moves exactly when more than half of those that count
+  agree, so one worker never outvotes another. Until they do, one more list counts as a check.
+- **Confirmation.** A dispute is confirmed exactly when it's settled, and would keep its status with every
+  unchecked position unanswered. Withdrawing fewer workers than its `witnesses` can't then change that status,
+  though one new report that disagrees can. A confirmed position's proof shows no unchecked step.
+- **Proofs.** The proof or refutation that's picked is complete and has each position once, and a proof of a
+  win never goes round in a circle. The first page starts at the position that was asked for, and no page is
+  empty or goes on once it's full.
+- **Credit.** A step names just the witnesses who gave the verdict that it shows, or listed the boards that its
+  moves reach. Its moves to each board have the names that most of them gave, or in a tie, those of the first
+  that it lists.
+- **Merging.** Each move leads to the position that has its board, and no position is added twice.
 - **Handing out work.** A worker who asks for work gets only positions that nobody holds, and that are
   unanswered, unchecked or due a third opinion. It becomes their only holder, and is sent each one's board and
-  side to move. It's never handed a check of its own report, or one that's on record as given back by it. With
-  `witnesses` at 1 it's handed no check at all. Nor is it handed an unanswered position that it's on record as
-  giving back unanswered in the last 30 minutes. It gets fewer than it asked for only if none of the positions
-  that were ranked is left free for it. That the ranking finds all the useful work is only tested.
-- **The record.** No route changes or removes a report, a position, a dispute or a withdrawal. A report is
-  stored under the worker who sent it, who had claimed the position. Only analysts add disputes, set their
-  `witnesses` or change workers. Only a worker with a claim is recorded as giving it back, and that record
-  is never removed.
-- **Keys.** A worker's entry in the list of workers says whether it has a key, and nothing about which.
+  side to move. It's handed no check if `witnesses` is 1, and never a check of its own report or one that it's
+  on record as giving back. Nor is it handed an unanswered position that it's on record as giving back
+  unanswered in the last 30 minutes. It gets fewer than it asked for only if none of the positions that were
+  ranked is left free for it.
+- **Keys.** The list of workers says whether each has a key, and nothing about which.
+- **The record.** No route changes or removes a report, a position, a dispute or a withdrawal. A report or a
+  giving back is stored under the worker who sent it and had claimed the position, and is never removed. Only
+  analysts add disputes, set their `witnesses` or change workers.
 
-**Where the proofs stop.**
-- Only those about the record cover every route. The rest are about the functions that today's handlers call,
-  and mostly about the calls that succeed. It's only tested that a handler accepts a valid request, and stores
-  what was sent, such as the winner, a verdict, the side to move or a withdrawal.
-- A worker is a name. One program that's enrolled under two names is two witnesses and has two votes, even if
-  the first name has been shut out. So give a program that has lost its key a new key, and not a new name. If
-  one has come back under a new name, withdraw the old.
-- Nothing can check that a worker tells the truth, except another worker.
+Only the proofs about the record cover every route. The rest are about the functions that today's handlers
+call, and mostly about the calls that succeed.
 
-**Checked on every write,** whichever route makes it: a position is stored once in a dispute, a withdrawn
-worker has no key, a worker claims only for themselves and can't remove another's claim, and two workers never
-hold the same position.
+Every write is also checked as it's made. A position is stored once in a dispute, a withdrawn worker has no
+key, a worker can't make or remove another's claim, and two workers never hold the same position.
 
-**Only tested:**
-- **Numbers.** Proof numbers and `open_needed`, and that `witnesses` doesn't change them, the `unchecked`
-  count, and the counts of who disagrees.
-- **Work.** Its order, which positions are picked as checks, when giving one back is recorded, and that
-  workers who ask at once get what they would in turn.
-- **Views.** The proof that's left to try for an open position, when a cursor ends, and the reports that are
-  listed on a position.
-- **Limits.** Those on claims and on a dispute's size, the memory that a crowd takes, 503 `busy`, and that one
-  caller can't hold all the turns. The last two are tested with requests that sleep on a simulated clock, in
-  place of large disputes.
-- **Safety.** Sign-in and who may read what, that a key is shown only once and stays out of the log and the
-  disk, that a new key ends the old one and its claims, and that accepted writes survive crashes.
+Nothing can check that a worker tells the truth, except another worker. One program that's enrolled under two
+names is two witnesses, even if one name is shut out. So give a program that has lost its key a new key, and if
+it has come back under a new name, withdraw the old one.
 
-The tests compare the server with a plain model that plays out every line, for either winner. The order of
-work is compared with a model wherever no line repeats. Where one does, the tests ask that the cheapest proofs'
-positions come first, that no other has a worse proof number than the model says, though it may have a better
-one (NOTES.md), and that the defences with no repetition below them are counted exactly.
+## What's only tested
 
-## Size
+The tests compare the server with a plain model that plays out every line, and run it through crashes and
+races. They alone check these:
 
-No conclusion is stored, so each claim and view works its dispute out afresh. That took 10 ms at 50,000 moves,
-and 0.1 to 0.3 s at the limit of 500,000. Requests on large disputes take turns, about four at once, so a full
-dispute serves 12 to 25 a second on four cores, and a worker should ask for a batch. With `witnesses` above 1,
-a request on a proof of 500,000 steps took 0.3 to 0.5 s. Checks' moves count toward a dispute's size, so once
-five workers had been over that proof, its requests went one at a time. A full dispute with three lists against
-one on every answered position took 0.1 s, and a step with 1,950 witnesses and 256 moves took 1.2 s to show.
+- A handler accepts a valid request, and stores what was sent.
+- The proof numbers and the other counts are right, and `witnesses` changes no proof number.
+- All the useful work and checks are found and handed out in order, even to workers who ask at once. Where a
+  line repeats, only part of that order is tested. Giving a position back is recorded when it should be.
+- A proof's pages show all of it, with witnesses in the order of the alphabet, and a cursor ends when it should.
+  The proof that's left to try and the reports that are listed on a position are right.
+- The limits on claims, a dispute's size and memory hold, and a check has room in a full dispute. A busy server
+  answers 503 `busy`, and one caller can't shut out the rest, though those two tests use requests that sleep
+  in place of large disputes.
+- Each caller can read only what it may. A key is shown once, stays out of the log and the disk, and stops
+  working when it's replaced. Accepted writes survive crashes.
 
-All data is in memory. Allow 450 MB for the requests, and 250 MB for each 500,000 moves, checks and withdrawn
-ones included, or 400 MB with the longest boards. Keep that under half of `STET_MEMORY`.
-
-slow/crowd.stet tests that an overloaded server answers only 200 or 503 `busy`. It takes over a minute, so
-the gate leaves it out. After `stet build`, run:
+`stet prove --thorough` runs the proofs, and `stet test --thorough --scripts` runs the tests. One test of an
+overloaded server takes over a minute, so it's run by hand, after `stet build`:
 
     PROGRAM=$PWD/tmp/main DATA=$(mktemp -d) PORT=8091 URL=http://127.0.0.1:8091 stet run slow/crowd.stet
 
-A dispute holds 1,000,000 positions. Withdrawn workers' positions are kept, and count toward that limit. If
-they use it up, open a new dispute.
+## Setting up a server
 
-Data from any earlier release opens as it is, but those releases can't open what this one saves.
-Votes store nothing new, so a stored dispute whose lists have a majority may change its status on upgrading.
+`HOST`, `PORT` and `DATA` default to 127.0.0.1, 8080 and the folder `data`.
+
+A dispute holds 500,000 moves and 1,000,000 positions. Each request for work or for a view works its dispute
+out afresh, so four cores serve only 12 to 25 a second on a full one, and fewer once it has been checked.
+Workers should therefore ask for several positions at a time.
+
+All data is kept in memory, and none can be deleted. Allow 450 MB for the requests, and 250 MB for each
+500,000 moves, or 400 MB with the longest boards. Count the moves of checks and of withdrawn workers too, and
+keep the total under half of `STET_MEMORY`. Once memory is full, large disputes and the list of disputes get
+503 until `STET_MEMORY` is raised, while `/healthz` still says `ok`.
+
+A caller who sends `idempotency-key` gets 429 `too_many` after 100,000 such writes in a day.
+
+An earlier release's data opens as it is, and its statuses are worked out by today's rules. Back it up before
+you upgrade, since that release may not be able to open it again.
