@@ -1,5 +1,5 @@
 // A coordinator that settles disputed draughts positions. NOTES.md lists what must always hold, and
-// README.md says what checks each of those rules.
+// README.md says what's proved and what's only tested.
 
 import cores
 import settings

@@ -1,5 +1,5 @@
-// A slow, plain coordinator, written from SPEC.md and NOTES.md. It uses none of the server's code,
-// and judges a position by playing out every line from it.
+// A slow, plain coordinator, written from SPEC.md, README.md and NOTES.md. It uses none of the
+// server's code, and judges a position by playing out every line from it.
 
 pub data Spot { board: Text, to_move: Text }
 pub type Said = verdict(Text) | boards(Set<Text>)
